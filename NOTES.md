@@ -1,0 +1,22 @@
+# Notes
+
+## Open questions about the spec
+- **"Keeps the room calendar"** is read as "goes on using the Python module's calendar". Both queues
+  book studios in it, and only scoring and awards are replaced.
+- **"What they would have been without it"** is read as being about scores alone. Awards that were
+  made before the cancellation stand, even if the cancelled session's cost had decided them.
+- **The spec doesn't say how the old queue scores.** Here it ranks a group by the trainee who booked,
+  charges her all of the minutes, and refunds a cancellation at full price, however far it has faded.
+  It obeys limits and curfews, and fades at the new queue's rate, so those never cause a difference.
+- **"Practiced least recently"** is read as "has the lowest fading score", and not as "has gone the
+  longest without a session".
+
+## Rules that must always hold
+1. The shares charged for a rehearsal add up exactly to its minutes.
+2. No award takes a trainee over her daily limit, or keeps her past her curfew.
+3. When the academy cancels a session, its members' scores become what they would have been without
+   it, and nobody else's score moves.
+4. Those who have practiced least of late are served first.
+5. No studio is given out twice at once, and nobody is due in two studios at once.
+6. The award that's shown as the first to differ is the first, and nothing is blamed on it that
+   would have happened anyway.
