@@ -1,0 +1,21 @@
+// A term: the studios, the trainees, and every request that they made.
+import time { Date }
+import ./clock { Time }
+
+pub type DailyLimit = Int where 0 <= it <= clock.day_minutes
+
+pub data Trainee { name: Text, daily_limit: DailyLimit, curfew: Time }
+
+// A request for any one studio. The first member is the one who booked it.
+pub data Request {
+  id: Text,
+  date: Date,
+  start: Time,
+  end: Time,
+  members: List<Trainee>,
+  cancelled: Date? = none,  // when the academy cancelled it
+} where start < end and members.size > 0
+
+pub fn Request.minutes(self) -> Int { @end - @start }
+
+pub data Term { studios: List<Text>, trainees: List<Trainee>, requests: List<Request> }

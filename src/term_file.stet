@@ -1,0 +1,76 @@
+// Reads a term from JSON, and refuses one that doesn't make sense.
+import json { Json }
+import time { Date }
+import unicode
+import ./clock
+import ./term { DailyLimit, Request, Term, Trainee }
+
+type Name = Text where is_name(it), "can't be blank or have control characters"
+
+fn is_name(text: Str) -> Bool {
+  not unicode.trim(text).is_empty() and not text.chars.any(char => char.is_unsafe_to_print())
+}
+
+data TermEntry { studios: List<Name>, trainees: List<TraineeEntry>, requests: List<RequestEntry> }
+data TraineeEntry { name: Name, daily_limit: DailyLimit, curfew: Text }
+
+data RequestEntry {
+  id: Name,
+  date: Date,
+  from: Text,
+  to: Text,
+  members: List<Name>,
+  cancelled: Date?,
+}
+
+TermEntry is Json
+
+pub data InvalidTerm { message: Text }
+
+pub fn parse(source: [u8]) -> Term {
+  entry = json.decode_strict<TermEntry>(source) catch e { fail InvalidTerm { message: "{e}" } }
+  refuse_repeats("studio", entry.studios)
+  refuse_repeats("trainee", entry.trainees.map(trainee => trainee.name))
+  refuse_repeats("request", entry.requests.map(request => request.id))
+
+  trainees = entry.trainees.map(trainee => read_trainee(trainee))
+  roster = Map.of(trainees, trainee => (unicode.name_key(trainee.name), trainee))
+  requests = entry.requests.map(request => read_request(request, roster))
+  Term { studios: entry.studios, trainees, requests }
+}
+
+fn refuse_repeats(kind: Str, names: [Text]) {
+  var seen = Set<Text>()
+  for name in names {
+    if not seen.add(unicode.name_key(name)) {
+      fail InvalidTerm { message: "{kind} {name} is listed twice" }
+    }
+  }
+}
+
+fn read_trainee(entry: TraineeEntry) -> Trainee {
+  curfew = clock.parse_end(entry.curfew)
+    else fail InvalidTerm { message: "trainee {entry.name}: the curfew must be a time, as HH:MM" }
+  Trainee { name: entry.name, daily_limit: entry.daily_limit, curfew }
+}
+
+fn read_request(entry: RequestEntry, roster: Map<Text, Trainee>) -> Request {
+  start = clock.parse_start(entry.from) else fail entry.invalid("from must be a time, as HH:MM")
+  end = clock.parse_end(entry.to) else fail entry.invalid("to must be a time, as HH:MM")
+  if end <= start {
+    fail entry.invalid("it must end after it starts, and by 06:00")
+  }
+
+  refuse_repeats("request {entry.id}: member", entry.members)
+  members = entry.members.map(name => {
+    roster.get(unicode.name_key(name)) else fail entry.invalid("{name} isn't a trainee")
+  })
+
+  if members.is_empty() { fail entry.invalid("it has no members") }
+
+  Request { id: entry.id, date: entry.date, start, end, members, cancelled: entry.cancelled }
+}
+
+fn RequestEntry.invalid(self, problem: Str) -> InvalidTerm {
+  InvalidTerm { message: "request {@id}: {problem}" }
+}

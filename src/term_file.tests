@@ -1,0 +1,62 @@
+const valid = `
+  {
+    "studios": ["Moon", "Star"],
+    "trainees": [
+      {"name": "Hana", "daily_limit": 120, "curfew": "22:00"},
+      {"name": "민지", "daily_limit": 180, "curfew": "01:00"}
+    ],
+    "requests": [
+      {"id": "a", "date": "2027-03-02", "from": "23:30", "to": "00:30", "members": ["민지", "hana"]},
+      {"id": "b", "date": "2027-03-03", "from": "19:00", "to": "20:00", "members": ["Hana"],
+        "cancelled": "2027-03-05"}
+    ]
+  }
+  `
+
+// Returns what's wrong with the valid term after one change.
+fn problem(before: Str, after: Str) -> Text {
+  _ = parse(valid.replace(before, after)) catch e { return e.message }
+  "nothing"
+}
+
+test "a term is read, with its members found whatever their case" {
+  read = parse(valid)
+  expect read.studios == ["Moon", "Star"]
+  expect read.trainees[0] == Trainee { name: "Hana", daily_limit: 120, curfew: 960 }
+  expect read.requests[0].members == [read.trainees[1], read.trainees[0]]
+  expect read.requests[0].minutes() == 60
+  expect read.requests.map(request => request.cancelled) == [none, Date.of(2027, 3, 5)]
+}
+
+test "nothing is listed twice" {
+  expect problem("Star", "moon") == "studio moon is listed twice"
+  expect problem(`"name": "민지"`, `"name": "HANA"`) == "trainee HANA is listed twice"
+  expect problem(`"id": "b"`, `"id": "a"`) == "request a is listed twice"
+  expect problem(`["Hana"]`, `["Hana", "hana"]`) == "request b: member hana is listed twice"
+}
+
+test "a request needs known members and a stretch of one day" {
+  expect problem(`["Hana"]`, `["Yuna"]`) == "request b: Yuna isn't a trainee"
+  expect problem(`["Hana"]`, "[]") == "request b: it has no members"
+  expect problem("19:00", "7pm") == "request b: from must be a time, as HH:MM"
+  expect problem("20:00", "24:00") == "request b: to must be a time, as HH:MM"
+  expect problem("20:00", each("19:00", "18:00", "06:30"))
+    == "request b: it must end after it starts, and by 06:00"
+}
+
+test "a trainee needs a name, a limit and a curfew" {
+  expect problem("22:00", "late") == "trainee Hana: the curfew must be a time, as HH:MM"
+  expect problem("120", each("-1", "1441")).contains("trainees[0].daily_limit")
+  expect problem("Hana", each(" ", `\u001b[2J`)).contains("can't be blank or have control")
+}
+
+test "a misspelled field isn't skipped" {
+  expect problem("cancelled", "canceled").contains("canceled")
+}
+
+test "a damaged file is read or refused, and never crashes" (position: u16, new_byte: u8?) {
+  var source = copy valid.bytes
+  at = Int(position) % source.size
+  if new_byte is some(byte) { source[at] = byte } else { source.truncate(at) }
+  _ = parse(source) catch e { expect not e.message.is_empty() }
+}
