@@ -1,0 +1,23 @@
+// Trainees and requests for the tests.
+import time { Date }
+import ./clock
+import ./term { Request, Trainee }
+
+pub const ara = Trainee { name: "Ara", daily_limit: 180, curfew: 1440 }
+pub const bomi = Trainee { name: "Bomi", daily_limit: 180, curfew: 1440 }
+pub const chae = Trainee { name: "Chae", daily_limit: 180, curfew: 1440 }
+
+// The youngest has two hours a day, and has to leave by 22:00.
+pub const dain = Trainee { name: "Dain", daily_limit: 120, curfew: 960 }
+
+// Day 1 is the 1st of March.
+pub fn day(number: Int) -> Date {
+  Date.of(2027, 3, 1)?.plus_days(number - 1) else panic("the calendar has that day")
+}
+
+// `hours` is written as in "19:00-20:30".
+pub fn request(id: Str, number: Int, hours: Str, members: [Trainee]) -> Request {
+  start = clock.parse_start(hours[..5]) else panic("that's a time")
+  end = clock.parse_end(hours[6..]) else panic("that's a time")
+  Request { id, date: day(number), start, end, members }
+}

@@ -1,0 +1,106 @@
+// The new scoring. A score is never stored: it's worked out from the charges that still stand, in
+// whole numbers, so a cancelled session leaves no trace, not even in the rounding.
+import time { Date }
+import ./shares
+import ./term { Request, Trainee }
+
+part no_trace
+
+// Scores count billionths of a minute.
+pub const minute = 1_000_000_000
+
+// What a minute still counts for after each number of nights, until that rounds down to nothing.
+const weights: List<Size> = fading_weights()
+
+fn fading_weights() -> List<Size> {
+  var faded = List<Size>(), weight: Size = minute
+  while weight > 0 {
+    faded.push(weight)
+    weight = weight * 9 / 10
+  }
+
+  faded
+}
+
+// What a minute that's practiced on `date` counts for on `today`.
+pub fn weight(date: Date, today: Date) -> Size {
+  nights = time.days_between(date, today)
+  if 0 <= nights < weights.size { weights[nights] } else { 0 }
+}
+
+pub data Charge { session: Text, trainee: Trainee, date: Date, minutes: Size }
+
+// What each member is charged for a session.
+pub fn charges_for(session: Request) -> List<Charge> {
+  claim result.map(charge => charge.trainee) == session.members
+  claim result.sum(charge => charge.minutes) == session.end - session.start
+  claim every charge in result { charge.session == session.id and charge.date == session.date }
+
+  minutes = shares.split(session.minutes(), session.members.size)
+  List.filled_by(minutes.size, at => Charge {
+    session: session.id,
+    trainee: session.members[at],
+    date: session.date,
+    minutes: minutes[at],
+  })
+}
+
+pub type Ledger { accounts: Map<Trainee, List<Charge>> = Map() }
+
+pub fn Ledger.new() -> Ledger { Ledger {} }
+
+// Everything that a trainee has been charged, oldest first.
+spec fn Ledger.account(self, trainee: Trainee) -> [Charge] { @accounts.get(trainee) else [] }
+
+spec fn faded_total(charges: [Charge], today: Date) -> Int {
+  charges.sum(charge => charge.minutes * weight(charge.date, today))
+}
+
+pub fn Ledger.score(self, trainee: Trainee, today: Date) -> Int {
+  claim result == faded_total(@account(trainee), today)
+  claim result >= 0
+
+  charges = @accounts.get(trainee) else return 0
+  charges.sum(charge => charge.minutes * weight(charge.date, today))
+}
+
+pub fn Ledger.charge(edit self, session: Request) {
+  claim every trainee: Trainee {
+    @account(trainee)
+      == (old self).account(trainee) + charges_for(session).filter(each => each.trainee == trainee)
+  }
+
+  charges = charges_for(session)
+  for at, charge in charges {
+    invariant every trainee: Trainee {
+      @account(trainee)
+        == (old self).account(trainee) + charges[..at].filter(each => each.trainee == trainee)
+    }
+
+    @accounts.get_or_insert(charge.trainee, []).push(charge)
+  }
+}
+
+spec fn without(charges: [Charge], session: Request) -> [Charge] {
+  charges.filter(charge => charge.session != session.id)
+}
+
+// Takes back what a session's members were charged for it, if anything.
+pub fn Ledger.cancel(edit self, session: Request) {
+  claim every trainee: Trainee {
+    spec before = (old self).account(trainee)
+    @account(trainee)
+      == if session.members.has(trainee) { without(before, session) } else { before }
+  }
+
+  for at, member in session.members {
+    invariant every trainee: Trainee {
+      spec before = (old self).account(trainee)
+      @account(trainee)
+        == if session.members[..at].has(trainee) { without(before, session) } else { before }
+    }
+
+    edit charges = @accounts.get(member) else continue
+    charges.retain(charge => charge.session != session.id)
+  }
+}

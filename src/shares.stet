@@ -1,0 +1,32 @@
+// Shares a rehearsal's cost among its members.
+
+// Splits `minutes` evenly into whole minutes. Those that are left over go to the first members,
+// and not by score, so that no share depends on another session, which might yet be cancelled.
+pub fn split(minutes: Size, members: Size) -> List<Size> {
+  require members > 0
+
+  claim result.size == members
+  claim result.sum() == minutes
+
+  // Nobody pays more than a minute over what anyone else pays.
+  claim every a in result {
+    every b in result { a <= b + 1 }
+  }
+
+  even = minutes / members
+  left_over = minutes % members
+  var shares = List<Size>()
+  for at in 0..members {
+    invariant shares.size == at and shares.sum() == even * at + min(at, left_over)
+    invariant every share in shares { even <= share <= even + 1 }
+
+    shares.push(if at < left_over { even + 1 } else { even })
+  }
+
+  shares
+}
+
+expect split(90, 1) == [90]
+expect split(90, 3) == [30, 30, 30]
+expect split(90, 4) == [23, 23, 22, 22]
+expect split(2, 3) == [1, 1, 0]
