@@ -39,6 +39,8 @@ spec fn are_apart(a: Session, b: Session) -> Bool {
 // Why a request is turned away. The text is the name of the member who can't take part.
 pub type Refusal = past_curfew(Text) | over_limit(Text) | elsewhere(Text) | no_studio
 
+pub type Outcome = awarded(studio: Text) | refused(Refusal)
+
 pub fn Plan.new(date: Date) -> Plan { Plan { date } }
 
 pub fn Plan.minutes(self, trainee: Trainee) -> Int {

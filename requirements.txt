@@ -1,0 +1,1 @@
+# files: legacy/practice_queue.py

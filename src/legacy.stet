@@ -1,0 +1,28 @@
+// The older Python module, legacy/practice_queue.py. legacy.py answers the port.
+import time { Date }
+import ./plan { Outcome }
+import ./term { Request }
+
+// The room calendar by itself, which the new queue goes on using.
+pub foreign type Calendar
+
+// The whole old queue, which has a calendar of its own.
+pub foreign type PracticeQueue
+
+pub data Answer { id: Text, score: F64, outcome: Outcome }
+
+pub port Legacy {
+  Calendar.open(studios: [Text]) -> Calendar
+
+  // Returns the studio that it booked, or none if they're all taken.
+  Calendar.book(edit self, request: Request) -> Text?
+  Calendar.release(edit self, request: Request)
+
+  PracticeQueue.start(studios: [Text]) -> PracticeQueue
+  PracticeQueue.advance_to(edit self, date: Date)
+
+  // The answers are in the order in which the requests were served.
+  PracticeQueue.award(edit self, requests: [Request]) -> List<Answer>
+  PracticeQueue.cancel(edit self, id: Str)
+  PracticeQueue.score(self, name: Str) readonly -> F64
+}
