@@ -21,3 +21,7 @@ pub fn request(id: Str, number: Int, hours: Str, members: [Trainee]) -> Request 
   end = clock.parse_end(hours[6..]) else panic("that's a time")
   Request { id, date: day(number), start, end, members }
 }
+
+pub fn cancelled_on(number: Int, session: Request) -> Request {
+  Request { ..session, cancelled: day(number) }
+}

@@ -9,6 +9,8 @@ part no_trace
 // Scores count billionths of a minute.
 pub const minute = 1_000_000_000
 
+pub fn in_minutes(score: Int) -> F64 { F64(score) / F64(minute) }
+
 // What a minute still counts for after each number of nights, until that rounds down to nothing.
 const weights: List<Size> = fading_weights()
 

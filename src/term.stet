@@ -18,4 +18,8 @@ pub data Request {
 
 pub fn Request.minutes(self) -> Int { @end - @start }
 
+pub fn Request.shares_a_member(self, other: Request) -> Bool {
+  @members.any(member => other.members.has(member))
+}
+
 pub data Term { studios: List<Text>, trainees: List<Trainee>, requests: List<Request> }

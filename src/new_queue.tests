@@ -1,0 +1,61 @@
+import ./agenda
+import ./fixtures { ara, bomi, cancelled_on, chae, dain, request }
+import ./legacy { Legacy }
+
+// Returns the ids of each day's sessions, in the order of their awards, with one studio to give.
+fn sessions(requests: [Request]) -> List<Text> {
+  var queue = NewQueue.new(["Moon"])
+  days = replay.run(edit queue, agenda.days_of(requests))
+  days.map(day => day.plan.sessions.map(session => session.request.id).join(" "))
+}
+
+test "a short session yesterday counts for more than a long one a fortnight ago" {
+  expect sessions([
+    request("long", 1, "18:00-21:00", [ara]),
+    request("short", 14, "19:00-20:00", [bomi]),
+    request("bomi", 15, "19:00-20:00", [bomi]),
+    request("ara", 15, "19:00-20:00", [ara]),
+  ]) == ["long", "short", "ara"]
+}
+
+test "one trainee can't take the whole evening by asking first" {
+  expect sessions([
+    request("a", 1, "18:00-19:00", [ara]),
+    request("b", 1, "19:00-20:00", [ara]),
+    request("c", 1, "19:00-20:00", [bomi]),
+  ]) == ["a c"]
+}
+
+test "a group gains nothing by having its freshest member book" {
+  expect sessions([
+    request("a", 1, "17:00-19:00", [ara]),
+    request("b", 1, "19:00-19:30", [bomi]),
+    request("group", 2, "19:00-20:00", [chae, ara]),
+    request("solo", 2, "19:00-20:00", [bomi]),
+  ]) == ["a b", "solo"]
+}
+
+test "a studio that a cancellation frees goes to someone who was turned away" {
+  expect sessions([
+    cancelled_on(1, request("a", 1, "19:00-20:00", [ara])),
+    cancelled_on(1, request("b", 1, "19:00-20:00", [bomi])),
+    request("c", 1, "19:00-20:00", [dain]),
+  ]) == ["c"]
+}
+
+test "a late cancellation counts from that morning" {
+  expect sessions([
+    request("a", 1, "18:00-18:30", [bomi]),
+    cancelled_on(3, request("b", 1, "19:00-21:00", [ara])),
+    request("bomi", 3, "19:00-20:00", [bomi]),
+    request("ara", 3, "19:00-20:00", [ara]),
+  ]) == ["a b", "ara"]
+}
+
+test "a calendar that gives a studio out twice is caught" {
+  for _ in 0..2 { Legacy.book.answer_next("Moon") }
+  expect sessions([
+    request("a", 1, "19:00-20:00", [ara]),
+    request("b", 1, "19:00-20:00", [bomi]),
+  ]) fails WrongAnswer { message: "giving Moon to request b would break a rule" }
+}

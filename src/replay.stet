@@ -1,0 +1,77 @@
+// Takes a queue through a term, a day at a time. Both queues get the same calls from here.
+import time { Date }
+import ./agenda { Agenda }
+import ./plan { Outcome, Plan, Session }
+import ./term { Request, Trainee }
+
+// The Python gave an answer that can't be right, so the replay stops.
+pub data WrongAnswer { message: Text }
+
+// `score` is what the request was ranked by when its turn came, in minutes.
+pub data Decision { request: Request, score: F64, outcome: Outcome }
+
+pub trait Queue {
+  begin_day(edit self, date: Date)
+  score(self, trainee: Trainee) -> F64
+
+  // Decides each request in turn, and adds those that it awards to the plan.
+  award(edit self, requests: [Request], edit plan: Plan) -> List<Decision> fails WrongAnswer
+
+  // Does nothing if the request wasn't awarded.
+  cancel(edit self, request: Request)
+}
+
+pub data Day {
+  morning_scores: Map<Trainee, F64>,  // of those who asked for a studio, before any award
+  first_round: List<Decision>,
+  second_round: List<Decision>,  // for those who were turned away, if a cancellation made room
+  plan: Plan,                    // the sessions that stood at the end of the day
+}
+
+pub fn Decision.is_award(self) -> Bool { @outcome is :awarded(_) }
+
+// Adds an award to the plan. A queue calls this before it charges for the award or reports it.
+pub fn admit(edit plan: Plan, request: Request, studio: Str) {
+  claim if succeeds {
+    plan.sessions == old plan.sessions + [Session { request, studio }]
+  }
+
+  if not plan.add(Session { request, studio }) {
+    fail WrongAnswer { message: "giving {studio} to request {request.id} would break a rule" }
+  }
+}
+
+pub fn run<Q: Queue>(edit queue: Q, agendas: [Agenda]) -> List<Day> {
+  agendas.map(agenda => run_day(edit queue, agenda))
+}
+
+fn run_day<Q: Queue>(edit queue: Q, agenda: Agenda) -> Day {
+  queue.begin_day(agenda.date)
+  for request in agenda.late_cancellations { queue.cancel(request) }
+
+  var morning_scores = Map<Trainee, F64>()
+  for request in agenda.requests {
+    for member in request.members {
+      _ = morning_scores.get_or_insert_by(member, () => queue.score(member))
+    }
+  }
+
+  var plan = Plan.new(agenda.date)
+  first_round = queue.award(agenda.requests, edit plan)
+
+  var awarded = Set<Text>(), has_made_room = false
+  for decision in first_round {
+    if not decision.is_award() { continue }
+    _ = awarded.add(decision.request.id)
+    if decision.request.cancelled == agenda.date {
+      queue.cancel(decision.request)
+      plan.cancel(decision.request.id)
+      has_made_room = true
+    }
+  }
+
+  waiting =
+    agenda.requests.filter(each => not awarded.has(each.id) and each.cancelled != agenda.date)
+  second_round = if has_made_room { queue.award(waiting, edit plan) } else { [] }
+  Day { morning_scores, first_round, second_round, plan }
+}
