@@ -1,0 +1,37 @@
+// The old queue. The Python decides everything, and its awards are checked here.
+import time { Date }
+import ./legacy { PracticeQueue }
+import ./plan { Plan }
+import ./replay { Decision, Queue, WrongAnswer }
+import ./term { Request, Trainee }
+
+pub type OldQueue { python: PracticeQueue }
+
+pub fn OldQueue.new(studios: [Text]) -> OldQueue {
+  OldQueue { python: PracticeQueue.start(studios) }
+}
+
+pub OldQueue is Queue {
+  fn begin_day(edit self, date: Date) { @python.advance_to(date) }
+
+  fn score(self, trainee: Trainee) -> F64 { @python.score(trainee.name) }
+
+  fn award(edit self, requests: [Request], edit plan: Plan) -> List<Decision> fails WrongAnswer {
+    var unanswered = Map.of(requests, request => (request.id, request))
+    var decisions = List<Decision>()
+    for answer in @python.award(requests) {
+      request = unanswered.swap_remove(answer.id)
+        else fail WrongAnswer { message: "request {answer.id} wasn't waiting for an answer" }
+      if answer.outcome is :awarded(studio) { replay.admit(edit plan, request, studio) }
+      decisions.push(Decision { request, score: answer.score, outcome: answer.outcome })
+    }
+
+    if unanswered.keys().first() is some(id) {
+      fail WrongAnswer { message: "request {id} got no answer" }
+    }
+
+    decisions
+  }
+
+  fn cancel(edit self, request: Request) { @python.cancel(request.id) }
+}
