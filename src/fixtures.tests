@@ -1,7 +1,8 @@
 // Trainees and requests for the tests.
+import random
 import time { Date }
 import ./clock
-import ./term { Request, Trainee }
+import ./term { Request, Term, Trainee }
 
 pub const ara = Trainee { name: "Ara", daily_limit: 180, curfew: 1440 }
 pub const bomi = Trainee { name: "Bomi", daily_limit: 180, curfew: 1440 }
@@ -24,4 +25,26 @@ pub fn request(id: Str, number: Int, hours: Str, members: [Trainee]) -> Request 
 
 pub fn cancelled_on(number: Int, session: Request) -> Request {
   Request { ..session, cancelled: day(number) }
+}
+
+// Makes a small, crowded term from a seed: four trainees compete over six evenings.
+pub fn crowded_term(seed: u32) -> Term {
+  var rng = random.new(seed)
+  var trainees: List<Trainee> = [ara, bomi, chae, dain]
+  requests = List.filled_by(rng.below(40), number => {
+    rng.shuffle(edit trainees)
+    evening = 1 + rng.below(6)
+    start = 780 + 30 * rng.below(7)
+    Request {
+      id: "r{number}",
+      date: day(evening),
+      start,
+      end: start + [30, 47, 60, 91][rng.below(4)],
+      members: trainees[..[1, 1, 1, 2, 3, 4][rng.below(6)]],
+      cancelled: if rng.below(4) == 0 { day(evening - 1 + rng.below(4)) } else { none },
+    }
+  })
+
+  studios: List<Text> = if rng.below(2) == 0 { ["Moon"] } else { ["Moon", "Star"] }
+  Term { studios, trainees: [ara, bomi, chae, dain], requests }
 }
