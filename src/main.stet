@@ -1,22 +1,51 @@
-// The fair-turns command. It reads a term, replays it, and prints a report.
+// The fair-turns command. It reads a term, replays it through both queues, and prints a report.
 import cli
 import io
 import system
+import time { Date }
+import ./calendar_report
+import ./comparison { Comparison }
+import ./replay { WrongAnswer }
 import ./term_file
 
 // Replays a term of studio requests through the old queue and the new one.
-data Options { term: cli.File }
+type Command =
+  | calendar(term: cli.File, CalendarOptions)  // show what each queue does with every request
 
-Options is cli.Cli { term as "TERM" }
+data CalendarOptions {
+  date: Date?,  // show only this day, as YYYY-MM-DD
+}
 
-fn report_error(exit_code: u8, message: Str) -> u8 {
-  io.report(exit_code, "fair-turns: {system.unquoted_line(message)}")
+Command is cli.Cli
+CalendarOptions is cli.Cli { date as "--date DATE" }
+
+data Failure { exit_code: u8, message: Text }
+
+fn replay_file(file: cli.File) -> Comparison {
+  source = io.read(file.path()) catch e { fail Failure { exit_code: 2, message: "{e}" } }
+  term = term_file.parse(source) catch e { fail Failure { exit_code: 2, message: e.message } }
+  Comparison.new(term) catch e { fail python_failure(e) }
+}
+
+fn python_failure(wrong: WrongAnswer) -> Failure {
+  Failure { exit_code: 1, message: "the Python module's answer is wrong: {wrong.message}" }
+}
+
+fn run(command: Command) {
+  report = match command {
+    :calendar(file, options) => calendar_report.render(replay_file(file), options.date)
+  }
+
+  io.with_stdout(print => print(report)) catch e {
+    fail Failure { exit_code: 3, message: "the output is incomplete: {e}" }
+  }
 }
 
 fn main() -> u8 {
-  options = cli.read<Options>("fair-turns") catch e { return cli.report(e) }
-  source = io.read(options.term.path()) catch e { return report_error(2, "{e}") }
-  term = term_file.parse(source) catch e { return report_error(2, e.message) }
-  Console.print(term.requests.size.with_noun("request", "requests"))
+  command = cli.read<Command>("fair-turns") catch e { return cli.report(e) }
+  run(command) catch failure {
+    return io.report(failure.exit_code, "fair-turns: {system.unquoted_line(failure.message)}")
+  }
+
   0
 }

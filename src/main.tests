@@ -1,6 +1,7 @@
-// These tests run the real main on a simulated machine.
+// These tests run the real main, and the real Python, on a simulated machine.
 import server/scenarios { CommandResult, run_command }
 
+const first_week: [u8] = embed "../terms/first-week.json"
 const empty = `{"studios": [], "trainees": [], "requests": []}`
 const twice = `{"studios": ["Moon", "Moon"], "trainees": [], "requests": []}`
 
@@ -8,22 +9,40 @@ fn with_tool(scene: fn()) {
   scenarios.run(
     main,
     autostart: false,
-    files: [("empty.json", empty), ("twice.json", twice)],
+    files: [("week.json", first_week), ("empty.json", empty.bytes), ("twice.json", twice.bytes)],
     scene,
   )
 }
 
-test "a term is read" with scenarios {
+test "a missing or invalid term is refused" with scenarios {
   with_tool(() => {
-    expect run_command("empty.json") == CommandResult { stdout: "0 requests\n" }
+    expect run_command("calendar x")
+      == CommandResult { exit_code: 2, stderr: "fair-turns: \"x\": no such file or folder\n" }
+    expect run_command("calendar twice.json")
+      == CommandResult { exit_code: 2, stderr: "fair-turns: studio Moon is listed twice\n" }
   })
 }
 
-test "a missing or invalid term is refused" with scenarios {
+test "the calendar shows one day, with a freed studio given out again" with scenarios {
+  expected = """
+    Wed 2027-03-10
+    Request  Hours        Members  Score  Old queue  Score  New queue
+    wed-1    19:00-20:00  Sora     124.2  no: full    48.6  Moon
+    wed-2    19:00-20:00  Yuna      81.0  Moon        81.0  no: full
+    wed-3    20:00-21:00  Jiwoo      0.0  Moon        32.4  Moon       cancelled 2027-03-10
+    wed-4    20:00-21:00  Minseo     0.0  Moon        32.4  Moon
+
+    """
   with_tool(() => {
-    expect run_command("x")
-      == CommandResult { exit_code: 2, stderr: "fair-turns: \"x\": no such file or folder\n" }
-    expect run_command("twice.json")
-      == CommandResult { exit_code: 2, stderr: "fair-turns: studio Moon is listed twice\n" }
+    expect run_command("calendar week.json --date 2027-03-10") == CommandResult { stdout: expected }
+  })
+}
+
+test "the calendar shows every day, or says that there's nothing to show" with scenarios {
+  nothing = CommandResult { stdout: "There are no requests to show.\n" }
+  with_tool(() => {
+    expect run_command("calendar week.json").stdout.count("Old queue") == 5
+    expect run_command("calendar week.json --date 2027-03-13") == nothing
+    expect run_command("calendar empty.json") == nothing
   })
 }

@@ -30,6 +30,11 @@ pub data Day {
 
 pub fn Decision.is_award(self) -> Bool { @outcome is :awarded(_) }
 
+// Each request's decision by its id. One from the second round replaces the one from the first.
+pub fn Day.last_decisions(self) -> Map<Text, Decision> {
+  Map.of(@first_round + @second_round, decision => (decision.request.id, decision))
+}
+
 // Adds an award to the plan. A queue calls this before it charges for the award or reports it.
 pub fn admit(edit plan: Plan, request: Request, studio: Str) {
   claim if succeeds {

@@ -1,0 +1,36 @@
+// Lines up two replays of one term, request by request.
+import ./agenda { Agenda }
+import ./new_queue { NewQueue }
+import ./old_queue { OldQueue }
+import ./replay { Day, Decision }
+import ./term { Request, Term }
+
+// The agendas and both replays have one item for each day.
+pub data Comparison { term: Term, agendas: List<Agenda>, old_days: List<Day>, new_days: List<Day> }
+
+pub fn Comparison.new(term: Term) -> Comparison {
+  agendas = agenda.days_of(term.requests)
+  var old_queue = OldQueue.new(term.studios), new_queue = NewQueue.new(term.studios)
+  old_days = replay.run(edit old_queue, agendas)
+  new_days = replay.run(edit new_queue, agendas)
+  Comparison { term, agendas, old_days, new_days }
+}
+
+// What became of one request in two replays.
+pub data Pair { request: Request, before: Decision, after: Decision }
+
+// Pairs each of a day's requests with its last decisions, in order of their start times.
+pub fn pair_up(requests: [Request], before: Day, after: Day) -> List<Pair> {
+  decided_before = before.last_decisions()
+  decided_after = after.last_decisions()
+  requests.sorted_by(request => request.start).map(request => Pair {
+    request,
+    before: decided_before[request.id],
+    after: decided_after[request.id],
+  })
+}
+
+// The old and the new decisions of the day at this position.
+pub fn Comparison.pairs(self, at: Int) -> List<Pair> {
+  pair_up(@agendas[at].requests, @old_days[at], @new_days[at])
+}

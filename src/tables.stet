@@ -1,0 +1,51 @@
+// The pieces that the reports are made of.
+import time { Date }
+import unicode
+import ./clock
+import ./comparison { Pair }
+import ./plan { Outcome }
+import ./term { Request, Trainee }
+
+const weekdays = ["Mon", "Tue", "Wed", "Thu", "Fri", "Sat", "Sun"]
+
+pub fn date(day: Date) -> Text { "{weekdays[day.weekday() - 1]} {day}" }
+
+pub fn hours(request: Request) -> Text {
+  "{clock.format(request.start)}-{clock.format(request.end)}"
+}
+
+pub fn names(trainees: [Trainee]) -> Text { trainees.map(trainee => trainee.name).join(", ") }
+
+pub fn score(minutes: F64) -> Text { minutes.round_to(1).to_fixed(1) }
+
+fn outcome(decided: Outcome) -> Text {
+  match decided {
+    :awarded(studio) => studio
+    :refused(:past_curfew(name)) => "no: {name}'s curfew"
+    :refused(:over_limit(name)) => "no: {name}'s limit"
+    :refused(:elsewhere(name)) => "no: {name} is busy"
+    :refused(:no_studio) => "no: full"
+  }
+}
+
+// Shows what the old queue and the new one did with each request.
+pub fn side_by_side(pairs: [Pair]) -> Text {
+  var rows: List<List<Text>> = [
+    ["Request", "Hours", "Members", "Score", "Old queue", "Score", "New queue"],
+  ]
+  for pair in pairs {
+    var row: List<Text> = [
+      pair.request.id,
+      hours(pair.request),
+      names(pair.request.members),
+      score(pair.before.score),
+      outcome(pair.before.outcome),
+      score(pair.after.score),
+      outcome(pair.after.outcome),
+    ]
+    if pair.request.cancelled is some(day) { row.push("cancelled {day}") }
+    rows.push(row)
+  }
+
+  unicode.format_table(rows, [:left, :left, :left, :right, :left, :right])
+}
