@@ -34,3 +34,15 @@ pub fn pair_up(requests: [Request], before: Day, after: Day) -> List<Pair> {
 pub fn Comparison.pairs(self, at: Int) -> List<Pair> {
   pair_up(@agendas[at].requests, @old_days[at], @new_days[at])
 }
+
+// A request that gets another studio at the same hours hasn't lost or gained anything.
+pub fn Pair.differs(self) -> Bool { @before.is_award() != @after.is_award() }
+
+// The position of the first day on which one queue awards a request that the other turns away.
+pub fn Comparison.first_difference(self) -> Int? {
+  for at in 0..@agendas.size {
+    if @pairs(at).any(pair => pair.differs()) { return at }
+  }
+
+  none
+}

@@ -4,12 +4,14 @@ import io
 import system
 import time { Date }
 import ./calendar_report
+import ./compare_report
 import ./comparison { Comparison }
 import ./replay { WrongAnswer }
 import ./term_file
 
 // Replays a term of studio requests through the old queue and the new one.
 type Command =
+  | compare(term: cli.File)  // show the first award that differs, and how its effects spread
   | calendar(term: cli.File, CalendarOptions)  // show what each queue does with every request
 
 data CalendarOptions {
@@ -33,6 +35,7 @@ fn python_failure(wrong: WrongAnswer) -> Failure {
 
 fn run(command: Command) {
   report = match command {
+    :compare(file) => compare_report.render(replay_file(file))
     :calendar(file, options) => calendar_report.render(replay_file(file), options.date)
   }
 

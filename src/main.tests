@@ -2,6 +2,7 @@
 import server/scenarios { CommandResult, run_command }
 
 const first_week: [u8] = embed "../terms/first-week.json"
+const first_week_report: Str = embed "../terms/first-week.txt"
 const empty = `{"studios": [], "trainees": [], "requests": []}`
 const twice = `{"studios": ["Moon", "Moon"], "trainees": [], "requests": []}`
 
@@ -44,5 +45,11 @@ test "the calendar shows every day, or says that there's nothing to show" with s
     expect run_command("calendar week.json").stdout.count("Old queue") == 5
     expect run_command("calendar week.json --date 2027-03-13") == nothing
     expect run_command("calendar empty.json") == nothing
+  })
+}
+
+test "the first week's comparison" with scenarios {
+  with_tool(() => {
+    expect run_command("compare week.json") == CommandResult { stdout: first_week_report }
   })
 }

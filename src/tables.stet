@@ -49,3 +49,9 @@ pub fn side_by_side(pairs: [Pair]) -> Text {
 
   unicode.format_table(rows, [:left, :left, :left, :right, :left, :right])
 }
+
+// Lays out rows that have a name and then numbers.
+pub fn numbers(rows: [List<Text>]) -> Text {
+  alignments = List.filled_by(rows[0].size, at => if at == 0 { unicode.Align.left } else { :right })
+  unicode.format_table(rows, alignments)
+}

@@ -1,0 +1,23 @@
+import ./fixtures { ara, bomi, chae, dain, request }
+import ./term { Request, Term }
+
+fn report(requests: [Request]) -> Text {
+  render(Comparison.new(Term { studios: ["Moon"], trainees: [ara, bomi, chae, dain], requests }))
+}
+
+test "a term on which the queues agree has no first difference" {
+  text = report([request("a", 1, "19:00-20:00", [ara])])
+  expect text.starts_with("Replayed 1 request. The old and new queues make the same awards.\n")
+  expect not text.contains("FIRST")
+}
+
+test "a difference that's only rounding is called that" {
+  // After 300 nights, the old queue's float is still just above zero.
+  text = report([
+    request("a", 1, "19:00-20:00", [ara]),
+    request("b", 301, "19:00-20:00", [ara]),
+    request("c", 301, "19:00-20:00", [bomi]),
+  ])
+  expect text.contains("the new queue gives 19:00-20:00 to Ara, and the old one doesn't")
+  expect text.contains("rounding broke a tie")
+}

@@ -1,0 +1,27 @@
+import ./fixtures { ara, bomi, chae, crowded_term, request }
+
+fn awarded_ids(day: Day) -> Set<Text> {
+  awards = (day.first_round + day.second_round).filter(decision => decision.outcome is :awarded(_))
+  Set.of(awards.map(decision => decision.request.id))
+}
+
+test "the queues make the same awards until the first difference, and not on its day" (seed: u32) {
+  compared = Comparison.new(crowded_term(seed))
+  agreements = List.filled_by(compared.agendas.size, at => {
+    awarded_ids(compared.old_days[at]) == awarded_ids(compared.new_days[at])
+  })
+
+  expect compared.first_difference() == agreements.find(false)
+}
+
+test "the same hours in another studio aren't a difference" {
+  requests = [
+    request("group", 1, "19:00-20:00", [ara, bomi]),
+    request("bomi", 2, "19:00-20:00", [bomi]),
+    request("chae", 2, "19:00-20:00", [chae]),
+  ]
+  compared =
+    Comparison.new(Term { studios: ["Moon", "Star"], trainees: [ara, bomi, chae], requests })
+  expect compared.pairs(1).all(pair => pair.before.outcome != pair.after.outcome)
+  expect compared.first_difference() is none
+}
