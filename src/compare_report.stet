@@ -1,6 +1,8 @@
 // The compare command's report.
+import unicode
 import ./causes
 import ./comparison { Comparison, Pair }
+import ./spread { Spread }
 import ./tables
 
 // Scores that are closer than this many minutes only differ in how they were rounded.
@@ -12,6 +14,7 @@ pub fn render(compared: Comparison) -> Text {
     differing = compared.pairs(at).filter(pair => pair.differs())
     sections.push(first_difference(differing))
     sections.push(why(compared, at, differing))
+    sections.push(effects(Spread.new(compared, at), compared.term.trainees.size))
   }
 
   sections.join("\n")
@@ -66,4 +69,51 @@ fn why(compared: Comparison, at: Int, differing: [Pair]) -> Text {
   }
 
   text
+}
+
+fn effects(spread: Spread, trainees: Int) -> Text {
+  var text = """
+    HOW IT SPREADS
+    The new queue was run again, with that day awarded the old way.
+
+    """
+  if spread.changes.is_empty() {
+    text += "No later award turns on that day.\n"
+  } else {
+    text += "These later awards turn on that day.\n\n{changes_table(spread)}\n"
+  }
+
+  text += "It reaches {spread.reached.size} of {trainees.with_noun("trainee", "trainees")}.\n"
+  later = spread.knock_on + spread.independent
+  if later > 0 {
+    text += "Of {later.with_noun("later disagreement", "later disagreements")} between the queues, "
+    text += "it causes {spread.knock_on}, and {spread.independent} would have come anyway.\n"
+  }
+
+  text
+}
+
+fn changes_table(spread: Spread) -> Text {
+  var rows: List<List<Text>> = [
+    ["Day", "Request", "Hours", "Members", "Effect", "Score", "Otherwise"],
+  ]
+  for change in spread.changes {
+    pair = change.pair
+    var row: List<Text> = [
+      tables.date(pair.request.date),
+      pair.request.id,
+      tables.hours(pair.request),
+      tables.names(pair.request.members),
+      if pair.after.is_award() { "won" } else { "lost" },
+      tables.score(pair.after.score),
+      tables.score(pair.before.score),
+    ]
+    if not change.newly_reached.is_empty() {
+      row.push("reaches {tables.names(change.newly_reached)}")
+    }
+
+    rows.push(row)
+  }
+
+  unicode.format_table(rows, [:left, :left, :left, :left, :left, :right, :right])
 }

@@ -7,6 +7,7 @@ import ./calendar_report
 import ./compare_report
 import ./comparison { Comparison }
 import ./replay { WrongAnswer }
+import ./term { Term }
 import ./term_file
 
 // Replays a term of studio requests through the old queue and the new one.
@@ -23,20 +24,21 @@ CalendarOptions is cli.Cli { date as "--date DATE" }
 
 data Failure { exit_code: u8, message: Text }
 
-fn replay_file(file: cli.File) -> Comparison {
+fn read_term(file: cli.File) -> Term {
   source = io.read(file.path()) catch e { fail Failure { exit_code: 2, message: "{e}" } }
-  term = term_file.parse(source) catch e { fail Failure { exit_code: 2, message: e.message } }
-  Comparison.new(term) catch e { fail python_failure(e) }
+  term_file.parse(source) catch e { fail Failure { exit_code: 2, message: e.message } }
 }
 
-fn python_failure(wrong: WrongAnswer) -> Failure {
-  Failure { exit_code: 1, message: "the Python module's answer is wrong: {wrong.message}" }
+fn report_for(command: Command) -> Text {
+  match command {
+    :compare(file) => compare_report.render(Comparison(read_term(file)))
+    :calendar(file, options) => calendar_report.render(Comparison(read_term(file)), options.date)
+  }
 }
 
 fn run(command: Command) {
-  report = match command {
-    :compare(file) => compare_report.render(replay_file(file))
-    :calendar(file, options) => calendar_report.render(replay_file(file), options.date)
+  report = report_for(command) catch WrongAnswer(wrong) {
+    fail Failure { exit_code: 1, message: "the Python module's answer is wrong: {wrong.message}" }
   }
 
   io.with_stdout(print => print(report)) catch e {

@@ -1,5 +1,6 @@
 // The new queue. It scores and awards in Stet, and books its studios in the old Python calendar.
 import time { Date }
+import ./agenda { Agenda }
 import ./legacy { Calendar }
 import ./plan { Outcome, Plan }
 import ./replay { Decision, Queue, WrongAnswer }
@@ -15,6 +16,12 @@ pub fn NewQueue.new(studios: [Text]) -> NewQueue {
     ledger: Ledger.new(),
     today: time.date(Moment.epoch()),
   }
+}
+
+// Takes over a day that another queue decided, with its cancellations and its charges.
+pub fn NewQueue.adopt(edit self, agenda: Agenda, plan: Plan) {
+  for request in agenda.late_cancellations { @cancel(request) }
+  for session in plan.sessions { @ledger.charge(session.request) }
 }
 
 data Waiting { request: Request, score: Int }

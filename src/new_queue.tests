@@ -1,4 +1,3 @@
-import ./agenda
 import ./fixtures { ara, bomi, cancelled_on, chae, dain, request }
 import ./legacy { Legacy }
 

@@ -17,3 +17,18 @@ Hana      0.0   108.0      0.0      108.0   0.0    36.0       36.0
 Booked: the old queue charges a whole rehearsal to whoever booked it, and ranks it by her score.
 Refunds: it refunds a cancelled session in full, even the part that had already faded.
 Shared: the new queue splits a rehearsal among its members, and ranks it by their average.
+
+HOW IT SPREADS
+The new queue was run again, with that day awarded the old way.
+These later awards turn on that day.
+
+Day             Request  Hours        Members             Effect  Score  Otherwise
+Wed 2027-03-10  wed-1    19:00-20:00  Sora                won      48.6      129.6
+Wed 2027-03-10  wed-2    19:00-20:00  Yuna                lost     81.0       81.0  reaches Yuna
+Thu 2027-03-11  thu-1    18:00-19:30  Yuna                won      72.9      126.9
+Thu 2027-03-11  thu-2    18:00-19:30  Minseo              lost     83.2       83.2  reaches Minseo
+Fri 2027-03-12  fri-1    19:00-20:30  Minseo, Sora, Yuna  won     103.1      125.0
+Fri 2027-03-12  fri-2    19:00-20:30  Jiwoo, Hana         lost    113.0       80.2  reaches Jiwoo
+
+It reaches 5 of 5 trainees.
+Of 6 later disagreements between the queues, it causes 6, and 0 would have come anyway.
