@@ -2,6 +2,7 @@
 import unicode
 import ./causes
 import ./comparison { Comparison, Pair }
+import ./replay
 import ./spread { Spread }
 import ./tables
 
@@ -17,6 +18,7 @@ pub fn render(compared: Comparison) -> Text {
     sections.push(effects(Spread.new(compared, at), compared.term.trainees.size))
   }
 
+  if not compared.term.trainees.is_empty() { sections.push(totals(compared)) }
   sections.join("\n")
 }
 
@@ -116,4 +118,23 @@ fn changes_table(spread: Spread) -> Text {
   }
 
   unicode.format_table(rows, [:left, :left, :left, :left, :left, :right, :right])
+}
+
+fn totals(compared: Comparison) -> Text {
+  old_minutes = replay.minutes_practiced(compared.old_days)
+  new_minutes = replay.minutes_practiced(compared.new_days)
+  var rows: List<List<Text>> = [["Trainee", "Old queue", "New queue", "Change"]]
+  for trainee in compared.term.trainees {
+    before = old_minutes.get(trainee) else 0
+    after = new_minutes.get(trainee) else 0
+    sign = if after > before { "+" } else { "" }
+    rows.push([trainee.name, "{before}", "{after}", "{sign}{after - before}"])
+  }
+
+  """
+    WHO GETS THE HOURS
+    Minutes in a studio over the whole term, without cancelled sessions.
+
+    {tables.numbers(rows)}
+    """
 }

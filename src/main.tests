@@ -53,3 +53,10 @@ test "the first week's comparison" with scenarios {
     expect run_command("compare week.json") == CommandResult { stdout: first_week_report }
   })
 }
+
+test "an empty term has nothing to compare" with scenarios {
+  expected = "Replayed 0 requests. The old and new queues make the same awards.\n"
+  with_tool(() => {
+    expect run_command("compare empty.json") == CommandResult { stdout: expected }
+  })
+}

@@ -80,3 +80,18 @@ fn run_day<Q: Queue>(edit queue: Q, agenda: Agenda) -> Day {
   second_round = if has_made_room { queue.award(waiting, edit plan) } else { [] }
   Day { morning_scores, first_round, second_round, plan }
 }
+
+// The minutes that each trainee spent in sessions that were never cancelled.
+pub fn minutes_practiced(days: [Day]) -> Map<Trainee, Int> {
+  var minutes = Map<Trainee, Int>()
+  for day in days {
+    for session in day.plan.sessions {
+      if session.request.cancelled is not none { continue }
+      for member in session.request.members {
+        minutes.get_or_insert(member, 0) += session.request.minutes()
+      }
+    }
+  }
+
+  minutes
+}

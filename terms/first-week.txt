@@ -32,3 +32,13 @@ Fri 2027-03-12  fri-2    19:00-20:30  Jiwoo, Hana         lost    113.0       80
 
 It reaches 5 of 5 trainees.
 Of 6 later disagreements between the queues, it causes 6, and 0 would have come anyway.
+
+WHO GETS THE HOURS
+Minutes in a studio over the whole term, without cancelled sessions.
+
+Trainee  Old queue  New queue  Change
+Hana           420        420       0
+Jiwoo          330        240     -90
+Minseo         270        270       0
+Sora           150        210     +60
+Yuna           150        270    +120
