@@ -82,7 +82,7 @@ fn effects(spread: Spread, trainees: Int) -> Text {
   if spread.changes.is_empty() {
     text += "No later award turns on that day.\n"
   } else {
-    text += "These later awards turn on that day.\n\n{changes_table(spread)}\n"
+    text += "These later awards turn on that day. Otherwise is the score in that replay.\n\n{changes_table(spread)}\n"
   }
 
   text += "It reaches {spread.reached.size} of {trainees.with_noun("trainee", "trainees")}.\n"
@@ -106,7 +106,7 @@ fn changes_table(spread: Spread) -> Text {
       pair.request.id,
       tables.hours(pair.request),
       tables.names(pair.request.members),
-      if pair.after.is_award() { "won" } else { "lost" },
+      if pair.after.outcome is :refused(reason) { "lost: {tables.refusal(reason)}" } else { "won" },
       tables.score(pair.after.score),
       tables.score(pair.before.score),
     ]

@@ -3,7 +3,7 @@ import time { Date }
 import unicode
 import ./clock
 import ./comparison { Pair }
-import ./plan { Outcome }
+import ./plan { Outcome, Refusal }
 import ./term { Request, Trainee }
 
 const weekdays = ["Mon", "Tue", "Wed", "Thu", "Fri", "Sat", "Sun"]
@@ -18,13 +18,19 @@ pub fn names(trainees: [Trainee]) -> Text { trainees.map(trainee => trainee.name
 
 pub fn score(minutes: F64) -> Text { minutes.round_to(1).to_fixed(1) }
 
+pub fn refusal(reason: Refusal) -> Text {
+  match reason {
+    :past_curfew(name) => "{name}'s curfew"
+    :over_limit(name) => "{name}'s limit"
+    :elsewhere(name) => "{name} is busy"
+    :no_studio => "full"
+  }
+}
+
 fn outcome(decided: Outcome) -> Text {
   match decided {
     :awarded(studio) => studio
-    :refused(:past_curfew(name)) => "no: {name}'s curfew"
-    :refused(:over_limit(name)) => "no: {name}'s limit"
-    :refused(:elsewhere(name)) => "no: {name} is busy"
-    :refused(:no_studio) => "no: full"
+    :refused(reason) => "no: {refusal(reason)}"
   }
 }
 

@@ -20,15 +20,15 @@ Shared: the new queue splits a rehearsal among its members, and ranks it by thei
 
 HOW IT SPREADS
 The new queue was run again, with that day awarded the old way.
-These later awards turn on that day.
+These later awards turn on that day. Otherwise is the score in that replay.
 
-Day             Request  Hours        Members             Effect  Score  Otherwise
-Wed 2027-03-10  wed-1    19:00-20:00  Sora                won      48.6      129.6
-Wed 2027-03-10  wed-2    19:00-20:00  Yuna                lost     81.0       81.0  reaches Yuna
-Thu 2027-03-11  thu-1    18:00-19:30  Yuna                won      72.9      126.9
-Thu 2027-03-11  thu-2    18:00-19:30  Minseo              lost     83.2       83.2  reaches Minseo
-Fri 2027-03-12  fri-1    19:00-20:30  Minseo, Sora, Yuna  won     103.1      125.0
-Fri 2027-03-12  fri-2    19:00-20:30  Jiwoo, Hana         lost    113.0       80.2  reaches Jiwoo
+Day             Request  Hours        Members             Effect      Score  Otherwise
+Wed 2027-03-10  wed-1    19:00-20:00  Sora                won          48.6      129.6
+Wed 2027-03-10  wed-2    19:00-20:00  Yuna                lost: full   81.0       81.0  reaches Yuna
+Thu 2027-03-11  thu-1    18:00-19:30  Yuna                won          72.9      126.9
+Thu 2027-03-11  thu-2    18:00-19:30  Minseo              lost: full   83.2       83.2  reaches Minseo
+Fri 2027-03-12  fri-1    19:00-20:30  Minseo, Sora, Yuna  won         103.1      125.0
+Fri 2027-03-12  fri-2    19:00-20:30  Jiwoo, Hana         lost: full  113.0       80.2  reaches Jiwoo
 
 It reaches 5 of 5 trainees.
 Of 6 later disagreements between the queues, it causes 6, and 0 would have come anyway.
