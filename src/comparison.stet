@@ -11,8 +11,8 @@ pub data Comparison { term: Term, agendas: List<Agenda>, old_days: List<Day>, ne
 pub fn Comparison.new(term: Term) -> Comparison {
   agendas = agenda.days_of(term.requests)
   var old_queue = OldQueue.new(term.studios), new_queue = NewQueue.new(term.studios)
-  old_days = replay.run(edit old_queue, agendas)
-  new_days = replay.run(edit new_queue, agendas)
+  old_days = replay.run(edit old_queue, term.studios, agendas)
+  new_days = replay.run(edit new_queue, term.studios, agendas)
   Comparison { term, agendas, old_days, new_days }
 }
 

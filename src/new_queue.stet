@@ -74,8 +74,14 @@ fn next_in_line(line: [Waiting]) -> Int? {
 
 fn NewQueue.serve(edit self, request: Request, edit plan: Plan) -> Outcome {
   if plan.refusal(request) is some(reason) { return :refused(reason) }
-  studio = @calendar.book(request) else return :refused(:no_studio)
-  replay.admit(edit plan, request, studio)
-  @ledger.charge(request)
-  :awarded(studio)
+
+  outcome: Outcome = if @calendar.book(request) is some(studio) {
+    :awarded(studio)
+  } else {
+    :refused(:no_studio)
+  }
+
+  replay.admit(edit plan, request, outcome)
+  if outcome is :awarded(_) { @ledger.charge(request) }
+  outcome
 }

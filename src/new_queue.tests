@@ -4,7 +4,7 @@ import ./legacy { Legacy }
 // Returns the ids of each day's sessions, in the order of their awards, with one studio to give.
 fn sessions(requests: [Request]) -> List<Text> {
   var queue = NewQueue.new(["Moon"])
-  days = replay.run(edit queue, agenda.days_of(requests))
+  days = replay.run(edit queue, ["Moon"], agenda.days_of(requests))
   days.map(day => day.plan.sessions.map(session => session.request.id).join(" "))
 }
 
@@ -57,4 +57,18 @@ test "a calendar that gives a studio out twice is caught" {
     request("a", 1, "19:00-20:00", [ara]),
     request("b", 1, "19:00-20:00", [bomi]),
   ]) fails WrongAnswer { message: "giving Moon to request b would break a rule" }
+}
+
+test "a calendar that says that it's full while a studio is free is caught" {
+  Legacy.book.answer_next(none)
+  expect sessions([request("a", 1, "19:00-20:00", [ara])]) fails WrongAnswer {
+    message: "request a was turned away, though it could have Moon",
+  }
+}
+
+test "a calendar that makes up a studio is caught" {
+  Legacy.book.answer_next("Sun")
+  expect sessions([request("a", 1, "19:00-20:00", [ara])]) fails WrongAnswer {
+    message: "giving Sun to request a would break a rule",
+  }
 }

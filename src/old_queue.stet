@@ -1,4 +1,4 @@
-// The old queue. The Python decides everything, and its awards are checked here.
+// The old queue. The Python decides everything, and its answers are checked here.
 import time { Date }
 import ./legacy { PracticeQueue }
 import ./plan { Plan }
@@ -22,7 +22,7 @@ pub OldQueue is Queue {
     for answer in @python.award(requests) {
       request = unanswered.swap_remove(answer.id)
         else fail WrongAnswer { message: "request {answer.id} wasn't waiting for an answer" }
-      if answer.outcome is :awarded(studio) { replay.admit(edit plan, request, studio) }
+      replay.admit(edit plan, request, answer.outcome)
       decisions.push(Decision { request, score: answer.score, outcome: answer.outcome })
     }
 

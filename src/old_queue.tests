@@ -1,10 +1,11 @@
 import ./agenda
 import ./fixtures { ara, bomi, chae, dain, request }
 import ./legacy { Answer, Legacy }
+import ./plan { Refusal }
 
 fn replayed(requests: [Request]) -> List<replay.Day> {
   var queue = OldQueue.new(["Moon"])
-  replay.run(edit queue, agenda.days_of(requests))
+  replay.run(edit queue, ["Moon"], agenda.days_of(requests))
 }
 
 fn award_of(id: Str) -> Answer { Answer { id, score: 0.0, outcome: :awarded("Moon") } }
@@ -24,6 +25,28 @@ test "an award that breaks a curfew or a limit is caught" {
   expect replayed([
     request("a", 1, each("21:30-22:30", "17:00-19:01"), [ara, dain]),
   ]) fails WrongAnswer { message: "giving Moon to request a would break a rule" }
+}
+
+fn refusal_of(id: Str, reason: Refusal) -> Answer {
+  Answer { id, score: 0.0, outcome: :refused(reason) }
+}
+
+test "turning away a request that fits is caught, whatever the reason" {
+  Legacy.award.answer_next([
+    refusal_of("a", each(:no_studio, :past_curfew("Ara"), :over_limit("Ara"), :elsewhere("Ara"))),
+  ])
+  expect replayed([request("a", 1, "19:00-20:00", [ara])]) fails WrongAnswer {
+    message: "request a was turned away, though it could have Moon",
+  }
+}
+
+test "a refusal that gives the wrong reason or blames the wrong member is caught" {
+  Legacy.award.answer_next([
+    refusal_of("a", each(:no_studio, :past_curfew("Ara"), :over_limit("Dain"))),
+  ])
+  expect replayed([request("a", 1, "21:30-22:30", [ara, dain])]) fails WrongAnswer {
+    message: "request a was turned away for the wrong reason",
+  }
 }
 
 test "a request that's answered twice is caught" {

@@ -1,12 +1,18 @@
-// One day's sessions. Every award, from either queue, has to be added to a Plan, so the rules on
-// this type hold whatever the Python answers.
+// One day's sessions. Every answer, from either queue, has to be accepted by a Plan, so the rules
+// on this type hold whatever the Python answers.
 import time { Date }
 import ./term { Request, Trainee }
 
 pub data Session { request: Request, studio: Text }
 
-pub type Plan { pub readonly date: Date, pub readonly sessions: List<Session> = [] }
-  claim every session in @sessions { session.request.date == @date }
+pub type Plan {
+  pub readonly date: Date,
+  pub readonly studios: List<Text>,
+  pub readonly sessions: List<Session> = [],
+}
+  claim every session in @sessions {
+    session.request.date == @date and @studios.has(session.studio)
+  }
   // Nobody is kept past her curfew.
   claim every session in @sessions {
     every member in session.request.members { session.request.end <= member.curfew }
@@ -41,7 +47,7 @@ pub type Refusal = past_curfew(Text) | over_limit(Text) | elsewhere(Text) | no_s
 
 pub type Outcome = awarded(studio: Text) | refused(Refusal)
 
-pub fn Plan.new(date: Date) -> Plan { Plan { date } }
+pub fn Plan.new(date: Date, studios: [Text]) -> Plan { Plan { date, studios } }
 
 pub fn Plan.minutes(self, trainee: Trainee) -> Int {
   claim result == minutes_in(@sessions, trainee)
@@ -63,9 +69,35 @@ spec fn Plan.can_take_part(self, member: Trainee, request: Request) -> Bool {
     }
 }
 
+spec fn Plan.is_free(self, studio: Text, request: Request) -> Bool {
+  every held in @sessions {
+    at_different_times(held.request, request) or held.studio != studio
+  }
+}
+
+// Whether a reason for turning a request away is true.
+spec fn Plan.bears_out(self, reason: Refusal, request: Request) -> Bool {
+  match reason {
+    :past_curfew(name) => any member in request.members {
+      member.name == name and request.end > member.curfew
+    }
+    :over_limit(name) => any member in request.members {
+      member.name == name
+        and minutes_in(@sessions, member) + request.end - request.start > member.daily_limit
+    }
+    :elsewhere(name) => any member in request.members {
+      member.name == name and any held in @sessions {
+        held.request.members.has(member) and not at_different_times(held.request, request)
+      }
+    }
+    :no_studio => every studio in @studios { not @is_free(studio, request) }
+  }
+}
+
 // Returns the first reason why one of the members can't take part.
 pub fn Plan.refusal(self, request: Request) -> Refusal? {
   claim (result is none) == every member in request.members { @can_take_part(member, request) }
+  claim if result is some(reason) { @bears_out(reason, request) }
 
   for member in request.members {
     if request.end > member.curfew { return :past_curfew(member.name) }
@@ -78,30 +110,56 @@ pub fn Plan.refusal(self, request: Request) -> Refusal? {
   none
 }
 
-// Adds the session and returns true, unless it would break a rule.
-pub fn Plan.add(edit self, session: Session) -> Bool {
-  claim @date == old @date
-  claim @sessions == if result { old @sessions + [session] } else { old @sessions }
-  claim result
-    == old (session.request.date == @date
-      and (every member in session.request.members { @can_take_part(member, session.request) })
-      and every held in @sessions {
-        at_different_times(held.request, session.request) or held.studio != session.studio
-      })
-
-  is_taken =
-    @sessions.any(held => held.studio == session.studio and overlap(held.request, session.request))
-  if session.request.date != @date or is_taken or @refusal(session.request) is not none {
-    return false
+// The one answer that the rules allow: the first listed studio that's free, or why there's none.
+pub fn Plan.right_outcome(self, request: Request) -> Outcome {
+  claim (result is :awarded(_))
+    == ((every member in request.members { @can_take_part(member, request) })
+      and any studio in @studios { @is_free(studio, request) })
+  claim if result is :awarded(studio) {
+    @studios.find(studio) is some(at)
+      and @is_free(studio, request)
+      and every earlier in 0..at { not @is_free(@studios[earlier], request) }
   }
 
-  @sessions.push(session)
+  claim if result is :refused(reason) { @bears_out(reason, request) }
+
+  if @refusal(request) is some(reason) { return :refused(reason) }
+
+  var taken = List<Str>()
+  for at, held in @sessions {
+    invariant every studio in @studios {
+      taken.has(studio)
+        == any other in @sessions[..at] {
+          other.studio == studio and not at_different_times(other.request, request)
+        }
+    }
+
+    if overlap(held.request, request) { taken.push(held.studio) }
+  }
+
+  studio = @studios.first_where(each => not taken.has(each)) else return :refused(:no_studio)
+  :awarded(studio)
+}
+
+// Returns whether an answer is the right one. If it is, and it's an award, this adds the session.
+pub fn Plan.accept(edit self, request: Request, outcome: Outcome) -> Bool {
+  claim @date == old @date and @studios == old @studios
+  claim result == (request.date == @date and outcome == (old self).right_outcome(request))
+  claim @sessions
+    == if result and outcome is :awarded(studio) {
+      old @sessions + [Session { request, studio }]
+    } else {
+      old @sessions
+    }
+
+  if request.date != @date or outcome != @right_outcome(request) { return false }
+  if outcome is :awarded(studio) { @sessions.push(Session { request, studio }) }
   true
 }
 
 // Frees a cancelled session's studio and its members' time.
 pub fn Plan.cancel(edit self, id: Str) {
-  claim @date == old @date
+  claim @date == old @date and @studios == old @studios
   claim @sessions == (old @sessions).filter(session => session.request.id != id)
 
   @sessions.retain(session => session.request.id != id)

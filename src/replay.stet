@@ -35,22 +35,32 @@ pub fn Day.last_decisions(self) -> Map<Text, Decision> {
   Map.of(@first_round + @second_round, decision => (decision.request.id, decision))
 }
 
-// Adds an award to the plan. A queue calls this before it charges for the award or reports it.
-pub fn admit(edit plan: Plan, request: Request, studio: Str) {
-  claim if succeeds {
+// Checks an answer, and adds it to the plan if it's an award. A queue calls this before it charges
+// for an award, or reports an award or a refusal that came from the Python.
+pub fn admit(edit plan: Plan, request: Request, outcome: Outcome) {
+  claim succeeds == (request.date == plan.date and outcome == (old plan).right_outcome(request))
+  claim if succeeds and outcome is :awarded(studio) {
     plan.sessions == old plan.sessions + [Session { request, studio }]
+  } else {
+    plan.sessions == old plan.sessions
   }
 
-  if not plan.add(Session { request, studio }) {
-    fail WrongAnswer { message: "giving {studio} to request {request.id} would break a rule" }
+  if plan.accept(request, outcome) { return }
+
+  message = match (outcome, plan.right_outcome(request)) {
+    (:awarded(studio), _) => "giving {studio} to request {request.id} would break a rule"
+    (_, :awarded(studio)) => "request {request.id} was turned away, though it could have {studio}"
+    else => "request {request.id} was turned away for the wrong reason"
   }
+
+  fail WrongAnswer { message }
 }
 
-pub fn run<Q: Queue>(edit queue: Q, agendas: [Agenda]) -> List<Day> {
-  agendas.map(agenda => run_day(edit queue, agenda))
+pub fn run<Q: Queue>(edit queue: Q, studios: [Text], agendas: [Agenda]) -> List<Day> {
+  agendas.map(agenda => run_day(edit queue, studios, agenda))
 }
 
-fn run_day<Q: Queue>(edit queue: Q, agenda: Agenda) -> Day {
+fn run_day<Q: Queue>(edit queue: Q, studios: [Text], agenda: Agenda) -> Day {
   queue.begin_day(agenda.date)
   for request in agenda.late_cancellations { queue.cancel(request) }
 
@@ -61,7 +71,7 @@ fn run_day<Q: Queue>(edit queue: Q, agenda: Agenda) -> Day {
     }
   }
 
-  var plan = Plan.new(agenda.date)
+  var plan = Plan.new(agenda.date, studios)
   first_round = queue.award(agenda.requests, edit plan)
 
   var awarded = Set<Text>(), has_made_room = false

@@ -7,12 +7,12 @@ import ./term { Term }
 
 fn through_new(term: Term) -> List<Day> {
   var queue = NewQueue.new(term.studios)
-  run(edit queue, agenda.days_of(term.requests))
+  run(edit queue, term.studios, agenda.days_of(term.requests))
 }
 
 fn through_old(term: Term) -> List<Day> {
   var queue = OldQueue.new(term.studios)
-  run(edit queue, agenda.days_of(term.requests))
+  run(edit queue, term.studios, agenda.days_of(term.requests))
 }
 
 test "the new queue gives the same sessions as a plain model" (seed: u32) {
@@ -22,7 +22,7 @@ test "the new queue gives the same sessions as a plain model" (seed: u32) {
     == model.sessions(term)
 }
 
-test "the old queue's awards always pass the check, and no date has two plans" (seed: u32) {
+test "the old queue's answers always pass the check, and no date has two plans" (seed: u32) {
   dates = through_old(crowded_term(seed)).map(day => day.plan.date)
   expect dates.is_sorted() and Set.of(dates).size == dates.size
 }
