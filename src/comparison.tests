@@ -1,3 +1,4 @@
+import time { Date }
 import ./fixtures { ara, bomi, chae, crowded_term, request }
 
 fn awarded_ids(day: Day) -> Set<Text> {
@@ -12,6 +13,17 @@ test "the queues make the same awards until the first difference, and not on its
   })
 
   expect compared.first_difference() == agreements.find(false)
+}
+
+test "a term may run from the first date that a file can have to the last" {
+  first = Date { year: 1, month: 1, day: 1 }
+  last = Date { year: 9999, month: 12, day: 31 }
+  requests = [
+    Request { ..request("a", 1, "19:00-20:00", [ara]), date: first, cancelled: last },
+    Request { ..request("b", 1, "19:00-20:00", [ara]), date: last },
+  ]
+  compared = Comparison.new(Term { studios: ["Moon"], trainees: [ara], requests })
+  expect compared.pairs(1).map(pair => (pair.before.score, pair.after.score)) == [(0.0, 0.0)]
 }
 
 test "the same hours in another studio aren't a difference" {

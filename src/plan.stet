@@ -128,10 +128,9 @@ pub fn Plan.right_outcome(self, request: Request) -> Outcome {
   var taken = List<Str>()
   for at, held in @sessions {
     invariant every studio in @studios {
-      taken.has(studio)
-        == any other in @sessions[..at] {
-          other.studio == studio and not at_different_times(other.request, request)
-        }
+      taken.has(studio) == any other in @sessions[..at] {
+        other.studio == studio and not at_different_times(other.request, request)
+      }
     }
 
     if overlap(held.request, request) { taken.push(held.studio) }

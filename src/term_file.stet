@@ -11,16 +11,19 @@ fn is_name(text: Str) -> Bool {
   not unicode.trim(text).is_empty() and not text.chars.any(char => char.is_unsafe_to_print())
 }
 
+// Python has no year 0.
+type Day = Date where it.year > 0, "can't be in the year 0"
+
 data TermEntry { studios: List<Name>, trainees: List<TraineeEntry>, requests: List<RequestEntry> }
 data TraineeEntry { name: Name, daily_limit: DailyLimit, curfew: Text }
 
 data RequestEntry {
   id: Name,
-  date: Date,
+  date: Day,
   from: Text,
   to: Text,
   members: List<Name>,
-  cancelled: Date?,
+  cancelled: Day?,
 }
 
 TermEntry is Json

@@ -50,6 +50,11 @@ test "a trainee needs a name, a limit and a curfew" {
   expect problem("Hana", each(" ", `\u001b[2J`)).contains("can't be blank or have control")
 }
 
+test "a date that Python can't hold is refused" {
+  expect problem(each("2027-03-02", "2027-03-05"), "0000-12-31").contains("can't be in the year 0")
+  expect problem(each("2027-03-02", "2027-03-05"), each("0001-01-01", "9999-12-31")) == "nothing"
+}
+
 test "a misspelled field isn't skipped" {
   expect problem("cancelled", "canceled").contains("canceled")
 }
