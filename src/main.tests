@@ -1,5 +1,6 @@
 // These tests run the real main, and the real Python, on a simulated machine.
 import server/scenarios { CommandResult, run_command }
+import ./legacy { Legacy }
 
 const first_week: [u8] = embed "../terms/first-week.json"
 const first_week_report: Str = embed "../terms/first-week.txt"
@@ -58,5 +59,26 @@ test "an empty term has nothing to compare" with scenarios {
   expected = "Replayed 0 requests. The old and new queues make the same awards.\n"
   with_tool(() => {
     expect run_command("compare empty.json") == CommandResult { stdout: expected }
+  })
+}
+
+test "a wrong answer from the old queue exits with 1, and prints no report" with scenarios {
+  with_tool(() => {
+    Legacy.award.answer_next([])
+    expect run_command(each("compare week.json", "calendar week.json")) == CommandResult {
+      exit_code: 1,
+      stderr: "fair-turns: the Python module's answer is wrong: request mon-1 got no answer\n",
+    }
+  })
+}
+
+test "so does a calendar that's wrongly full" with scenarios {
+  problem = "request mon-1 was turned away, though it could have Moon"
+  with_tool(() => {
+    Legacy.book.answer_next(none)
+    expect run_command(each("compare week.json", "calendar week.json")) == CommandResult {
+      exit_code: 1,
+      stderr: "fair-turns: the Python module's answer is wrong: {problem}\n",
+    }
   })
 }
