@@ -30,10 +30,33 @@ pub fn cancelled_on(number: Int, session: Request) -> Request {
 // Makes a small, crowded term from a seed: four trainees compete over six evenings.
 pub fn crowded_term(seed: u32) -> Term {
   var rng = random.new(seed)
+  count = rng.below(40)
+  term_of(edit rng, count, [1, 2, 3, 4, 5, 6], cancelled_within: 3)
+}
+
+// Makes a term of twelve weeks or more. It has gaps of a weekend, a month or over half a year, in
+// which scores fade to their last digits or to nothing, and sessions are cancelled weeks later.
+pub fn long_term(seed: u32) -> Term {
+  var rng = random.new(seed)
+  var evenings: List<Int> = [1]
+  while evenings.size < 30 or evenings[evenings.size - 1] < 84 {
+    gap = if rng.below(20) == 0 {
+      [30, 160 + rng.below(40)][rng.below(2)]
+    } else {
+      1 + rng.below(3)
+    }
+
+    evenings.push(evenings[evenings.size - 1] + gap)
+  }
+
+  term_of(edit rng, 4 * evenings.size, evenings, cancelled_within: [3, 40][rng.below(2)])
+}
+
+fn term_of(edit rng: random.Rng, count: Size, evenings: [Int], cancelled_within: Size) -> Term {
   var trainees: List<Trainee> = [ara, bomi, chae, dain]
-  requests = List.filled_by(rng.below(40), number => {
+  requests = List.filled_by(count, number => {
     rng.shuffle(edit trainees)
-    evening = 1 + rng.below(6)
+    evening = evenings[rng.below(evenings.size)]
     start = 780 + 30 * rng.below(7)
     Request {
       id: "r{number}",
@@ -41,7 +64,11 @@ pub fn crowded_term(seed: u32) -> Term {
       start,
       end: start + [30, 47, 60, 91][rng.below(4)],
       members: trainees[..[1, 1, 1, 2, 3, 4][rng.below(6)]],
-      cancelled: if rng.below(4) == 0 { day(evening - 1 + rng.below(4)) } else { none },
+      cancelled: if rng.below(4) == 0 {
+        day(evening - 1 + rng.below(cancelled_within + 1))
+      } else {
+        none
+      },
     }
   })
 

@@ -1,5 +1,6 @@
 // Whole terms, made from seeds, through both queues.
-import ./fixtures { crowded_term }
+import time
+import ./fixtures { crowded_term, long_term }
 import ./model
 import ./new_queue { NewQueue }
 import ./old_queue { OldQueue }
@@ -15,15 +16,55 @@ fn through_old(term: Term) -> List<Day> {
   run(edit queue, term.studios, agenda.days_of(term.requests))
 }
 
-test "the new queue gives the same sessions as a plain model" (seed: u32) {
-  term = crowded_term(seed)
-  sessions = through_new(term).flat_map(day => day.plan.sessions)
-  expect sessions.map(each => model.Held { request: each.request, studio: each.studio })
-    == model.sessions(term)
+fn expect_the_same_as_the_model(term: Term) {
+  days = through_new(term)
+  played = model.play(term)
+  expect days.flat_map(day => day.plan.sessions).map(each => (each.request, each.studio))
+    == played.sessions
+
+  decisions = days.flat_map(day => day.first_round + day.second_round)
+  expect decisions.size == played.turns.size
+  for at, turn in played.turns {
+    decision = decisions[at]
+    studio: Text? = if decision.outcome is :awarded(given) { given } else { none }
+    expect (decision.request, decision.score, studio)
+      == (turn.request, F64(turn.score) / 1e9, turn.studio)
+  }
+}
+
+test "the new queue gives the same turns, scores and sessions as a plain model" (seed: u32) {
+  expect_the_same_as_the_model(crowded_term(seed))
+}
+
+test "it does so over a term of twelve weeks or more" (seed: u32) {
+  expect_the_same_as_the_model(long_term(seed))
+}
+
+// The model rounds as the queue does. This doesn't, so it shows how much the rounding can lose.
+test "over a long term, a score stays within a hair of fading by exactly a tenth" (seed: u32) {
+  var sessions = List<Request>()
+  for day in through_new(long_term(seed)) {
+    today = day.plan.date
+    sessions.retain(each => not (each.cancelled is some(date) and date <= today))
+    for trainee, score in day.morning_scores {
+      var exact = 0.0, minutes = 0
+      for each in sessions {
+        share = model.share(each, trainee)
+        exact += F64(share) * F64(0.9).powi(time.days_between(each.date, today))
+        minutes += share
+      }
+
+      // A minute loses under a billionth each night, and those losses fade too, so under ten in
+      // all.
+      expect -1e-10 < exact - score <= F64(minutes) * 1e-8
+    }
+
+    sessions.extend(day.plan.sessions.map(session => session.request))
+  }
 }
 
 test "the old queue's answers always pass the check, and no date has two plans" (seed: u32) {
-  dates = through_old(crowded_term(seed)).map(day => day.plan.date)
+  dates = through_old(each(crowded_term(seed), long_term(seed))).map(day => day.plan.date)
   expect dates.is_sorted() and Set.of(dates).size == dates.size
 }
 

@@ -1,6 +1,5 @@
-import time
-import ./fixtures { ara, bomi, chae, crowded_term, dain, day, request }
-import ./model { Held }
+import ./fixtures { ara, bomi, chae, crowded_term, dain, request }
+import ./model
 import ./term { Request, Term }
 
 // Follows what comes after a start in which Ara loses day 2 under the old queue, because she booked
@@ -43,12 +42,9 @@ test "the changes are those that a plain model gives" (seed: u32) {
   compared = Comparison.new(term)
   first = compared.first_difference() else return
   date = compared.agendas[first].date
-  history = compared.old_days[..first + 1]
-    .flat_map(each => each.plan.sessions)
-    .map(session => Held { request: session.request, studio: session.studio })
-  actual = model.sessions(term).map(held => held.request)
-  otherwise =
-    model.sessions(term, history, time.days_between(day(1), date) + 2).map(held => held.request)
+  script = compared.old_days.flat_map(each => each.plan.sessions).map(session => session.request)
+  actual = model.play(term).sessions.map(held => held.0)
+  otherwise = model.play(term, script, date).sessions.map(held => held.0)
 
   // The model only reports the sessions that outlast their day.
   changed = Spread.new(compared, first).changes.map(change => change.pair.request)
