@@ -1,4 +1,4 @@
-import ./fixtures { ara, bomi, chae, crowded_term, dain, request }
+import ./fixtures { ara, bomi, chae, crowded_term, dain, long_term, request }
 import ./model
 import ./term { Request, Term }
 
@@ -37,19 +37,48 @@ test "a later disagreement among other trainees isn't blamed on the first" {
   expect spread == Spread { reached: Set.of([ara, bomi]), independent: 2 }
 }
 
-test "the changes are those that a plain model gives" (seed: u32) {
-  term = crowded_term(seed)
-  compared = Comparison.new(term)
-  first = compared.first_difference() else return
-  date = compared.agendas[first].date
-  script = compared.old_days.flat_map(each => each.plan.sessions).map(session => session.request)
-  actual = model.play(term).sessions.map(held => held.0)
-  otherwise = model.play(term, script, date).sessions.map(held => held.0)
-
-  // The model only reports the sessions that outlast their day.
-  changed = Spread.new(compared, first).changes.map(change => change.pair.request)
-  for each in term.requests {
-    if each.cancelled == each.date { continue }
-    expect changed.has(each) == (each.date > date and actual.has(each) != otherwise.has(each))
-  }
+fn awarded_in(played: model.Played) -> Set<Request> {
+  Set.of(played.turns.filter(turn => turn.studio is not none).map(turn => turn.request))
 }
+
+// Works the whole spread out from three sets of awards: the old queue's, the model's, and the
+// model's when the first day with a difference goes the old way.
+fn expect_the_same_as_the_model(term: Term) {
+  compared = Comparison.new(term)
+  old_decisions = compared.old_days.flat_map(day => day.first_round + day.second_round)
+  old_awards = Set.of(old_decisions.filter(each => each.is_award()).map(each => each.request))
+  new_awards = awarded_in(model.play(term))
+  in_order = term.requests.sorted_by(each => (each.date, each.start))
+  disputed = in_order.filter(each => old_awards.has(each) != new_awards.has(each))
+
+  found = compared.first_difference()
+  expect found.map(at => compared.agendas[at].date) == disputed.first()?.date
+  first = found else return
+  date = disputed[0].date
+
+  script = compared.old_days.flat_map(day => day.plan.sessions).map(session => session.request)
+  otherwise = awarded_in(model.play(term, script, scripted_until: date))
+  spread = Spread.new(compared, first)
+  later = disputed.filter(each => each.date > date)
+  expect spread.knock_on == later.count(each => otherwise.has(each) == old_awards.has(each))
+  expect spread.independent == later.count(each => otherwise.has(each) == new_awards.has(each))
+
+  changed =
+    in_order.filter(each => each.date > date and new_awards.has(each) != otherwise.has(each))
+  expect spread.changes.map(change => change.pair.request) == changed
+
+  var reached = Set.of(disputed.filter(each => each.date == date).flat_map(each => each.members))
+  for at, change in spread.changes {
+    expect change.pair.after.is_award() == new_awards.has(changed[at])
+    expect change.newly_reached == changed[at].members.filter(member => not reached.has(member))
+    reached.extend(changed[at].members)
+  }
+
+  expect spread.reached == reached
+}
+
+test "the changes, the counts and who is reached are those that a plain model gives" (seed: u32) {
+  expect_the_same_as_the_model(crowded_term(seed))
+}
+
+test "they are over a long term too" (seed: u32) { expect_the_same_as_the_model(long_term(seed)) }
