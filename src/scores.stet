@@ -26,8 +26,31 @@ fn fading_weights() -> List<Size> {
 
 // What a minute that's practiced on `date` counts for on `today`.
 pub fn weight(date: Date, today: Date) -> Size {
+  claim result == worth(date, today)
+
   nights = time.days_between(date, today)
+  proof table_is_right(nights)
   if 0 <= nights < weights.size { weights[nights] } else { 0 }
+}
+
+// The same without the table. A minute loses a tenth each night, rounded down to a billionth.
+spec fn worth(date: Date, today: Date) -> Int {
+  nights = time.epoch_day(today) - time.epoch_day(date)
+  if nights < 0 { 0 } else { faded(nights) }
+}
+
+spec fn faded(nights: Int) -> Int {
+  claim 0 <= result <= 1_000_000_000
+
+  if nights <= 0 { 1_000_000_000 } else { faded(nights - 1) * 9 / 10 }
+}
+
+proof fn table_is_right(nights: Int) {
+  claim if nights >= 0 {
+    faded(nights) == if nights < weights.size { weights[nights] } else { 0 }
+  }
+
+  if nights > 0 { table_is_right(nights - 1) }
 }
 
 pub data Charge { session: Text, trainee: Trainee, date: Date, minutes: Size }
