@@ -23,3 +23,10 @@ pub fn Request.shares_a_member(self, other: Request) -> Bool {
 }
 
 pub data Term { studios: List<Text>, trainees: List<Trainee>, requests: List<Request> }
+
+// The calendar, the ledger and the reports all know a request by its id.
+pub spec fn ids_differ(requests: [Request]) -> Bool {
+  every i in 0..requests.size {
+    every j in 0..i { requests[j].id != requests[i].id }
+  }
+}

@@ -31,6 +31,8 @@ TermEntry is Json
 pub data InvalidTerm { message: Text }
 
 pub fn parse(source: [u8]) -> Term {
+  claim if succeeds { term.ids_differ(result.requests) }
+
   entry = json.decode_strict<TermEntry>(source) catch e { fail InvalidTerm { message: "{e}" } }
   refuse_repeats("studio", entry.studios)
   refuse_repeats("trainee", entry.trainees.map(trainee => trainee.name))
@@ -43,8 +45,19 @@ pub fn parse(source: [u8]) -> Term {
 }
 
 fn refuse_repeats(kind: Str, names: [Text]) {
+  claim if succeeds {
+    every i in 0..names.size {
+      every j in 0..i { names[j] != names[i] }
+    }
+  }
+
   var seen = Set<Text>()
-  for name in names {
+  for at, name in names {
+    invariant every j in 0..at { seen.has(unicode.name_key(names[j])) }
+    invariant every i in 0..at {
+      every j in 0..i { names[j] != names[i] }
+    }
+
     if not seen.add(unicode.name_key(name)) {
       fail InvalidTerm { message: "{kind} {name} is listed twice" }
     }
@@ -58,6 +71,8 @@ fn read_trainee(entry: TraineeEntry) -> Trainee {
 }
 
 fn read_request(entry: RequestEntry, roster: Map<Text, Trainee>) -> Request {
+  claim if succeeds { result.id == entry.id }
+
   start = clock.parse_start(entry.from) else fail entry.invalid("from must be a time, as HH:MM")
   end = clock.parse_end(entry.to) else fail entry.invalid("to must be a time, as HH:MM")
   if end <= start {
