@@ -4,7 +4,7 @@ import time { Date }
 import ./shares
 import ./term { Request, Trainee }
 
-part no_trace
+part no_trace, usage
 
 // Scores count billionths of a minute.
 pub const minute = 1_000_000_000
@@ -57,6 +57,7 @@ pub data Charge { session: Text, trainee: Trainee, date: Date, minutes: Size }
 
 // What each member is charged for a session.
 pub fn charges_for(session: Request) -> List<Charge> {
+  claim result == charges_in(session)
   claim result.map(charge => charge.trainee) == session.members
   claim result.sum(charge => charge.minutes) == session.end - session.start
   claim every charge in result { charge.session == session.id and charge.date == session.date }
@@ -78,7 +79,7 @@ pub fn Ledger.new() -> Ledger { Ledger {} }
 spec fn Ledger.account(self, trainee: Trainee) -> [Charge] { @accounts.get(trainee) else [] }
 
 spec fn faded_total(charges: [Charge], today: Date) -> Int {
-  charges.sum(charge => charge.minutes * weight(charge.date, today))
+  charges.sum(charge => charge.minutes * worth(charge.date, today))
 }
 
 pub fn Ledger.score(self, trainee: Trainee, today: Date) -> Int {

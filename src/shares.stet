@@ -7,6 +7,7 @@ pub fn split(minutes: Size, members: Size) -> List<Size> {
 
   claim result.size == members
   claim result.sum() == minutes
+  claim every at, share in result { share == share_at(minutes, members, at) }
 
   // Nobody pays more than a minute over what anyone else pays.
   claim every a in result {
@@ -18,12 +19,18 @@ pub fn split(minutes: Size, members: Size) -> List<Size> {
   var shares = List<Size>()
   for at in 0..members {
     invariant shares.size == at and shares.sum() == even * at + min(at, left_over)
-    invariant every share in shares { even <= share <= even + 1 }
+    invariant every i, share in shares { share == share_at(minutes, members, i) }
 
     shares.push(if at < left_over { even + 1 } else { even })
   }
 
   shares
+}
+
+pub spec fn share_at(minutes: Int, members: Int, at: Int) -> Int {
+  require members > 0
+
+  minutes / members + if at < minutes % members { 1 } else { 0 }
 }
 
 expect split(90, 1) == [90]
