@@ -3,16 +3,24 @@ import ./agenda { Agenda }
 import ./new_queue { NewQueue }
 import ./old_queue { OldQueue }
 import ./replay { Day, Decision }
-import ./term { Request, Term }
+import ./term { Request, Term, ids_differ }
 
 // The agendas and both replays have one item for each day.
-pub data Comparison { term: Term, agendas: List<Agenda>, old_days: List<Day>, new_days: List<Day> }
+pub type Comparison {
+  pub readonly term: Term,
+  pub readonly agendas: List<Agenda>,
+  pub readonly old_days: List<Day>,
+  pub readonly new_days: List<Day>,
+}
+  claim ids_differ(@term.requests) and agenda.are_days_of(@agendas, @term.requests)
 
 pub fn Comparison.new(term: Term) -> Comparison {
+  proved require ids_differ(term.requests)
+
   agendas = agenda.days_of(term.requests)
   var old_queue = OldQueue.new(term.studios), new_queue = NewQueue.new(term.studios)
-  old_days = replay.run(edit old_queue, term.studios, agendas)
-  new_days = replay.run(edit new_queue, term.studios, agendas)
+  old_days = replay.run(edit old_queue, term, agendas)
+  new_days = replay.run(edit new_queue, term, agendas)
   Comparison { term, agendas, old_days, new_days }
 }
 

@@ -27,6 +27,10 @@ pub fn cancelled_on(number: Int, session: Request) -> Request {
   Request { ..session, cancelled: day(number) }
 }
 
+pub fn in_one_studio(requests: [Request]) -> Term {
+  Term { studios: ["Moon"], trainees: [ara, bomi, chae, dain], requests }
+}
+
 // Makes a small, crowded term from a seed: four trainees compete over six evenings.
 pub fn crowded_term(seed: u32) -> Term {
   var rng = random.new(seed)

@@ -35,6 +35,14 @@ pub NewQueue is Queue {
     var line = requests.map(request => Waiting { request, score: @group_score(request) })
     var decisions = List<Decision>()
     while next_in_line(line) is some(at) {
+      invariant is_permutation(
+        decisions.map(each => each.request) + line.map(each => each.request),
+        requests,
+      )
+      invariant plan.date == old plan.date
+      invariant plan.sessions == old plan.sessions + replay.sessions_in(decisions)
+      invariant replay.has_true_reasons(decisions, plan)
+
       Waiting { request, score } = line.remove(at)
       outcome = @serve(request, edit plan)
       if outcome is :awarded(_) {

@@ -1,10 +1,10 @@
-import ./fixtures { ara, bomi, cancelled_on, chae, dain, request }
+import ./fixtures { ara, bomi, cancelled_on, chae, dain, in_one_studio, request }
 import ./legacy { Legacy }
 
 // Returns the ids of each day's sessions, in the order of their awards, with one studio to give.
 fn sessions(requests: [Request]) -> List<Text> {
   var queue = NewQueue.new(["Moon"])
-  days = replay.run(edit queue, ["Moon"], agenda.days_of(requests))
+  days = replay.run(edit queue, in_one_studio(requests), agenda.days_of(requests))
   days.map(day => day.plan.sessions.map(session => session.request.id).join(" "))
 }
 

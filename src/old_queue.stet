@@ -20,6 +20,12 @@ pub OldQueue is Queue {
     var unanswered = Map.of(requests, request => (request.id, request))
     var decisions = List<Decision>()
     for answer in @python.award(requests) {
+      invariant every id, request in unanswered { request.id == id }
+      invariant is_permutation(decisions.map(each => each.request) + unanswered.values(), requests)
+      invariant plan.date == old plan.date
+      invariant plan.sessions == old plan.sessions + replay.sessions_in(decisions)
+      invariant replay.has_true_reasons(decisions, plan)
+
       request = unanswered.swap_remove(answer.id)
         else fail WrongAnswer { message: "request {answer.id} wasn't waiting for an answer" }
       replay.admit(edit plan, request, answer.outcome)

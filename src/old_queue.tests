@@ -1,11 +1,11 @@
 import ./agenda
-import ./fixtures { ara, bomi, chae, dain, request }
+import ./fixtures { ara, bomi, chae, dain, in_one_studio, request }
 import ./legacy { Answer, Legacy }
 import ./plan { Refusal }
 
 fn replayed(requests: [Request]) -> List<replay.Day> {
   var queue = OldQueue.new(["Moon"])
-  replay.run(edit queue, ["Moon"], agenda.days_of(requests))
+  replay.run(edit queue, in_one_studio(requests), agenda.days_of(requests))
 }
 
 fn award_of(id: Str) -> Answer { Answer { id, score: 0.0, outcome: :awarded("Moon") } }

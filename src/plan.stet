@@ -76,7 +76,7 @@ spec fn Plan.is_free(self, studio: Text, request: Request) -> Bool {
 }
 
 // Whether a reason for turning a request away is true.
-spec fn Plan.bears_out(self, reason: Refusal, request: Request) -> Bool {
+pub spec fn Plan.bears_out(self, reason: Refusal, request: Request) -> Bool {
   match reason {
     :past_curfew(name) => any member in request.members {
       member.name == name and request.end > member.curfew

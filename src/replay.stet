@@ -1,8 +1,8 @@
 // Takes a queue through a term, a day at a time. Both queues get the same calls from here.
 import time { Date }
 import ./agenda { Agenda }
-import ./plan { Outcome, Plan, Session }
-import ./term { Request, Trainee }
+import ./plan { Outcome, Plan, Refusal, Session }
+import ./term { Request, Term, Trainee, ids_differ }
 
 // The Python gave an answer that can't be right, so the replay stops.
 pub data WrongAnswer { message: Text }
@@ -10,12 +10,35 @@ pub data WrongAnswer { message: Text }
 // `score` is what the request was ranked by when its turn came, in minutes.
 pub data Decision { request: Request, score: F64, outcome: Outcome }
 
+pub spec fn decides_each_once(decisions: [Decision], requests: [Request]) -> Bool {
+  is_permutation(decisions.map(decision => decision.request), requests)
+}
+
+pub spec fn sessions_in(decisions: [Decision]) -> [Session] {
+  decisions.flat_map(decision => match decision.outcome {
+    :awarded(studio) => [Session { request: decision.request, studio }]
+    :refused(_) => []
+  })
+}
+
+// Nobody was turned away for a reason that isn't so.
+pub spec fn has_true_reasons(decisions: [Decision], plan: Plan) -> Bool {
+  every decision in decisions {
+    if decision.outcome is :refused(reason) { plan.bears_out(reason, decision.request) }
+  }
+}
+
 pub trait Queue {
   begin_day(edit self, date: Date)
   score(self, trainee: Trainee) -> F64
 
   // Decides each request in turn, and adds those that it awards to the plan.
   award(edit self, requests: [Request], edit plan: Plan) -> List<Decision> fails WrongAnswer
+    proved require ids_differ(requests)
+    claim plan.date == old plan.date
+    claim if succeeds { decides_each_once(result, requests) }
+    claim if succeeds { plan.sessions == old plan.sessions + sessions_in(result) }
+    claim if succeeds { has_true_reasons(result, plan) }
 
   // Does nothing if the request wasn't awarded.
   cancel(edit self, request: Request)
@@ -45,6 +68,14 @@ pub fn admit(edit plan: Plan, request: Request, outcome: Outcome) {
     plan.sessions == old plan.sessions
   }
 
+  claim plan.date == old plan.date
+  claim if succeeds and outcome is :refused(reason) { plan.bears_out(reason, request) }
+
+  // A later award never makes an earlier refusal wrong.
+  claim every reason: Refusal, other: Request {
+    if (old plan).bears_out(reason, other) { plan.bears_out(reason, other) }
+  }
+
   if plan.accept(request, outcome) { return }
 
   message = match (outcome, plan.right_outcome(request)) {
@@ -56,11 +87,16 @@ pub fn admit(edit plan: Plan, request: Request, outcome: Outcome) {
   fail WrongAnswer { message }
 }
 
-pub fn run<Q: Queue>(edit queue: Q, studios: [Text], agendas: [Agenda]) -> List<Day> {
-  agendas.map(agenda => run_day(edit queue, studios, agenda))
+pub fn run<Q: Queue>(edit queue: Q, term: Term, agendas: [Agenda]) -> List<Day> {
+  proved require ids_differ(term.requests)
+  proved require every agenda in agendas { agenda.is_from(term.requests) }
+
+  agendas.map(agenda => run_day(edit queue, term, agenda))
 }
 
-fn run_day<Q: Queue>(edit queue: Q, studios: [Text], agenda: Agenda) -> Day {
+fn run_day<Q: Queue>(edit queue: Q, term: Term, agenda: Agenda) -> Day {
+  proved require ids_differ(term.requests) and agenda.is_from(term.requests)
+
   queue.begin_day(agenda.date)
   for request in agenda.late_cancellations { queue.cancel(request) }
 
@@ -71,7 +107,7 @@ fn run_day<Q: Queue>(edit queue: Q, studios: [Text], agenda: Agenda) -> Day {
     }
   }
 
-  var plan = Plan.new(agenda.date, studios)
+  var plan = Plan.new(agenda.date, term.studios)
   first_round = queue.award(agenda.requests, edit plan)
 
   var awarded = Set<Text>(), has_made_room = false

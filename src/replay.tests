@@ -8,12 +8,12 @@ import ./term { Term }
 
 fn through_new(term: Term) -> List<Day> {
   var queue = NewQueue.new(term.studios)
-  run(edit queue, term.studios, agenda.days_of(term.requests))
+  run(edit queue, term, agenda.days_of(term.requests))
 }
 
 fn through_old(term: Term) -> List<Day> {
   var queue = OldQueue.new(term.studios)
-  run(edit queue, term.studios, agenda.days_of(term.requests))
+  run(edit queue, term, agenda.days_of(term.requests))
 }
 
 fn expect_the_same_as_the_model(term: Term) {

@@ -23,7 +23,7 @@ pub fn Spread.new(compared: Comparison, first: Int) -> Spread {
     queue.adopt(compared.agendas[at], compared.old_days[at].plan)
   }
 
-  later_days = replay.run(edit queue, compared.term.studios, compared.agendas[first + 1..])
+  later_days = replay.run(edit queue, compared.term, compared.agendas[first + 1..])
 
   var spread = Spread {}
   for pair in compared.pairs(first) {
