@@ -13,6 +13,8 @@ pub type Comparison {
   pub readonly new_days: List<Day>,
 }
   claim ids_differ(@term.requests) and agenda.are_days_of(@agendas, @term.requests)
+  claim @old_days.size == @agendas.size and replay.follow(@old_days, @agendas)
+  claim @new_days.size == @agendas.size and replay.follow(@new_days, @agendas)
 
 pub fn Comparison.new(term: Term) -> Comparison {
   proved require ids_differ(term.requests)

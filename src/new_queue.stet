@@ -3,13 +3,22 @@ import time { Date }
 import ./agenda { Agenda }
 import ./legacy { Calendar }
 import ./plan { Outcome, Plan }
-import ./replay { Decision, Queue, WrongAnswer }
+import ./replay { Day, Decision, Queue, WrongAnswer }
 import ./scores { Ledger }
-import ./term { Request, Trainee }
+import ./term { Request, Term, Trainee, ids_differ }
 
-pub type NewQueue { calendar: Calendar, ledger: Ledger, today: Date }
+pub type NewQueue {
+  calendar: Calendar,
+  ledger: Ledger,
+  today: Date,
+  sessions: ProofOnly<List<Request>> = proof_only([]),
+}
+  // It charges for just the sessions that it has awarded, and that haven't been cancelled.
+  claim @ledger.is_for(@sessions)
 
 pub fn NewQueue.new(studios: [Text]) -> NewQueue {
+  claim result.standing() == []
+
   // With nothing charged yet, any date will do.
   NewQueue {
     calendar: Calendar.open(studios),
@@ -18,15 +27,43 @@ pub fn NewQueue.new(studios: [Text]) -> NewQueue {
   }
 }
 
-// Takes over a day that another queue decided, with its cancellations and its charges.
-pub fn NewQueue.adopt(edit self, agenda: Agenda, plan: Plan) {
-  for request in agenda.late_cancellations { @cancel(request) }
-  for session in plan.sessions { @ledger.charge(session.request) }
+// Takes over the first days of a term from another queue, with their cancellations and charges.
+pub fn NewQueue.after(days: [Day], term: Term, agendas: [Agenda]) -> NewQueue {
+  proved require ids_differ(term.requests) and agenda.are_days_of(agendas, term.requests)
+  proved require replay.follow(days, agendas)
+  claim result.standing() == replay.standing_after(days)
+
+  var queue = NewQueue.new(term.studios)
+  for at, day in days {
+    invariant queue.sessions == replay.standing_after(days[..at])
+
+    proof replay.next_morning(days[..at], agendas, term)
+    replay.cancel_all(edit queue, proof_only(term), agendas[at].late_cancellations)
+    spec morning = queue.sessions
+    for done, session in day.plan.sessions {
+      invariant queue.sessions == morning + replay.requests_in(day.plan.sessions[..done])
+
+      queue.charge(session.request)
+    }
+
+    proof replay.next_evening(days[..at], day, agendas[at], term)
+  }
+
+  queue
+}
+
+fn NewQueue.charge(edit self, session: Request) {
+  claim @sessions == old @sessions + [session] and @today == old @today
+
+  @ledger.charge(session)
+  @sessions = proof_only(@sessions + [session])
 }
 
 data Waiting { request: Request, score: Int }
 
 pub NewQueue is Queue {
+  spec fn standing(self) -> [Request] { @sessions }
+
   fn begin_day(edit self, date: Date) { @today = date }
 
   fn score(self, trainee: Trainee) -> F64 { scores.in_minutes(@ledger.score(trainee, @today)) }
@@ -41,6 +78,7 @@ pub NewQueue is Queue {
       )
       invariant plan.date == old plan.date
       invariant plan.sessions == old plan.sessions + replay.sessions_in(decisions)
+      invariant @sessions == old @sessions + replay.requests_in(replay.sessions_in(decisions))
       invariant replay.has_true_reasons(decisions, plan)
 
       Waiting { request, score } = line.remove(at)
@@ -59,7 +97,9 @@ pub NewQueue is Queue {
 
   fn cancel(edit self, request: Request) {
     @calendar.release(request)
+    proof scores.cancelling_removes(@sessions, request)
     @ledger.cancel(request)
+    @sessions = proof_only(@sessions.filter(session => session != request))
   }
 }
 
@@ -90,6 +130,6 @@ fn NewQueue.serve(edit self, request: Request, edit plan: Plan) -> Outcome {
   }
 
   replay.admit(edit plan, request, outcome)
-  if outcome is :awarded(_) { @ledger.charge(request) }
+  if outcome is :awarded(_) { @charge(request) }
   outcome
 }

@@ -1,17 +1,21 @@
 // The old queue. The Python decides everything, and its answers are checked here.
 import time { Date }
-import ./legacy { PracticeQueue }
+import ./legacy { Legacy, PracticeQueue }
 import ./plan { Plan }
 import ./replay { Decision, Queue, WrongAnswer }
 import ./term { Request, Trainee }
 
-pub type OldQueue { python: PracticeQueue }
+pub type OldQueue { python: PracticeQueue, sessions: ProofOnly<List<Request>> = proof_only([]) }
 
 pub fn OldQueue.new(studios: [Text]) -> OldQueue {
+  claim result.standing() == []
+
   OldQueue { python: PracticeQueue.start(studios) }
 }
 
 pub OldQueue is Queue {
+  spec fn standing(self) -> [Request] { @sessions }
+
   fn begin_day(edit self, date: Date) { @python.advance_to(date) }
 
   fn score(self, trainee: Trainee) -> F64 { @python.score(trainee.name) }
@@ -36,8 +40,14 @@ pub OldQueue is Queue {
       fail WrongAnswer { message: "request {id} got no answer" }
     }
 
+    @sessions = proof_only(@sessions + replay.requests_in(replay.sessions_in(decisions)))
     decisions
   }
 
-  fn cancel(edit self, request: Request) { @python.cancel(request.id) }
+  fn cancel(edit self, request: Request) {
+    claim Legacy.cancel(id: request.id) called
+
+    @python.cancel(request.id)
+    @sessions = proof_only(@sessions.filter(session => session != request))
+  }
 }

@@ -4,6 +4,8 @@ import ./agenda { Agenda }
 import ./plan { Outcome, Plan, Refusal, Session }
 import ./term { Request, Term, Trainee, ids_differ }
 
+part history
+
 // The Python gave an answer that can't be right, so the replay stops.
 pub data WrongAnswer { message: Text }
 
@@ -28,8 +30,15 @@ pub spec fn has_true_reasons(decisions: [Decision], plan: Plan) -> Bool {
   }
 }
 
+pub spec fn requests_in(sessions: [Session]) -> [Request] { sessions.map(each => each.request) }
+
 pub trait Queue {
+  // The sessions that it has awarded and not been told to cancel, oldest first.
+  spec standing(self) -> [Request]
+
   begin_day(edit self, date: Date)
+    claim @standing() == old @standing()
+
   score(self, trainee: Trainee) -> F64
 
   // Decides each request in turn, and adds those that it awards to the plan.
@@ -39,9 +48,14 @@ pub trait Queue {
     claim if succeeds { decides_each_once(result, requests) }
     claim if succeeds { plan.sessions == old plan.sessions + sessions_in(result) }
     claim if succeeds { has_true_reasons(result, plan) }
+    claim if succeeds {
+      @standing() == old @standing() + requests_in(sessions_in(result))
+    }
 
   // Does nothing if the request wasn't awarded.
   cancel(edit self, request: Request)
+    proved require every session in @standing() { session.id != request.id or session == request }
+    claim @standing() == (old @standing()).filter(session => session != request)
 }
 
 pub data Day {
@@ -87,44 +101,146 @@ pub fn admit(edit plan: Plan, request: Request, outcome: Outcome) {
   fail WrongAnswer { message }
 }
 
-pub fn run<Q: Queue>(edit queue: Q, term: Term, agendas: [Agenda]) -> List<Day> {
-  proved require ids_differ(term.requests)
-  proved require every agenda in agendas { agenda.is_from(term.requests) }
+pub spec fn without(sessions: [Request], cancelled: [Request]) -> [Request] {
+  sessions.filter(session => not cancelled.has(session))
+}
 
-  agendas.map(agenda => run_day(edit queue, term, agenda))
+pub fn cancel_all<Q: Queue>(edit queue: Q, term: ProofOnly<Term>, cancelled: [Request]) {
+  proved require ids_differ(term.requests)
+  proved require term.includes(queue.standing()) and term.includes(cancelled)
+  claim queue.standing() == without(old queue.standing(), cancelled)
+
+  for at, request in cancelled {
+    invariant queue.standing() == without(old queue.standing(), cancelled[..at])
+
+    queue.cancel(request)
+    proof without_one_more(old queue.standing(), cancelled[..at], request)
+  }
+}
+
+// Plays the days that come after `earlier`, which the queue has already been through.
+pub fn run<Q: Queue>(
+  edit queue: Q,
+  term: Term,
+  agendas: [Agenda],
+  earlier: [Day] = [],
+) -> List<Day> {
+  proved require ids_differ(term.requests) and agenda.are_days_of(agendas, term.requests)
+  proved require follow(earlier, agendas) and queue.standing() == standing_after(earlier)
+  claim if succeeds {
+    earlier.size + result.size == agendas.size and follow(earlier + result, agendas)
+  }
+
+  claim if succeeds { queue.standing() == standing_after(earlier + result) }
+
+  var days = List<Day>()
+  for at in earlier.size..agendas.size {
+    invariant at == earlier.size + days.size and follow(earlier + days, agendas)
+    invariant queue.standing() == standing_after(earlier + days)
+
+    proof next_morning(earlier + days, agendas, term)
+    day = run_day(edit queue, term, agendas[at])
+    proof next_evening(earlier + days, day, agendas[at], term)
+    days.push(day)
+  }
+
+  days
 }
 
 fn run_day<Q: Queue>(edit queue: Q, term: Term, agenda: Agenda) -> Day {
   proved require ids_differ(term.requests) and agenda.is_from(term.requests)
+  proved require every session in queue.standing() {
+    term.requests.has(session) and session.date < agenda.date
+  }
+
+  spec morning = without(old queue.standing(), agenda.late_cancellations)
+  claim if succeeds { result.follows(agenda) }
+  claim if succeeds {
+    queue.standing() == morning + requests_in(result.plan.sessions)
+  }
 
   queue.begin_day(agenda.date)
-  for request in agenda.late_cancellations { queue.cancel(request) }
-
-  var morning_scores = Map<Trainee, F64>()
-  for request in agenda.requests {
-    for member in request.members {
-      _ = morning_scores.get_or_insert_by(member, () => queue.score(member))
-    }
-  }
+  cancel_all(edit queue, proof_only(term), agenda.late_cancellations)
+  morning_scores = scores_of_members(queue, agenda.requests)
 
   var plan = Plan.new(agenda.date, term.studios)
   first_round = queue.award(agenda.requests, edit plan)
+  proof decided_were_asked(first_round, agenda.requests)
+  proof sessions_are_awards(first_round)
+  has_made_room = cancel_todays(edit queue, edit plan, proof_only(term), proof_only(morning))
 
-  var awarded = Set<Text>(), has_made_room = false
-  for decision in first_round {
-    if not decision.is_award() { continue }
-    _ = awarded.add(decision.request.id)
-    if decision.request.cancelled == agenda.date {
-      queue.cancel(decision.request)
-      plan.cancel(decision.request.id)
-      has_made_room = true
+  second_round = if has_made_room {
+    queue.award(turned_away(agenda, first_round), edit plan)
+  } else {
+    []
+  }
+
+  Day { morning_scores, first_round, second_round, plan }
+}
+
+fn scores_of_members<Q: Queue>(queue: Q, requests: [Request]) -> Map<Trainee, F64> {
+  var scores = Map<Trainee, F64>()
+  for request in requests {
+    for member in request.members {
+      _ = scores.get_or_insert_by(member, () => queue.score(member))
     }
   }
 
-  waiting =
-    agenda.requests.filter(each => not awarded.has(each.id) and each.cancelled != agenda.date)
-  second_round = if has_made_room { queue.award(waiting, edit plan) } else { [] }
-  Day { morning_scores, first_round, second_round, plan }
+  scores
+}
+
+// Takes back the plan's sessions that are cancelled on their own day. Returns whether it had any.
+fn cancel_todays<Q: Queue>(
+  edit queue: Q,
+  edit plan: Plan,
+  term: ProofOnly<Term>,
+  morning: ProofOnly<List<Request>>,
+) -> Bool {
+  proved require ids_differ(term.requests) and term.includes(requests_in(plan.sessions))
+  proved require every session in morning {
+    term.requests.has(session) and session.date < plan.date
+  }
+
+  proved require queue.standing() == morning + requests_in(plan.sessions)
+  claim plan.date == old plan.date
+  claim plan.sessions
+    == (old plan.sessions).filter(session => session.request.cancelled != plan.date)
+  claim queue.standing() == morning + requests_in(plan.sessions)
+  claim result == any session in old plan.sessions { session.request.cancelled == plan.date }
+
+  cancelled =
+    plan.sessions.map(session => session.request).filter(each => each.cancelled == plan.date)
+  cancel_all(edit queue, term, cancelled)
+  for at, request in cancelled {
+    invariant plan.date == old plan.date
+    invariant plan.sessions
+      == (old plan.sessions).filter(session => not cancelled[..at].has(session.request))
+
+    proof one_more_goes(old plan.sessions, cancelled[..at], request)
+    plan.cancel(request.id)
+  }
+
+  proof filter_same(
+    old plan.sessions,
+    session => not cancelled.has(session.request),
+    session => session.request.cancelled != plan.date,
+  )
+  proof only_todays_go(morning, old plan.sessions, cancelled, plan.date)
+
+  not cancelled.is_empty()
+}
+
+// The requests that the first round didn't award, and that the academy hasn't cancelled today.
+fn turned_away(agenda: Agenda, first_round: [Decision]) -> List<Request> {
+  proved require ids_differ(agenda.requests) and decides_each_once(first_round, agenda.requests)
+  claim result == agenda.requests.filter(
+    each => not is_awarded_in(first_round, each) and each.cancelled != agenda.date
+  )
+
+  proof decided_were_asked(first_round, agenda.requests)
+  awarded = Set.of(first_round.filter(each => each.is_award()).map(each => each.request.id))
+  prove every each in agenda.requests { awarded.has(each.id) == is_awarded_in(first_round, each) }
+  agenda.requests.filter(each => not awarded.has(each.id) and each.cancelled != agenda.date)
 }
 
 // The minutes that each trainee spent in sessions that were never cancelled.

@@ -18,12 +18,9 @@ pub data Spread {
 
 // `first` is the position of the first day with a difference.
 pub fn Spread.new(compared: Comparison, first: Int) -> Spread {
-  var queue = NewQueue.new(compared.term.studios)
-  for at in 0..=first {
-    queue.adopt(compared.agendas[at], compared.old_days[at].plan)
-  }
-
-  later_days = replay.run(edit queue, compared.term, compared.agendas[first + 1..])
+  earlier = compared.old_days[..first + 1]
+  var queue = NewQueue.after(earlier, compared.term, compared.agendas)
+  later_days = replay.run(edit queue, compared.term, compared.agendas, earlier)
 
   var spread = Spread {}
   for pair in compared.pairs(first) {

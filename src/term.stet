@@ -30,3 +30,7 @@ pub spec fn ids_differ(requests: [Request]) -> Bool {
     every j in 0..i { requests[j].id != requests[i].id }
   }
 }
+
+pub spec fn Term.includes(self, requests: [Request]) -> Bool {
+  every request in requests { @requests.has(request) }
+}

@@ -1,0 +1,175 @@
+// What a replay's days have to be, and which sessions count on each. It's only for proofs.
+part of replay
+
+pub spec fn is_awarded_in(decisions: [Decision], request: Request) -> Bool {
+  any decision in decisions {
+    decision.request == request and decision.outcome is :awarded(_)
+  }
+}
+
+// The first round's awards, without those that the academy cancelled that same day.
+spec fn Day.kept(self) -> [Session] {
+  sessions_in(@first_round).filter(session => session.request.cancelled != @plan.date)
+}
+
+// If a cancellation made room, these are the requests that were turned away and still stand.
+spec fn Day.second_line(self, agenda: Agenda) -> [Request] {
+  if any session in sessions_in(@first_round) { session.request.cancelled == agenda.date } {
+    agenda.requests.filter(
+      each => not is_awarded_in(@first_round, each) and each.cancelled != agenda.date
+    )
+  } else {
+    []
+  }
+}
+
+// Each round decides its requests once each, and the plan has just the awards that outlast the day.
+pub spec fn Day.follows(self, agenda: Agenda) -> Bool {
+  @plan.date == agenda.date
+    and decides_each_once(@first_round, agenda.requests)
+    and decides_each_once(@second_round, @second_line(agenda))
+    and @plan.sessions == @kept() + sessions_in(@second_round)
+}
+
+// These are the days of the first few agendas, or of all of them.
+pub spec fn follow(days: [Day], agendas: [Agenda]) -> Bool {
+  days.size <= agendas.size and every at, day in days { day.follows(agendas[at]) }
+}
+
+spec fn held_on(days: [Day]) -> [Request] { days.flat_map(day => requests_in(day.plan.sessions)) }
+
+// The sessions of these days that haven't been cancelled by `date`, or on it.
+pub spec fn standing_on(days: [Day], date: Date) -> [Request] {
+  held_on(days).filter(session => stands_on(session, date))
+}
+
+spec fn stands_on(session: Request, date: Date) -> Bool {
+  not (session.cancelled is some(cancelled) and cancelled <= date)
+}
+
+pub spec fn standing_after(days: [Day]) -> [Request] {
+  if days.last() is some(last) { standing_on(days, last.plan.date) } else { [] }
+}
+
+proof fn overnight(sessions: [Request], cancelled: [Request], last: Date, next: Date) {
+  require every each in sessions {
+    stands_on(each, next) == (stands_on(each, last) and not cancelled.has(each))
+  }
+
+  claim without(sessions.filter(each => stands_on(each, last)), cancelled)
+    == sessions.filter(each => stands_on(each, next))
+}
+
+proof fn sessions_are_awards(decisions: [Decision]) {
+  claim every session in sessions_in(decisions) { is_awarded_in(decisions, session.request) }
+}
+
+proof fn decided_were_asked(decisions: [Decision], requests: [Request]) {
+  require decides_each_once(decisions, requests)
+  claim every decision in decisions { requests.has(decision.request) }
+  claim every request in requests {
+    any decision in decisions { decision.request == request }
+  }
+}
+
+proof fn planned_were_asked(day: Day, agenda: Agenda) {
+  require day.follows(agenda)
+  claim every session in requests_in(day.plan.sessions) {
+    agenda.requests.has(session) and session.cancelled != agenda.date
+  }
+
+  sessions_are_awards(day.first_round)
+  sessions_are_awards(day.second_round)
+  decided_were_asked(day.first_round, agenda.requests)
+  decided_were_asked(day.second_round, day.second_line(agenda))
+}
+
+proof fn held_were_asked(days: [Day], agendas: [Agenda], term: Term) {
+  require agenda.are_days_of(agendas, term.requests) and follow(days, agendas)
+  claim every session in held_on(days) {
+    days.size > 0 and term.requests.has(session) and session.date <= agendas[days.size - 1].date
+  }
+
+  if days.last() is some(last) {
+    held_were_asked(days[..days.size - 1], agendas, term)
+    planned_were_asked(last, agendas[days.size - 1])
+  }
+}
+
+// The next morning's late cancellations are just those that fall due then.
+pub proof fn next_morning(days: [Day], agendas: [Agenda], term: Term) {
+  require agenda.are_days_of(agendas, term.requests) and follow(days, agendas)
+  require days.size < agendas.size
+
+  spec next = agendas[days.size]
+  claim next.is_from(term.requests)
+  claim every session in standing_after(days) {
+    term.requests.has(session) and session.date < next.date
+  }
+
+  claim without(standing_after(days), next.late_cancellations) == standing_on(days, next.date)
+
+  held_were_asked(days, agendas, term)
+  if days.last() is some(last) {
+    prove every session in held_on(days) {
+      if session.cancelled is some(date) and last.plan.date < date { next.date <= date }
+    }
+
+    prove every session in held_on(days) {
+      next.late_cancellations.has(session) == (session.cancelled == next.date)
+    }
+
+    overnight(held_on(days), next.late_cancellations, last.plan.date, next.date)
+  }
+}
+
+pub proof fn next_evening(days: [Day], day: Day, agenda: Agenda, term: Term) {
+  require day.follows(agenda) and agenda.is_from(term.requests)
+  claim standing_after(days + [day])
+    == standing_on(days, agenda.date) + requests_in(day.plan.sessions)
+
+  planned_were_asked(day, agenda)
+  prove held_on(days + [day]) == held_on(days) + requests_in(day.plan.sessions)
+  filter_all(requests_in(day.plan.sessions), session => stands_on(session, agenda.date))
+  filter_join(
+    held_on(days),
+    requests_in(day.plan.sessions),
+    session => stands_on(session, agenda.date),
+  )
+}
+
+proof fn only_todays_go(morning: [Request], sessions: [Session], cancelled: [Request], date: Date) {
+  require every session in morning { session.date < date }
+  require every session in sessions { session.request.date == date }
+  require cancelled == requests_in(sessions).filter(each => each.cancelled == date)
+  claim without(morning + requests_in(sessions), cancelled)
+    == morning + requests_in(sessions.filter(session => session.request.cancelled != date))
+
+  filter_all(morning, session => not cancelled.has(session))
+  filter_same(
+    requests_in(sessions),
+    each => not cancelled.has(each),
+    each => each.cancelled != date,
+  )
+  filter_requests(sessions, date)
+}
+
+proof fn filter_requests(sessions: [Session], date: Date) {
+  claim requests_in(sessions).filter(each => each.cancelled != date)
+    == requests_in(sessions.filter(session => session.request.cancelled != date))
+
+  if sessions.size > 0 { filter_requests(sessions[..sessions.size - 1], date) }
+}
+
+proof fn one_more_goes(sessions: [Session], gone: [Request], next: Request) {
+  require every session in sessions { session.request.id != next.id or session.request == next }
+  claim sessions
+      .filter(each => not gone.has(each.request))
+      .filter(each => each.request.id != next.id)
+    == sessions.filter(each => not (gone + [next]).has(each.request))
+}
+
+proof fn without_one_more(sessions: [Request], cancelled: [Request], next: Request) {
+  claim without(sessions, cancelled + [next])
+    == without(sessions, cancelled).filter(each => each != next)
+}
