@@ -15,6 +15,7 @@ pub type Comparison {
   claim ids_differ(@term.requests) and agenda.are_days_of(@agendas, @term.requests)
   claim @old_days.size == @agendas.size and replay.follow(@old_days, @agendas)
   claim @new_days.size == @agendas.size and replay.follow(@new_days, @agendas)
+  claim replay.all_took_turns<NewQueue>(@new_days, @agendas, 0)
 
 pub fn Comparison.new(term: Term) -> Comparison {
   proved require ids_differ(term.requests)

@@ -51,6 +51,35 @@ pub spec fn standing_after(days: [Day]) -> [Request] {
   if days.last() is some(last) { standing_on(days, last.plan.date) } else { [] }
 }
 
+// Both rounds went in turn. In the second, the sessions that were cancelled that day don't count.
+spec fn took_turns<Q: Queue>(day: Day, agenda: Agenda, morning: [Request]) -> Bool {
+  Q.is_in_turn(day.first_round, agenda.requests, morning, agenda.date)
+    and (day.second_round.is_empty()
+      or Q.is_in_turn(
+        day.second_round,
+        day.second_line(agenda),
+        morning + requests_in(day.kept()),
+        agenda.date,
+      ))
+}
+
+// Each day from `first` on went by the earlier days' sessions that weren't yet cancelled. So a
+// cancelled session counts until the morning of its cancellation, and after that in no score at
+// all.
+pub spec fn all_took_turns<Q: Queue>(days: [Day], agendas: [Agenda], first: Int) -> Bool {
+  0 <= first and days.size <= agendas.size and every at in first..days.size {
+    took_turns<Q>(days[at], agendas[at], standing_on(days[..at], agendas[at].date))
+  }
+}
+
+proof fn one_more_day<Q: Queue>(days: [Day], day: Day, agendas: [Agenda], first: Int) {
+  require days.size < agendas.size and all_took_turns<Q>(days, agendas, first)
+  require took_turns<Q>(day, agendas[days.size], standing_on(days, agendas[days.size].date))
+  claim all_took_turns<Q>(days + [day], agendas, first)
+
+  prove every at in 0..=days.size { identical((days + [day])[..at], days[..at]) }
+}
+
 proof fn overnight(sessions: [Request], cancelled: [Request], last: Date, next: Date) {
   require every each in sessions {
     stands_on(each, next) == (stands_on(each, last) and not cancelled.has(each))

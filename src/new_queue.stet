@@ -7,10 +7,11 @@ import ./replay { Day, Decision, Queue, WrongAnswer }
 import ./scores { Ledger }
 import ./term { Request, Term, Trainee, ids_differ }
 
+part turns
+
 pub type NewQueue {
   calendar: Calendar,
   ledger: Ledger,
-  today: Date,
   sessions: ProofOnly<List<Request>> = proof_only([]),
 }
   // It charges for just the sessions that it has awarded, and that haven't been cancelled.
@@ -19,12 +20,7 @@ pub type NewQueue {
 pub fn NewQueue.new(studios: [Text]) -> NewQueue {
   claim result.standing() == []
 
-  // With nothing charged yet, any date will do.
-  NewQueue {
-    calendar: Calendar.open(studios),
-    ledger: Ledger.new(),
-    today: time.date(Moment.epoch()),
-  }
+  NewQueue { calendar: Calendar.open(studios), ledger: Ledger.new() }
 }
 
 // Takes over the first days of a term from another queue, with their cancellations and charges.
@@ -53,7 +49,7 @@ pub fn NewQueue.after(days: [Day], term: Term, agendas: [Agenda]) -> NewQueue {
 }
 
 fn NewQueue.charge(edit self, session: Request) {
-  claim @sessions == old @sessions + [session] and @today == old @today
+  claim @sessions == old @sessions + [session]
 
   @ledger.charge(session)
   @sessions = proof_only(@sessions + [session])
@@ -64,12 +60,25 @@ data Waiting { request: Request, score: Int }
 pub NewQueue is Queue {
   spec fn standing(self) -> [Request] { @sessions }
 
-  fn begin_day(edit self, date: Date) { @today = date }
+  spec fn is_in_turn(
+    decisions: [Decision],
+    requests: [Request],
+    standing: [Request],
+    today: Date,
+  ) -> Bool {
+    lowest_goes_first(decisions, requests, standing, today)
+  }
 
-  fn score(self, trainee: Trainee) -> F64 { scores.in_minutes(@ledger.score(trainee, @today)) }
+  // A score is worked out when it's asked for, so there's nothing to fade.
+  fn begin_day(edit self, _date: Date) {}
+
+  fn score(self, trainee: Trainee, today: Date) -> F64 {
+    scores.in_minutes(@ledger.score(trainee, today))
+  }
 
   fn award(edit self, requests: [Request], edit plan: Plan) -> List<Decision> fails WrongAnswer {
-    var line = requests.map(request => Waiting { request, score: @group_score(request) })
+    today = plan.date
+    var line = requests.map(request => Waiting { request, score: @group_score(request, today) })
     var decisions = List<Decision>()
     while next_in_line(line) is some(at) {
       invariant is_permutation(
@@ -80,16 +89,21 @@ pub NewQueue is Queue {
       invariant plan.sessions == old plan.sessions + replay.sessions_in(decisions)
       invariant @sessions == old @sessions + replay.requests_in(replay.sessions_in(decisions))
       invariant replay.has_true_reasons(decisions, plan)
+      invariant line.map(each => each.request) == still_waiting(requests, decisions)
+      invariant is_current(line, @sessions, today)
+      invariant lowest_goes_first(decisions, requests, old @sessions, today)
 
+      spec counted = @sessions
+      spec line_before = line
       Waiting { request, score } = line.remove(at)
       outcome = @serve(request, edit plan)
-      if outcome is :awarded(_) {
-        for edit other in line {
-          if other.request.shares_a_member(request) { other.score = @group_score(other.request) }
-        }
-      }
+      if outcome is :awarded(_) { @rescore(edit line, request, today, proof_only(counted)) }
 
-      decisions.push(Decision { request, score: scores.in_minutes(score), outcome })
+      decision = Decision { request, score: scores.in_minutes(score), outcome }
+      proof first_in_line(line_before, at, decision, counted, today)
+      proof one_more_turn(decisions, decision, requests, old @sessions, today)
+      proof one_fewer_waits(requests, decisions, decision, at)
+      decisions.push(decision)
     }
 
     decisions
@@ -104,8 +118,29 @@ pub NewQueue is Queue {
 }
 
 // A group goes by its members' average, so it makes no difference who books.
-fn NewQueue.group_score(self, request: Request) -> Int {
-  request.members.sum(member => @ledger.score(member, @today)) / request.members.size
+fn NewQueue.group_score(self, request: Request, today: Date) -> Int {
+  claim result == average(@sessions, request, today)
+
+  proof scores.score_is_usage(@ledger, @sessions, today)
+  request.members.sum(member => @ledger.score(member, today)) / request.members.size
+}
+
+// Brings the line up to date after an award, which only moves the scores of its own members.
+fn NewQueue.rescore(
+  self,
+  edit line: List<Waiting>,
+  awarded: Request,
+  today: Date,
+  before: ProofOnly<List<Request>>,
+) {
+  proved require @sessions == before + [awarded] and is_current(line, before, today)
+  claim line.map(each => each.request) == (old line).map(each => each.request)
+  claim is_current(line, @sessions, today)
+
+  proof others_keep_their_place(before, awarded, today)
+  for edit other in line {
+    if other.request.shares_a_member(awarded) { other.score = @group_score(other.request, today) }
+  }
 }
 
 // The lowest score is served first, and of equal scores, the one that was listed first.

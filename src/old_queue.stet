@@ -16,9 +16,19 @@ pub fn OldQueue.new(studios: [Text]) -> OldQueue {
 pub OldQueue is Queue {
   spec fn standing(self) -> [Request] { @sessions }
 
+  // Nothing is proved of the order in which the Python serves requests.
+  spec fn is_in_turn(
+    _decisions: [Decision],
+    _requests: [Request],
+    _standing: [Request],
+    _today: Date,
+  ) -> Bool {
+    true
+  }
+
   fn begin_day(edit self, date: Date) { @python.advance_to(date) }
 
-  fn score(self, trainee: Trainee) -> F64 { @python.score(trainee.name) }
+  fn score(self, trainee: Trainee, _today: Date) -> F64 { @python.score(trainee.name) }
 
   fn award(edit self, requests: [Request], edit plan: Plan) -> List<Decision> fails WrongAnswer {
     var unanswered = Map.of(requests, request => (request.id, request))

@@ -36,10 +36,18 @@ pub trait Queue {
   // The sessions that it has awarded and not been told to cancel, oldest first.
   spec standing(self) -> [Request]
 
+  // Its own rule for the order of a round, given the sessions that were standing when it began.
+  spec is_in_turn(
+    decisions: [Decision],
+    requests: [Request],
+    standing: [Request],
+    today: Date,
+  ) -> Bool
+
   begin_day(edit self, date: Date)
     claim @standing() == old @standing()
 
-  score(self, trainee: Trainee) -> F64
+  score(self, trainee: Trainee, today: Date) -> F64
 
   // Decides each request in turn, and adds those that it awards to the plan.
   award(edit self, requests: [Request], edit plan: Plan) -> List<Decision> fails WrongAnswer
@@ -48,6 +56,9 @@ pub trait Queue {
     claim if succeeds { decides_each_once(result, requests) }
     claim if succeeds { plan.sessions == old plan.sessions + sessions_in(result) }
     claim if succeeds { has_true_reasons(result, plan) }
+    claim if succeeds {
+      Self.is_in_turn(result, requests, old @standing(), plan.date)
+    }
     claim if succeeds {
       @standing() == old @standing() + requests_in(sessions_in(result))
     }
@@ -132,15 +143,18 @@ pub fn run<Q: Queue>(
   }
 
   claim if succeeds { queue.standing() == standing_after(earlier + result) }
+  claim if succeeds { all_took_turns<Q>(earlier + result, agendas, earlier.size) }
 
   var days = List<Day>()
   for at in earlier.size..agendas.size {
     invariant at == earlier.size + days.size and follow(earlier + days, agendas)
     invariant queue.standing() == standing_after(earlier + days)
+    invariant all_took_turns<Q>(earlier + days, agendas, earlier.size)
 
     proof next_morning(earlier + days, agendas, term)
     day = run_day(edit queue, term, agendas[at])
     proof next_evening(earlier + days, day, agendas[at], term)
+    proof one_more_day<Q>(earlier + days, day, agendas, earlier.size)
     days.push(day)
   }
 
@@ -154,14 +168,17 @@ fn run_day<Q: Queue>(edit queue: Q, term: Term, agenda: Agenda) -> Day {
   }
 
   spec morning = without(old queue.standing(), agenda.late_cancellations)
-  claim if succeeds { result.follows(agenda) }
+  claim if succeeds {
+    result.follows(agenda) and took_turns<Q>(result, agenda, morning)
+  }
+
   claim if succeeds {
     queue.standing() == morning + requests_in(result.plan.sessions)
   }
 
   queue.begin_day(agenda.date)
   cancel_all(edit queue, proof_only(term), agenda.late_cancellations)
-  morning_scores = scores_of_members(queue, agenda.requests)
+  morning_scores = scores_of_members(queue, agenda)
 
   var plan = Plan.new(agenda.date, term.studios)
   first_round = queue.award(agenda.requests, edit plan)
@@ -178,11 +195,11 @@ fn run_day<Q: Queue>(edit queue: Q, term: Term, agenda: Agenda) -> Day {
   Day { morning_scores, first_round, second_round, plan }
 }
 
-fn scores_of_members<Q: Queue>(queue: Q, requests: [Request]) -> Map<Trainee, F64> {
+fn scores_of_members<Q: Queue>(queue: Q, agenda: Agenda) -> Map<Trainee, F64> {
   var scores = Map<Trainee, F64>()
-  for request in requests {
+  for request in agenda.requests {
     for member in request.members {
-      _ = scores.get_or_insert_by(member, () => queue.score(member))
+      _ = scores.get_or_insert_by(member, () => queue.score(member, agenda.date))
     }
   }
 

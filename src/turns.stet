@@ -1,0 +1,121 @@
+// The rule that the lowest score goes first, stated from the sessions alone. It's only for proofs.
+part of new_queue
+
+// A group goes by its members' average, rounded down to a billionth of a minute.
+spec fn average(sessions: [Request], request: Request, today: Date) -> Int {
+  request.members.sum(member => scores.usage(sessions, member, today)) / request.members.size
+}
+
+spec fn still_waiting(requests: [Request], decisions: [Decision]) -> [Request] {
+  requests.filter(request => not decisions.any(decision => decision.request == request))
+}
+
+// Nobody who's waiting has a lower score, nobody who's listed earlier has the same one, and the
+// decision shows that score.
+spec fn is_next(decision: Decision, waiting: [Request], sessions: [Request], today: Date) -> Bool {
+  own = average(sessions, decision.request, today)
+  waiting.find(decision.request) is some(at)
+    and (every other in waiting { own <= average(sessions, other, today) })
+    and (every earlier in 0..at { own < average(sessions, waiting[earlier], today) })
+    and any exact: Int {
+      exact == own and identical(decision.score, scores.in_minutes(exact))
+    }
+}
+
+// At each turn, the scores count the `standing` sessions and the awards of the turns before it.
+spec fn lowest_goes_first(
+  decisions: [Decision],
+  requests: [Request],
+  standing: [Request],
+  today: Date,
+) -> Bool {
+  every turn, decision in decisions {
+    is_next(
+      decision,
+      still_waiting(requests, decisions[..turn]),
+      standing + replay.requests_in(replay.sessions_in(decisions[..turn])),
+      today,
+    )
+  }
+}
+
+spec fn is_current(line: [Waiting], sessions: [Request], today: Date) -> Bool {
+  every waiting in line { waiting.score == average(sessions, waiting.request, today) }
+}
+
+proof fn first_in_line(
+  line: [Waiting],
+  at: Int,
+  decision: Decision,
+  sessions: [Request],
+  today: Date,
+) {
+  require is_current(line, sessions, today) and 0 <= at < line.size
+  require every other in line { line[at].score <= other.score }
+  require every earlier in 0..at { line[at].score < line[earlier].score }
+  require decision.request == line[at].request
+  require identical(decision.score, scores.in_minutes(line[at].score))
+  claim is_next(decision, line.map(each => each.request), sessions, today)
+}
+
+proof fn one_more_turn(
+  decisions: [Decision],
+  next: Decision,
+  requests: [Request],
+  standing: [Request],
+  today: Date,
+) {
+  require lowest_goes_first(decisions, requests, standing, today)
+  require is_next(
+    next,
+    still_waiting(requests, decisions),
+    standing + replay.requests_in(replay.sessions_in(decisions)),
+    today,
+  )
+  claim lowest_goes_first(decisions + [next], requests, standing, today)
+
+  prove every turn in 0..=decisions.size {
+    identical((decisions + [next])[..turn], decisions[..turn])
+  }
+}
+
+proof fn one_fewer_waits(requests: [Request], decisions: [Decision], next: Decision, at: Int) {
+  spec waiting = still_waiting(requests, decisions)
+
+  require ids_differ(requests) and 0 <= at < waiting.size and waiting[at] == next.request
+
+  claim still_waiting(requests, decisions + [next]) == waiting.without(at)
+
+  prove ids_differ(waiting)
+  decided_leaves(requests, decisions, next)
+  remove_only_one(waiting, at)
+}
+
+proof fn decided_leaves(requests: [Request], decisions: [Decision], next: Decision) {
+  claim still_waiting(requests, decisions + [next])
+    == still_waiting(requests, decisions).filter(each => each != next.request)
+
+  if requests.size > 0 {
+    decided_leaves(requests[..requests.size - 1], decisions, next)
+  }
+}
+
+proof fn remove_only_one(requests: [Request], at: Int) {
+  require ids_differ(requests) and 0 <= at < requests.size
+
+  spec gone = requests[at]
+  claim requests.filter(each => each != gone) == requests.without(at)
+
+  prove requests == requests[..at] + [gone] + requests[at + 1..]
+  prove requests[..at].filter(each => each != gone) == requests[..at]
+  prove requests[at + 1..].filter(each => each != gone) == requests[at + 1..]
+}
+
+proof fn others_keep_their_place(sessions: [Request], awarded: Request, today: Date) {
+  claim every other: Request {
+    (any member in other.members { awarded.members.has(member) })
+      or average(sessions + [awarded], other, today) == average(sessions, other, today)
+  }
+
+  scores.others_are_not_charged(sessions, awarded, today)
+}
