@@ -39,6 +39,11 @@ pub spec fn are_days_of(agendas: [Agenda], requests: [Request]) -> Bool {
     }
 }
 
+pub proof fn Agenda.ids_still_differ(self, requests: [Request]) {
+  require @is_from(requests) and term.ids_differ(requests)
+  claim term.ids_differ(@requests)
+}
+
 // Returns the days on which something happens.
 pub fn days_of(requests: [Request]) -> List<Agenda> {
   claim are_days_of(result, requests)

@@ -12,7 +12,7 @@ const rounding = 0.001
 pub fn render(compared: Comparison) -> Text {
   var sections: List<Text> = [summary(compared)]
   if compared.first_difference() is some(at) {
-    differing = compared.pairs(at).filter(pair => pair.differs())
+    differing = compared.differences(at)
     sections.push(first_difference(differing))
     sections.push(why(compared, at, differing))
     sections.push(effects(Spread.new(compared, at), compared.term.trainees.size))

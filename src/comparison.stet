@@ -31,28 +31,98 @@ pub fn Comparison.new(term: Term) -> Comparison {
 pub data Pair { request: Request, before: Decision, after: Decision }
 
 // Pairs each of a day's requests with its last decisions, in order of their start times.
-pub fn pair_up(requests: [Request], before: Day, after: Day) -> List<Pair> {
+pub fn pair_up(agenda: Agenda, before: Day, after: Day) -> List<Pair> {
+  proved require ids_differ(agenda.requests) and before.follows(agenda) and after.follows(agenda)
+  claim are_pairs_of(result, agenda, before, after)
+
+  proof replay.last_decision_tells(before, agenda)
+  proof replay.last_decision_tells(after, agenda)
   decided_before = before.last_decisions()
   decided_after = after.last_decisions()
-  requests.sorted_by(request => request.start).map(request => Pair {
+  in_order = agenda.requests.sorted_by(request => request.start)
+  pairs = in_order.map(request => Pair {
     request,
     before: decided_before[request.id],
     after: decided_after[request.id],
   })
+
+  prove pairs.map(pair => pair.request) == in_order
+  pairs
+}
+
+pub spec fn are_pairs_of(pairs: [Pair], agenda: Agenda, before: Day, after: Day) -> Bool {
+  is_permutation(pairs.map(pair => pair.request), agenda.requests)
+    and (every i in 0..pairs.size {
+      every j in 0..i { pairs[j].request.start <= pairs[i].request.start }
+    })
+    and every pair in pairs {
+      (pair.before.outcome is :awarded(_)) == before.awards(pair.request)
+        and (pair.after.outcome is :awarded(_)) == after.awards(pair.request)
+    }
 }
 
 // The old and the new decisions of the day at this position.
 pub fn Comparison.pairs(self, at: Int) -> List<Pair> {
-  pair_up(@agendas[at].requests, @old_days[at], @new_days[at])
+  require 0 <= at < @agendas.size
+  claim are_pairs_of(result, @agendas[at], @old_days[at], @new_days[at])
+
+  pair_up(@agendas[at], @old_days[at], @new_days[at])
 }
 
 // A request that gets another studio at the same hours hasn't lost or gained anything.
 pub fn Pair.differs(self) -> Bool { @before.is_award() != @after.is_award() }
 
+// The requests of a day that one queue awards and the other turns away.
+pub spec fn Comparison.disputed(self, at: Int) -> [Request] {
+  require 0 <= at < @agendas.size
+
+  @agendas[at].requests.filter(each => @old_days[at].awards(each) != @new_days[at].awards(each))
+}
+
+// The awards that differ on the day at this position. The one that starts earliest is first.
+pub fn Comparison.differences(self, at: Int) -> List<Pair> {
+  require 0 <= at < @agendas.size
+  claim is_permutation(result.map(pair => pair.request), @disputed(at))
+  claim every pair in result { result[0].request.start <= pair.request.start }
+
+  pairs = @pairs(at)
+  proof differing_pairs(pairs, @agendas[at], @old_days[at], @new_days[at])
+  pairs.filter(pair => pair.differs())
+}
+
+pub proof fn differing_pairs(pairs: [Pair], agenda: Agenda, before: Day, after: Day) {
+  require are_pairs_of(pairs, agenda, before, after)
+  claim is_permutation(
+    pairs.filter(pair => pair.differs()).map(pair => pair.request),
+    agenda.requests.filter(each => before.awards(each) != after.awards(each)),
+  )
+
+  filter_pairs(pairs, before, after)
+  permutation_filter(
+    pairs.map(pair => pair.request),
+    agenda.requests,
+    each => before.awards(each) != after.awards(each),
+  )
+}
+
+proof fn filter_pairs(pairs: [Pair], before: Day, after: Day) {
+  require every pair in pairs {
+    pair.differs() == (before.awards(pair.request) != after.awards(pair.request))
+  }
+
+  claim pairs.filter(pair => pair.differs()).map(pair => pair.request)
+    == pairs.map(pair => pair.request).filter(each => before.awards(each) != after.awards(each))
+
+  if pairs.size > 0 { filter_pairs(pairs[..pairs.size - 1], before, after) }
+}
+
 // The position of the first day on which one queue awards a request that the other turns away.
 pub fn Comparison.first_difference(self) -> Int? {
+  claim if result is some(at) { 0 <= at < @agendas.size and not @disputed(at).is_empty() }
+  claim every earlier in 0..(result else @agendas.size) { @disputed(earlier).is_empty() }
+
   for at in 0..@agendas.size {
-    if @pairs(at).any(pair => pair.differs()) { return at }
+    if not @differences(at).is_empty() { return at }
   }
 
   none

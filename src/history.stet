@@ -7,6 +7,21 @@ pub spec fn is_awarded_in(decisions: [Decision], request: Request) -> Bool {
   }
 }
 
+// Whether a request got a studio in either round, even if its session was then cancelled.
+pub spec fn Day.awards(self, request: Request) -> Bool {
+  is_awarded_in(@first_round, request) or is_awarded_in(@second_round, request)
+}
+
+pub spec fn Day.is_last(self, decision: Decision) -> Bool {
+  is_last_of(decision, @first_round, @second_round)
+}
+
+spec fn is_last_of(decision: Decision, first: [Decision], second: [Decision]) -> Bool {
+  (any each in second { identical(each, decision) })
+    or ((any each in first { identical(each, decision) })
+      and every each in second { each.request.id != decision.request.id })
+}
+
 // The first round's awards, without those that the academy cancelled that same day.
 spec fn Day.kept(self) -> [Session] {
   sessions_in(@first_round).filter(session => session.request.cancelled != @plan.date)
@@ -201,4 +216,29 @@ proof fn one_more_goes(sessions: [Session], gone: [Request], next: Request) {
 proof fn without_one_more(sessions: [Request], cancelled: [Request], next: Request) {
   claim without(sessions, cancelled + [next])
     == without(sessions, cancelled).filter(each => each != next)
+}
+
+proof fn decided_differ(decisions: [Decision], requests: [Request]) {
+  require decides_each_once(decisions, requests) and ids_differ(requests)
+  claim every i, a in decisions {
+    every j, b in decisions { i == j or a.request.id != b.request.id }
+  }
+
+  prove ids_differ(decisions.map(decision => decision.request))
+}
+
+// A request's last decision says whether it was awarded at all.
+pub proof fn last_decision_tells(day: Day, agenda: Agenda) {
+  require day.follows(agenda) and ids_differ(agenda.requests)
+  claim every decision: Decision {
+    if day.is_last(decision) {
+      agenda.requests.has(decision.request)
+        and (decision.outcome is :awarded(_)) == day.awards(decision.request)
+    }
+  }
+
+  decided_were_asked(day.first_round, agenda.requests)
+  decided_were_asked(day.second_round, day.second_line(agenda))
+  decided_differ(day.first_round, agenda.requests)
+  decided_differ(day.second_round, day.second_line(agenda))
 }

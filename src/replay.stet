@@ -80,7 +80,18 @@ pub fn Decision.is_award(self) -> Bool { @outcome is :awarded(_) }
 
 // Each request's decision by its id. One from the second round replaces the one from the first.
 pub fn Day.last_decisions(self) -> Map<Text, Decision> {
-  Map.of(@first_round + @second_round, decision => (decision.request.id, decision))
+  claim every id, decision in result { @is_last(decision) and decision.request.id == id }
+
+  var last = Map.of(@first_round, decision => (decision.request.id, decision))
+  for at, decision in @second_round {
+    invariant every id, kept in last {
+      kept.request.id == id and is_last_of(kept, @first_round, @second_round[..at])
+    }
+
+    last[decision.request.id] = decision
+  }
+
+  last
 }
 
 // Checks an answer, and adds it to the plan if it's an award. A queue calls this before it charges

@@ -29,7 +29,8 @@ pub fn Spread.new(compared: Comparison, first: Int) -> Spread {
 
   for offset, otherwise in later_days {
     at = first + 1 + offset
-    effects = comparison.pair_up(compared.agendas[at].requests, otherwise, compared.new_days[at])
+    proof compared.agendas[at].ids_still_differ(compared.term.requests)
+    effects = comparison.pair_up(compared.agendas[at], otherwise, compared.new_days[at])
     for position, old_and_new in compared.pairs(at) {
       spread.note(effects[position], is_disagreement: old_and_new.differs())
     }
