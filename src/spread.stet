@@ -1,10 +1,13 @@
 // Follows the effects of the first difference. Comparing the two queues can't show those, since
 // their rules go on making new differences. So the new queue is compared with itself, in a replay
 // where that one day went the old way.
+import ./agenda { Agenda }
 import ./comparison { Comparison, Pair }
 import ./new_queue { NewQueue }
-import ./replay
-import ./term { Trainee }
+import ./replay { Day }
+import ./term { Request, Trainee, ids_differ }
+
+part blame
 
 // An award that the first difference changed. The pair's `before` is what would have happened.
 pub data Change { pair: Pair, newly_reached: List<Trainee> }
@@ -18,28 +21,106 @@ pub data Spread {
 
 // `first` is the position of the first day with a difference.
 pub fn Spread.new(compared: Comparison, first: Int) -> Spread {
-  earlier = compared.old_days[..first + 1]
-  var queue = NewQueue.after(earlier, compared.term, compared.agendas)
-  later_days = replay.run(edit queue, compared.term, compared.agendas, earlier)
-
-  var spread = Spread {}
-  for pair in compared.pairs(first) {
-    if pair.differs() { spread.reached.extend(pair.request.members) }
+  require 0 <= first < compared.agendas.size
+  claim if succeeds {
+    last replay_otherwise(compared, first) returned later
+      and result.is_right(compared, first, later)
   }
 
-  for offset, otherwise in later_days {
+  Spread.between(compared, first, replay_otherwise(compared, first))
+}
+
+// The later days as the new queue would have played them, had the day at `first` gone the old way.
+fn replay_otherwise(compared: Comparison, first: Int) -> List<Day> {
+  require 0 <= first < compared.agendas.size
+  claim if succeeds { are_later_days(result, compared, first) }
+  claim if succeeds {
+    replay.all_took_turns<NewQueue>(
+      compared.old_days[..first + 1] + result,
+      compared.agendas,
+      first + 1,
+    )
+  }
+
+  earlier = compared.old_days[..first + 1]
+  var queue = NewQueue.after(earlier, compared.term, compared.agendas)
+  replay.run(edit queue, compared.term, compared.agendas, earlier)
+}
+
+fn Spread.between(compared: Comparison, first: Int, later: [Day]) -> Spread {
+  proved require are_later_days(later, compared, first)
+  claim result.is_right(compared, first, later)
+
+  differences = compared.differences(first)
+  var spread = Spread { reached: Set.of(differences.flat_map(pair => pair.request.members)) }
+  proof first_reached(differences, compared.disputed(first))
+  for offset, otherwise in later {
+    invariant spread.sums_up(compared.disputed(first), fates(compared, first, later[..offset]))
+
     at = first + 1 + offset
     proof compared.agendas[at].ids_still_differ(compared.term.requests)
-    effects = comparison.pair_up(compared.agendas[at], otherwise, compared.new_days[at])
-    for position, old_and_new in compared.pairs(at) {
-      spread.note(effects[position], is_disagreement: old_and_new.differs())
-    }
+    spread.add_day(
+      compared.agendas[at],
+      compared.old_days[at],
+      compared.new_days[at],
+      otherwise,
+      proof_only(compared.disputed(first)),
+      proof_only(fates(compared, first, later[..offset])),
+    )
   }
 
   spread
 }
 
+fn Spread.add_day(
+  edit self,
+  agenda: Agenda,
+  old_day: Day,
+  new_day: Day,
+  otherwise: Day,
+  disputed: ProofOnly<List<Request>>,
+  so_far: ProofOnly<List<Fate>>,
+) {
+  proved require ids_differ(agenda.requests) and @sums_up(disputed, so_far)
+  proved require old_day.follows(agenda) and new_day.follows(agenda) and otherwise.follows(agenda)
+  claim @sums_up(disputed, so_far + fates_of(agenda.requests, old_day, new_day, otherwise))
+
+  proof replay.last_decision_tells(old_day, agenda)
+  old_decisions = old_day.last_decisions()
+  effects = comparison.pair_up(agenda, otherwise, new_day)
+  for at, effect in effects {
+    invariant @sums_up(
+      disputed,
+      so_far + fates_of(effects[..at].map(pair => pair.request), old_day, new_day, otherwise),
+    )
+
+    is_disagreement = old_decisions[effect.request.id].is_award() != effect.after.is_award()
+    spec before = self
+    @note(effect, is_disagreement)
+    proof one_more(
+      before,
+      self,
+      disputed,
+      so_far + fates_of(effects[..at].map(pair => pair.request), old_day, new_day, otherwise),
+      fate_of(effect.request, old_day, new_day, otherwise),
+    )
+  }
+
+  proof in_any_order(
+    self,
+    disputed,
+    so_far,
+    effects.map(pair => pair.request),
+    agenda.requests,
+    old_day,
+    new_day,
+    otherwise,
+  )
+}
+
 fn Spread.note(edit self, effect: Pair, is_disagreement: Bool) {
+  claim @takes_in(old self, effect.request, effect.differs(), is_disagreement)
+
   if not effect.differs() {
     if is_disagreement { @independent += 1 }
     return
