@@ -6,7 +6,7 @@ import ./replay
 import ./spread { Spread }
 import ./tables
 
-// Scores that are closer than this many minutes only differ in how they were rounded.
+// Scores that are closer than this many minutes may only differ in how they were rounded.
 const rounding = 0.001
 
 pub fn render(compared: Comparison) -> Text {
@@ -67,7 +67,8 @@ fn why(compared: Comparison, at: Int, differing: [Pair]) -> Text {
 
     """
   if compared.pairs(at).all(pair => (pair.before.score - pair.after.score).abs() < rounding) {
-    text += "Here both queues had the same scores, and rounding broke a tie differently.\n"
+    text += "Here the queues' scores agree to a thousandth of a minute.\n"
+    text += "Either rounding broke a tie, or practice that has all but faded did.\n"
   }
 
   text

@@ -21,3 +21,14 @@ test "a difference that's only rounding is called that" {
   expect text.contains("the new queue gives 19:00-20:00 to Ara, and the old one doesn't")
   expect text.contains("rounding broke a tie")
 }
+
+test "a difference from a rehearsal that has all but faded isn't blamed on rounding alone" {
+  // The old queue still holds 0.0002 minutes against Ara, who booked, and nothing against Bomi.
+  text = report([
+    request("a", 1, "19:00-20:00", [ara, bomi]),
+    request("b", 120, "19:00-20:00", [ara]),
+    request("c", 120, "19:00-20:00", [bomi]),
+  ])
+  expect text.contains("the new queue gives 19:00-20:00 to Ara, and the old one doesn't")
+  expect text.contains("rounding broke a tie, or practice that has all but faded did")
+}
