@@ -49,7 +49,22 @@ def check_awards(rows, column):
             assert daily[name, request["date"]] <= trainees[name]["daily_limit"], row
             if "cancelled" not in request:
                 practiced[name] += len(minutes)
+    for row in rows:
+        request = requests[row[0]]
+        if row[column].startswith("no: ") and request.get("cancelled") != request["date"]:
+            assert has_true_reason(request, row[column].removeprefix("no: "), taken, daily), row
     return practiced
+
+
+def has_true_reason(request, reason, taken, daily):
+    """Says whether the sessions that stood at the end of the day bear out a refusal."""
+    date, minutes = request["date"], range(minute(request["from"]), minute(request["to"]))
+    reasons = {"full": not any(taken[studio, date].isdisjoint(minutes) for studio in term["studios"])}
+    for name in request["members"]:
+        reasons[f"{name}'s curfew"] = minutes.stop > minute(trainees[name]["curfew"])
+        reasons[f"{name}'s limit"] = daily[name, date] + len(minutes) > trainees[name]["daily_limit"]
+        reasons[f"{name} is busy"] = not taken[name, date].isdisjoint(minutes)
+    return reasons[reason]
 
 
 calendar = [row for row in run("calendar") if row[0] in requests]
