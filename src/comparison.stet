@@ -96,24 +96,6 @@ pub proof fn differing_pairs(pairs: [Pair], agenda: Agenda, before: Day, after: 
     pairs.filter(pair => pair.differs()).map(pair => pair.request),
     agenda.requests.filter(each => before.awards(each) != after.awards(each)),
   )
-
-  filter_pairs(pairs, before, after)
-  permutation_filter(
-    pairs.map(pair => pair.request),
-    agenda.requests,
-    each => before.awards(each) != after.awards(each),
-  )
-}
-
-proof fn filter_pairs(pairs: [Pair], before: Day, after: Day) {
-  require every pair in pairs {
-    pair.differs() == (before.awards(pair.request) != after.awards(pair.request))
-  }
-
-  claim pairs.filter(pair => pair.differs()).map(pair => pair.request)
-    == pairs.map(pair => pair.request).filter(each => before.awards(each) != after.awards(each))
-
-  if pairs.size > 0 { filter_pairs(pairs[..pairs.size - 1], before, after) }
 }
 
 // The position of the first day on which one queue awards a request that the other turns away.

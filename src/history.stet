@@ -87,14 +87,6 @@ pub spec fn all_took_turns<Q: Queue>(days: [Day], agendas: [Agenda], first: Int)
   }
 }
 
-proof fn one_more_day<Q: Queue>(days: [Day], day: Day, agendas: [Agenda], first: Int) {
-  require days.size < agendas.size and all_took_turns<Q>(days, agendas, first)
-  require took_turns<Q>(day, agendas[days.size], standing_on(days, agendas[days.size].date))
-  claim all_took_turns<Q>(days + [day], agendas, first)
-
-  prove every at in 0..=days.size { identical((days + [day])[..at], days[..at]) }
-}
-
 proof fn overnight(sessions: [Request], cancelled: [Request], last: Date, next: Date) {
   require every each in sessions {
     stands_on(each, next) == (stands_on(each, last) and not cancelled.has(each))
@@ -122,7 +114,6 @@ proof fn planned_were_asked(day: Day, agenda: Agenda) {
     agenda.requests.has(session) and session.cancelled != agenda.date
   }
 
-  sessions_are_awards(day.first_round)
   sessions_are_awards(day.second_round)
   decided_were_asked(day.first_round, agenda.requests)
   decided_were_asked(day.second_round, day.second_line(agenda))
@@ -156,10 +147,6 @@ pub proof fn next_morning(days: [Day], agendas: [Agenda], term: Term) {
   held_were_asked(days, agendas, term)
   if days.last() is some(last) {
     prove every session in held_on(days) {
-      if session.cancelled is some(date) and last.plan.date < date { next.date <= date }
-    }
-
-    prove every session in held_on(days) {
       next.late_cancellations.has(session) == (session.cancelled == next.date)
     }
 
@@ -173,13 +160,7 @@ pub proof fn next_evening(days: [Day], day: Day, agenda: Agenda, term: Term) {
     == standing_on(days, agenda.date) + requests_in(day.plan.sessions)
 
   planned_were_asked(day, agenda)
-  prove held_on(days + [day]) == held_on(days) + requests_in(day.plan.sessions)
   filter_all(requests_in(day.plan.sessions), session => stands_on(session, agenda.date))
-  filter_join(
-    held_on(days),
-    requests_in(day.plan.sessions),
-    session => stands_on(session, agenda.date),
-  )
 }
 
 proof fn only_todays_go(morning: [Request], sessions: [Session], cancelled: [Request], date: Date) {
@@ -223,8 +204,6 @@ proof fn decided_differ(decisions: [Decision], requests: [Request]) {
   claim every i, a in decisions {
     every j, b in decisions { i == j or a.request.id != b.request.id }
   }
-
-  prove ids_differ(decisions.map(decision => decision.request))
 }
 
 // A request's last decision says whether it was awarded at all.
@@ -239,6 +218,5 @@ pub proof fn last_decision_tells(day: Day, agenda: Agenda) {
 
   decided_were_asked(day.first_round, agenda.requests)
   decided_were_asked(day.second_round, day.second_line(agenda))
-  decided_differ(day.first_round, agenda.requests)
   decided_differ(day.second_round, day.second_line(agenda))
 }

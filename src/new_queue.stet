@@ -31,6 +31,7 @@ pub fn NewQueue.after(days: [Day], term: Term, agendas: [Agenda]) -> NewQueue {
 
   var queue = NewQueue.new(term.studios)
   for at, day in days {
+    // The queue holds what it would if it had made these days' awards itself.
     invariant queue.sessions == replay.standing_after(days[..at])
 
     proof replay.next_morning(days[..at], agendas, term)

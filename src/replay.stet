@@ -160,12 +160,13 @@ pub fn run<Q: Queue>(
   for at in earlier.size..agendas.size {
     invariant at == earlier.size + days.size and follow(earlier + days, agendas)
     invariant queue.standing() == standing_after(earlier + days)
+
+    // Each day so far went by the sessions that were standing that morning.
     invariant all_took_turns<Q>(earlier + days, agendas, earlier.size)
 
     proof next_morning(earlier + days, agendas, term)
     day = run_day(edit queue, term, agendas[at])
     proof next_evening(earlier + days, day, agendas[at], term)
-    proof one_more_day<Q>(earlier + days, day, agendas, earlier.size)
     days.push(day)
   }
 
@@ -265,7 +266,6 @@ fn turned_away(agenda: Agenda, first_round: [Decision]) -> List<Request> {
     each => not is_awarded_in(first_round, each) and each.cancelled != agenda.date
   )
 
-  proof decided_were_asked(first_round, agenda.requests)
   awarded = Set.of(first_round.filter(each => each.is_award()).map(each => each.request.id))
   prove every each in agenda.requests { awarded.has(each.id) == is_awarded_in(first_round, each) }
   agenda.requests.filter(each => not awarded.has(each.id) and each.cancelled != agenda.date)

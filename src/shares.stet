@@ -19,7 +19,6 @@ pub fn split(minutes: Size, members: Size) -> List<Size> {
   var shares = List<Size>()
   for at in 0..members {
     invariant shares.size == at and shares.sum() == even * at + min(at, left_over)
-    invariant every i, share in shares { share == share_at(minutes, members, i) }
 
     shares.push(if at < left_over { even + 1 } else { even })
   }

@@ -55,6 +55,7 @@ fn Spread.between(compared: Comparison, first: Int, later: [Day]) -> Spread {
   var spread = Spread { reached: Set.of(differences.flat_map(pair => pair.request.members)) }
   proof first_reached(differences, compared.disputed(first))
   for offset, otherwise in later {
+    // The spread accounts for every request of the days so far.
     invariant spread.sums_up(compared.disputed(first), fates(compared, first, later[..offset]))
 
     at = first + 1 + offset

@@ -54,9 +54,6 @@ fn refuse_repeats(kind: Str, names: [Text]) {
   var seen = Set<Text>()
   for at, name in names {
     invariant every j in 0..at { seen.has(unicode.name_key(names[j])) }
-    invariant every i in 0..at {
-      every j in 0..i { names[j] != names[i] }
-    }
 
     if not seen.add(unicode.name_key(name)) {
       fail InvalidTerm { message: "{kind} {name} is listed twice" }

@@ -73,10 +73,6 @@ proof fn one_more_turn(
     today,
   )
   claim lowest_goes_first(decisions + [next], requests, standing, today)
-
-  prove every turn in 0..=decisions.size {
-    identical((decisions + [next])[..turn], decisions[..turn])
-  }
 }
 
 proof fn one_fewer_waits(requests: [Request], decisions: [Decision], next: Decision, at: Int) {
@@ -86,9 +82,7 @@ proof fn one_fewer_waits(requests: [Request], decisions: [Decision], next: Decis
 
   claim still_waiting(requests, decisions + [next]) == waiting.without(at)
 
-  prove ids_differ(waiting)
   decided_leaves(requests, decisions, next)
-  remove_only_one(waiting, at)
 }
 
 proof fn decided_leaves(requests: [Request], decisions: [Decision], next: Decision) {
@@ -98,17 +92,6 @@ proof fn decided_leaves(requests: [Request], decisions: [Decision], next: Decisi
   if requests.size > 0 {
     decided_leaves(requests[..requests.size - 1], decisions, next)
   }
-}
-
-proof fn remove_only_one(requests: [Request], at: Int) {
-  require ids_differ(requests) and 0 <= at < requests.size
-
-  spec gone = requests[at]
-  claim requests.filter(each => each != gone) == requests.without(at)
-
-  prove requests == requests[..at] + [gone] + requests[at + 1..]
-  prove requests[..at].filter(each => each != gone) == requests[..at]
-  prove requests[at + 1..].filter(each => each != gone) == requests[at + 1..]
 }
 
 proof fn others_keep_their_place(sessions: [Request], awarded: Request, today: Date) {
