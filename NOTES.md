@@ -20,6 +20,7 @@
 5. No studio is given out twice at once, and nobody is due in two studios at once.
 6. The award that's shown as the first to differ is the first, and nothing is blamed on it that
    would have happened anyway.
+7. Every request that reaches a queue is decided, and none is turned away for a reason that isn't so.
 
 ## Other rules that a user would notice
 - A day's requests are all decided that morning, one at a time. An award is charged at once, so it
@@ -31,9 +32,11 @@
 - A session that's cancelled on its own day is awarded first. Its studio and its members' time are
   then freed, and those who were turned away get a second turn. The reports show their last answer.
 - A later cancellation changes scores from the morning of its date, before that day's awards.
-- In the new queue, practice counts for nothing after about six months.
+- The new queue rounds down to a billionth of a minute: what a minute counts for after each night,
+  and a group's average. So practice counts for nothing after about six months.
 - Awards differ when one queue gives a request a studio and the other doesn't, even if the session
   is then cancelled. Getting another studio isn't a difference.
 - All the differing awards of the first such day are shown, and are followed as one cause. The one
   that starts earliest is named as the first.
-- Names and ids are matched without regard to case, and can't repeat. An unknown field is an error.
+- Names and ids are matched without regard to case, and can't repeat. An unknown field is an error,
+  and so is a date in the year 0.

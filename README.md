@@ -36,7 +36,8 @@ For a whole made-up term, of 12 trainees, 2 studios and 84 days:
     tmp/main compare tmp/term.json
 
 The exit code is 0 whether or not the queues differ, 1 if an answer from the Python would break a
-rule, 2 for a bad command line or term file, and 3 if the output couldn't be written.
+rule, 2 for a bad command line or term file, and 3 if the output couldn't be written. If the Python
+itself crashes, it's 101.
 
 ## A term file
     {
@@ -56,22 +57,44 @@ minutes. `cancelled` is optional, and is the date on which the academy cancelled
 runs from 06:00 to 06:00, so 01:00 is the night after `date`, and a curfew of 06:00 means none.
 
 ## What's proved, and what's only tested
-Proved:
-- The shares charged for a rehearsal add up exactly to its minutes, and are within a minute of each
-  other.
-- A day's plan never takes a trainee over her daily limit or past her curfew, and never has a studio
-  or a trainee in two sessions at once. It accepts every session of that day that fits.
-- In the new queue's ledger, cancelling a session leaves every trainee's score exactly what it would
-  have been without it, whatever else was charged or cancelled in between. This takes it that no two
-  requests have one id. Refusing a file in which they do is only tested.
-- The new queue picks the lowest score in its line, and the first listed of equal ones. Keeping those
-  scores up to date is only tested.
+Proved, for any term whose replay finishes, and whatever the Python answers:
+- **Shares.** Those charged for a rehearsal add up exactly to its minutes, and are within a minute of
+  each other.
+- **Limits.** A day's plan never takes a trainee over her daily limit or past her curfew, and never
+  has a studio or a trainee in two sessions at once. It accepts just one answer to a request of that
+  day: the first listed studio that's free if the request fits, and otherwise a reason that's true.
+- **Every request is decided once,** on its own day and by both queues, unless it was cancelled before
+  then. If a cancellation that day made room, those who were turned away, and aren't cancelled
+  themselves, get exactly one more turn. The day's plan has just the awards that outlast the day.
+- **Lowest score first.** On every turn, the new queue takes the waiting request whose members have
+  the lowest average score, and the first listed of equal ones, and it records that average. A score
+  is a trainee's share of each session that stands at that moment, less a tenth for each night since.
+- **Cancellations.** A session stands from its award until the morning of its cancellation, or until
+  the second turns if that's on its own day. The new queue charges for those sessions and no others,
+  so a cancellation leaves every score exactly what it would have been without the session.
+- **The first difference.** The queues disagree on the day that's found, and on no earlier one. If
+  none is found, they never do. All of that day's differing awards are listed, the earliest first.
+- **The spread.** The second replay follows the same rules from the old queue's sessions up to that
+  day. The changes are just the later requests that it decides differently from the new queue. A
+  later disagreement is blamed on the first only if that replay sides with the old queue, and is
+  otherwise counted as coming anyway. Those reached are the members of that day's differing awards
+  and of the changes.
+- **Ids.** A term that's been read has no two requests with one id, which the rest relies on.
 
-Checked on every run: nothing is proved about the Python, so each award of the old queue, and each
-studio that the calendar offers the new one, has to be accepted by the day's plan, or the replay stops.
+Checked on every run: nothing is proved about the Python. Each award and each refusal, from the old
+queue or from the calendar, has to be the one that the day's plan accepts, and the old queue has to
+answer every request once. Otherwise the replay stops. The old queue's scores, and the order in which
+it serves requests, aren't checked.
 
-Only tested: the Python, reading the term, the rate of fading, sorting requests and cancellations
-into days, finding and explaining the first difference, its spread, and all that's printed. The new
-queue and the spread are compared with a plain model on generated terms. A script checks limits,
-curfews and double bookings in the printed calendar of a term with 200 trainees and 24,000 requests,
-which takes about two seconds to replay.
+Only tested:
+- The Python, and that a replay with the real Python finishes.
+- The rest of reading a term, such as its times, and that a name always means the same trainee.
+- That each day's plan is given the term's studios.
+- The morning scores under WHY and their parts, the order of the changes and who each newly reaches,
+  each trainee's total minutes, the exit codes, and all that's printed.
+- That rounding the fade costs a score under a hundred-millionth of the minutes behind it.
+
+The new queue's turns, scores and sessions, and the spread, are also compared with a plain model, on
+generated terms of six days and of twelve weeks or more. A script checks limits, curfews, double
+bookings and the reasons for refusals in the printed calendar of a term with 200 trainees and 24,000
+requests, which takes two or three seconds to replay.
