@@ -69,6 +69,7 @@ Proved, for any term whose replay finishes, and whatever the Python answers:
 - **Lowest score first.** On every turn, the new queue takes the waiting request whose members have
   the lowest average score, and the first listed of equal ones, and it records that average. A score
   is a trainee's share of each session that stands at that moment, less a tenth for each night since.
+  The fade and the average are rounded down to a billionth of a minute.
 - **Cancellations.** A session stands from its award until the morning of its cancellation, or until
   the second turns if that's on its own day. The new queue charges for those sessions and no others,
   so a cancellation leaves every score exactly what it would have been without the session.

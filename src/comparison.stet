@@ -19,6 +19,7 @@ pub type Comparison {
 
 pub fn Comparison.new(term: Term) -> Comparison {
   proved require ids_differ(term.requests)
+  claim if succeeds { result.term == term }
 
   agendas = agenda.days_of(term.requests)
   var old_queue = OldQueue.new(term.studios), new_queue = NewQueue.new(term.studios)
