@@ -1,4 +1,5 @@
-import ./fixtures { ara, bomi, chae, dain, request }
+import ./fixtures { ara, bomi, chae, crowded_term, dain, request }
+import ./replay { Decision }
 import ./term { Request, Term }
 
 fn report(requests: [Request], studios: [Text] = ["Moon"]) -> Text {
@@ -72,4 +73,54 @@ test "a difference is explained by the scores of those who only changed studios"
   ]
   expect scores_under_why(report(requests, ["Moon", "Star"]))
     == [Scores.of_pairs([("Bomi", (0.0, 27.0)), ("Chae", (0.0, 0.0))])]
+}
+
+// The requests that want the same time or the same trainee, and that two rounds took in opposite
+// orders. The old round's choice is first in each pair.
+fn reversed_rivals(old_round: [Decision], new_round: [Decision]) -> List<(Request, Request)> {
+  new_order = new_round.map(decision => decision.request)
+  var rivals = List<(Request, Request)>()
+  for at, decision in old_round {
+    a = decision.request
+    ahead_in_new = new_order[..(new_order.find(a) else 0)]
+    for b in old_round[at + 1..].map(later => later.request) {
+      are_rivals = (a.start < b.end and b.start < a.end) or a.shares_a_member(b)
+      if are_rivals and ahead_in_new.has(b) { rivals.push((a, b)) }
+    }
+  }
+
+  rivals
+}
+
+// Whether a reader can work out from these scores that the old queue would take `a` first, and the
+// new one `b`. An average of printed scores may be off by what printing rounded away.
+fn accounts_for(shown: Scores, a: Request, b: Request) -> Bool {
+  if not (a.members + b.members).all(member => shown.has(member.name)) { return false }
+
+  old_lead = shown[b.members[0].name].0 - shown[a.members[0].name].0
+  new_lead = average_in(shown, a) - average_in(shown, b)
+  old_lead >= 0.0 and new_lead >= -0.1 and max(old_lead, new_lead) > 1e-9
+}
+
+fn average_in(shown: Scores, wanted: Request) -> F64 {
+  wanted.members.sum(member => shown[member.name].1) / F64(wanted.members.size)
+}
+
+fn expect_an_explanation(term: Term) {
+  compared = Comparison.new(term)
+  at = compared.first_difference() else return
+  (before, after) = (compared.old_days[at], compared.new_days[at])
+  rivals = reversed_rivals(before.first_round, after.first_round)
+    + reversed_rivals(before.second_round, after.second_round)
+
+  text = render(compared)
+  shown = scores_under_why(text)
+  unexplained = shown.count(scores => not rivals.any(((a, b)) => accounts_for(scores, a, b)))
+  expect not shown.is_empty() and unexplained <= text.count("rounding broke a tie")
+}
+
+test "WHY shows why the queues took two rivals in opposite orders, or says that they tied" (
+  seed: u32,
+) {
+  expect_an_explanation(crowded_term(seed))
 }
