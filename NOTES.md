@@ -38,5 +38,7 @@
   is then cancelled. Getting another studio isn't a difference.
 - All the differing awards of the first such day are shown, and are followed as one cause. The one
   that starts earliest is named as the first.
+- WHY names one pair of requests for each differing award, even if several pairs had a part in it.
+  Both of the pair may have got a studio in both queues.
 - Names and ids are matched without regard to case, and can't repeat. An unknown field is an error,
   and so is a date in the year 0.

@@ -20,8 +20,11 @@ Building needs Python 3.11 or later and a C compiler. Keep tmp/main.foreign besi
     tmp/main compare terms/first-week.json
     tmp/main calendar terms/first-week.json --date 2027-03-09
 
-`compare` prints [this report](terms/first-week.txt). To tell the first difference's effects from
-later, unrelated ones, it runs the new queue once more with that one day awarded the old way.
+`compare` prints [this report](terms/first-week.txt). It traces each of the first day's differing
+awards to two requests that the queues took in opposite orders, and takes their scores apart. To tell
+the first difference's effects from later, unrelated ones, it runs the new queue once more with that
+one day awarded the old way.
+
 `calendar` shows what each queue did with every request, or just with one day's:
 
     Tue 2027-03-09
@@ -91,8 +94,8 @@ Only tested:
 - The Python, and that a replay with the real Python finishes.
 - The rest of reading a term, such as its times, and that a name always means the same trainee.
 - That each day's plan is given the term's studios.
-- The morning scores under WHY and their parts, the order of the changes and who each newly reaches,
-  each trainee's total minutes, the exit codes, and all that's printed.
+- All that's under WHY, the order of the changes and who each newly reaches, each trainee's total
+  minutes, the exit codes, and all that's printed.
 - That rounding the fade costs a score under a hundred-millionth of the minutes behind it.
 
 The new queue's turns, scores and sessions, and the spread, are also compared with a plain model, on

@@ -1,48 +1,70 @@
 // Takes a trainee's two scores apart, to show why they differ.
+import time { Date }
 import ./comparison { Comparison }
+import ./plan { Session }
 import ./scores
-import ./term { Trainee }
+import ./swap { Swap }
+import ./term { Request, Trainee }
 
-// All of these are faded minutes. The old score is solo + booked + refunds, and the new one is
-// solo + shared.
+// All of these are faded minutes. The old score is old_solo + booked + refunds, and the new one is
+// new_solo + shared.
 pub data Causes {
-  solo: F64,
+  old_solo: F64,
   booked: F64,   // the whole of each rehearsal that she booked
   refunds: F64,  // what the old queue gave back beyond what was left of a cancelled session
   old_score: F64,
-  shared: F64,  // her share of each rehearsal that she was in
+  new_solo: F64,  // only differs from old_solo if that day's awards had already gone differently
+  shared: F64,    // her share of each rehearsal that she was in
   new_score: F64,
 }
 
-// Explains the morning scores of someone who has a request on the day at position `at`. The queues
-// must have made the same awards until then.
-pub fn of(compared: Comparison, at: Int, trainee: Trainee) -> Causes {
+// Explains a trainee's scores at the moments when each queue made its choice in a swap. She has a
+// request on its day, which is at position `at`. The queues must have agreed on all earlier days.
+pub fn of(compared: Comparison, at: Int, swapped: Swap, trainee: Trainee) -> Causes {
   today = compared.agendas[at].date
-  var solo = 0, booked = 0, shared = 0
-  for day in compared.new_days[..at] {
-    weight = scores.weight(day.plan.date, today)
-    for session in day.plan.sessions {
-      request = session.request
-      position = request.members.find(trainee) else continue
-      if request.cancelled is some(date) and date <= today { continue }
+  var earlier = Practice {}
+  for day in compared.new_days[..at] { earlier.add(day.plan.sessions, trainee, today) }
 
-      if request.members.size == 1 {
-        solo += request.minutes() * weight
-      } else {
-        shared += scores.charges_for(request)[position].minutes * weight
-        if position == 0 { booked += request.minutes() * weight }
-      }
-    }
-  }
+  var in_old = Practice {}, in_new = Practice {}
+  in_old.add(swapped.old_choice.held, trainee, today)
+  in_new.add(swapped.new_choice.held, trainee, today)
 
   // The old queue keeps only a total, so its refunds are what the standing sessions don't explain.
-  old_score = compared.old_days[at].morning_scores[trainee]
+  old_morning = compared.old_days[at].morning_scores[trainee]
+  new_morning = compared.new_days[at].morning_scores[trainee]
   Causes {
-    solo: scores.in_minutes(solo),
-    booked: scores.in_minutes(booked),
-    refunds: old_score - scores.in_minutes(solo + booked),
-    old_score,
-    shared: scores.in_minutes(shared),
-    new_score: compared.new_days[at].morning_scores[trainee],
+    old_solo: scores.in_minutes(earlier.solo + in_old.solo),
+    booked: scores.in_minutes(earlier.booked + in_old.booked),
+    refunds: old_morning - scores.in_minutes(earlier.solo + earlier.booked),
+    old_score: old_morning + scores.in_minutes(in_old.solo + in_old.booked),
+    new_solo: scores.in_minutes(earlier.solo + in_new.solo),
+    shared: scores.in_minutes(earlier.shared + in_new.shared),
+    new_score: new_morning + scores.in_minutes(in_new.solo + in_new.shared),
+  }
+}
+
+// What the old queue and the new one ranked a request by, at those moments.
+pub fn ranks(compared: Comparison, at: Int, swapped: Swap, request: Request) -> (F64, F64) {
+  members = request.members.map(member => of(compared, at, swapped, member))
+  (members[0].old_score, members.sum(member => member.new_score) / F64(members.size))
+}
+
+data Practice { solo: Int = 0, booked: Int = 0, shared: Int = 0 }
+
+fn Practice.add(edit self, sessions: [Session], trainee: Trainee, today: Date) {
+  for session in sessions {
+    request = session.request
+    position = request.members.find(trainee) else continue
+
+    // One of today's sessions counts for as long as it's held, even if it's cancelled later today.
+    if request.cancelled is some(date) and request.date < today and date <= today { continue }
+
+    weight = scores.weight(request.date, today)
+    if request.members.size == 1 {
+      @solo += request.minutes() * weight
+    } else {
+      @shared += scores.charges_for(request)[position].minutes * weight
+      if position == 0 { @booked += request.minutes() * weight }
+    }
   }
 }

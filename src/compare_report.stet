@@ -4,6 +4,7 @@ import ./causes
 import ./comparison { Comparison, Pair }
 import ./replay
 import ./spread { Spread }
+import ./swap { Swap }
 import ./tables
 
 // Scores that are closer than this many minutes may only differ in how they were rounded.
@@ -46,21 +47,22 @@ fn first_difference(differing: [Pair]) -> Text {
 }
 
 fn why(compared: Comparison, at: Int, differing: [Pair]) -> Text {
-  var rows: List<List<Text>> = [
-    ["Trainee", "Solo", "Booked", "Refunds", "Old score", "Solo", "Shared", "New score"],
-  ]
-  for trainee in Set.of(differing.flat_map(pair => pair.request.members)) {
-    parts = causes.of(compared, at, trainee)
-    old_parts = [parts.solo, parts.booked, parts.refunds, parts.old_score]
-    new_parts = [parts.solo, parts.shared, parts.new_score]
-    rows.push([trainee.name] + (old_parts[..] + new_parts).map(part => tables.score(part)))
+  var swaps = List<(Swap, List<Text>)>()
+  for pair in differing {
+    found = swap.behind(compared.old_days[at], compared.new_days[at], pair.request)
+    if swaps.find_where(((known, _)) => known == found) is some(index) {
+      swaps[index].1.push(pair.request.id)
+    } else {
+      swaps.push((found, [pair.request.id]))
+    }
   }
 
   var text = """
     WHY
-    The lowest score goes first. These were the scores that morning, in faded minutes.
+    The lowest score goes first, and a tie goes to the request that's listed first.
+    These were the scores as each queue chose, in faded minutes, with that day's awards so far.
 
-    {tables.numbers(rows)}
+    {swaps.map(((swapped, ids)) => explanation(compared, at, swapped, ids)).join("\n")}
     Booked: the old queue charges a whole rehearsal to whoever booked it, and ranks it by her score.
     Refunds: it refunds a cancelled session in full, even the part that had already faded.
     Shared: the new queue splits a rehearsal among its members, and ranks it by their average.
@@ -72,6 +74,33 @@ fn why(compared: Comparison, at: Int, differing: [Pair]) -> Text {
   }
 
   text
+}
+
+// Explains the swap that's behind the differing awards with these ids.
+fn explanation(compared: Comparison, at: Int, swapped: Swap, ids: [Text]) -> Text {
+  (a, b) = (swapped.old_choice.decision.request, swapped.new_choice.decision.request)
+  (old_a, new_a) = causes.ranks(compared, at, swapped, a)
+  (old_b, new_b) = causes.ranks(compared, at, swapped, b)
+
+  var rows: List<List<Text>> = [
+    ["Request", "Trainee", "Solo", "Booked", "Refunds", "Old score", "Solo", "Shared", "New score"],
+  ]
+  for request in [a, b] {
+    for member in request.members {
+      parts = causes.of(compared, at, swapped, member)
+      old_parts = [parts.old_solo, parts.booked, parts.refunds, parts.old_score]
+      new_parts = [parts.new_solo, parts.shared, parts.new_score]
+      cells = (old_parts[..] + new_parts).map(part => tables.score(part))
+      rows.push([request.id, member.name] + cells)
+    }
+  }
+
+  """
+    For {ids.join(", ")}:
+    The old queue put {a.id} ({tables.score(old_a)}) before {b.id} ({tables.score(old_b)}).
+    The new one put {b.id} ({tables.score(new_b)}) before {a.id} ({tables.score(new_a)}).
+    {tables.numbers(rows, labels: 2)}
+    """
 }
 
 fn effects(spread: Spread, trainees: Int) -> Text {

@@ -59,7 +59,7 @@ pub fn Plan.minutes(self, trainee: Trainee) -> Int {
   })
 }
 
-fn overlap(a: Request, b: Request) -> Bool { a.start < b.end and b.start < a.end }
+pub fn overlap(a: Request, b: Request) -> Bool { a.start < b.end and b.start < a.end }
 
 spec fn Plan.can_take_part(self, member: Trainee, request: Request) -> Bool {
   request.end <= member.curfew

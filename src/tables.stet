@@ -56,8 +56,9 @@ pub fn side_by_side(pairs: [Pair]) -> Text {
   unicode.format_table(rows, [:left, :left, :left, :right, :left, :right])
 }
 
-// Lays out rows that have a name and then numbers.
-pub fn numbers(rows: [List<Text>]) -> Text {
-  alignments = List.filled_by(rows[0].size, at => if at == 0 { unicode.Align.left } else { :right })
+// Lays out rows that have some labels and then numbers.
+pub fn numbers(rows: [List<Text>], labels: Int = 1) -> Text {
+  alignments =
+    List.filled_by(rows[0].size, at => if at < labels { unicode.Align.left } else { :right })
   unicode.format_table(rows, alignments)
 }

@@ -8,11 +8,15 @@ tue-1    19:00-20:30  Sora      48.0  Moon        54.0  no: full
 tue-2    19:00-20:30  Hana     108.0  no: full    36.0  Moon
 
 WHY
-The lowest score goes first. These were the scores that morning, in faded minutes.
+The lowest score goes first, and a tie goes to the request that's listed first.
+These were the scores as each queue chose, in faded minutes, with that day's awards so far.
 
-Trainee  Solo  Booked  Refunds  Old score  Solo  Shared  New score
-Sora     54.0     0.0     -6.0       48.0  54.0     0.0       54.0
-Hana      0.0   108.0      0.0      108.0   0.0    36.0       36.0
+For tue-1, tue-2:
+The old queue put tue-1 (48.0) before tue-2 (108.0).
+The new one put tue-2 (36.0) before tue-1 (54.0).
+Request  Trainee  Solo  Booked  Refunds  Old score  Solo  Shared  New score
+tue-1    Sora     54.0     0.0     -6.0       48.0  54.0     0.0       54.0
+tue-2    Hana      0.0   108.0      0.0      108.0   0.0    36.0       36.0
 
 Booked: the old queue charges a whole rehearsal to whoever booked it, and ranks it by her score.
 Refunds: it refunds a cancelled session in full, even the part that had already faded.
