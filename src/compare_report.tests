@@ -1,4 +1,4 @@
-import ./fixtures { ara, bomi, chae, crowded_term, dain, request }
+import ./fixtures { ara, bomi, cancelled_on, chae, crowded_term, dain, request }
 import ./replay { Decision }
 import ./term { Request, Term }
 
@@ -50,6 +50,37 @@ test "a difference from a rehearsal that has all but faded isn't blamed on round
   ])
   expect text.contains("the new queue gives 19:00-20:00 to Ara, and the old one doesn't")
   expect text.contains("rounding broke a tie, or practice that has all but faded did")
+}
+
+test "a difference from a rehearsal that's cancelled that day isn't blamed on rounding" {
+  // The rehearsal costs Bomi her first turn. By her second, every score is back at zero.
+  text = report([
+    cancelled_on(1, request("group", 1, "17:00-18:00", [ara, bomi])),
+    request("b", 1, "19:00-20:00", [bomi]),
+    request("c", 1, "19:00-20:00", [chae]),
+  ])
+  expect text.contains("The new one put c (0.0) before b (30.0).")
+  expect not text.contains("rounding")
+}
+
+test "a difference that's only rounding is called that, even if it moves a later score" {
+  text = report([
+    request("a", 1, "19:00-20:00", [ara]),
+    request("b", 301, "19:00-20:00", [ara]),
+    request("c", 301, "19:00-20:00", [bomi]),
+    request("d", 301, "21:00-22:00", [bomi]),
+  ])
+  expect text.contains("rounding broke a tie")
+}
+
+test "scores that differ by a few hundredths of a minute aren't shown as a tie" {
+  text = report([
+    request("a", 1, "19:00-20:00", [ara, bomi]),
+    request("b", 72, "19:00-20:00", [ara]),
+    request("c", 72, "19:00-20:00", [bomi]),
+  ])
+  expect text.contains("The old queue put c (0.000) before b (0.034).")
+  expect not text.contains("rounding")
 }
 
 test "a difference is explained by a rehearsal of that same day" {
