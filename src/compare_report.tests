@@ -1,4 +1,4 @@
-import ./fixtures { ara, bomi, cancelled_on, chae, crowded_term, dain, request }
+import ./fixtures { ara, bomi, cancelled_on, chae, crowded_term, dain, day, request, spaced_term }
 import ./replay { Decision }
 import ./term { Request, Term }
 
@@ -154,4 +154,26 @@ test "WHY shows why the queues took two rivals in opposite orders, or says that 
   seed: u32,
 ) {
   expect_an_explanation(crowded_term(seed))
+}
+
+test "it does so however far the scores have faded" (seed: u32, nights: u8) {
+  // Without the first evening's rivalries, the first difference comes after a gap.
+  var term = spaced_term(seed, nights)
+  term.requests = term.requests.filter(each => each.date != day(1))
+    + [request("group", 1, "17:00-18:00", [ara, bomi]), request("solo", 1, "18:00-18:40", [chae])]
+  expect_an_explanation(term)
+}
+
+test "rounding is never blamed within one evening, where nothing has faded" (seed: u32) {
+  for requests in spaced_term(seed, 0).requests.chunks(each(3, 4, 40)) {
+    expect not report(requests).contains("rounding")
+  }
+}
+
+test "rounding is blamed when there's no group or cancellation to blame" (seed: u32, nights: u8) {
+  solos = spaced_term(seed, nights).requests
+    .filter(each => { each.members.size == 1 and each.cancelled is none })
+
+  text = report(solos)
+  expect text.contains("rounding broke a tie") == text.contains("FIRST DIFFERING AWARD")
 }

@@ -38,6 +38,19 @@ pub fn crowded_term(seed: u32) -> Term {
   term_of(edit rng, count, [1, 2, 3, 4, 5, 6], cancelled_within: 3)
 }
 
+// A crowded term whose evenings are this many nights apart. With 0, they're all one evening.
+pub fn spaced_term(seed: u32, nights: u8) -> Term {
+  var term = crowded_term(seed)
+  for edit each in term.requests {
+    each.date = spaced(each.date, nights)
+    each.cancelled = each.cancelled.map(date => spaced(date, nights))
+  }
+
+  term
+}
+
+fn spaced(date: Date, nights: u8) -> Date { day(1 + time.days_between(day(1), date) * nights) }
+
 // Makes a term of twelve weeks or more. It has gaps of a weekend, a month or over half a year, in
 // which scores fade to their last digits or to nothing, and sessions are cancelled weeks later.
 pub fn long_term(seed: u32) -> Term {
