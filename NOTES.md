@@ -39,6 +39,7 @@
 - All the differing awards of the first such day are shown, and are followed as one cause. The one
   that starts earliest is named as the first.
 - WHY names one pair of requests for each differing award, even if several pairs had a part in it.
-  Both of the pair may have got a studio in both queues.
+  Both of the pair may have got a studio in both queues. Rounding is only named as a possible cause
+  if the pair's scores are within a thousandth of a minute of each other in both queues.
 - Names and ids are matched without regard to case, and can't repeat. An unknown field is an error,
   and so is a date in the year 0.

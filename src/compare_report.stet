@@ -57,7 +57,7 @@ fn why(compared: Comparison, at: Int, differing: [Pair]) -> Text {
     }
   }
 
-  var text = """
+  """
     WHY
     The lowest score goes first, and a tie goes to the request that's listed first.
     These were the scores as each queue chose, in faded minutes, with that day's awards so far.
@@ -68,12 +68,6 @@ fn why(compared: Comparison, at: Int, differing: [Pair]) -> Text {
     Shared: the new queue splits a rehearsal among its members, and ranks it by their average.
 
     """
-  if compared.pairs(at).all(pair => (pair.before.score - pair.after.score).abs() < rounding) {
-    text += "Here the queues' scores agree to a thousandth of a minute.\n"
-    text += "Either rounding broke a tie, or practice that has all but faded did.\n"
-  }
-
-  text
 }
 
 // Explains the swap that's behind the differing awards with these ids.
@@ -81,6 +75,10 @@ fn explanation(compared: Comparison, at: Int, swapped: Swap, ids: [Text]) -> Tex
   (a, b) = (swapped.old_choice.decision.request, swapped.new_choice.decision.request)
   (old_a, new_a) = causes.ranks(compared, at, swapped, a)
   (old_b, new_b) = causes.ranks(compared, at, swapped, b)
+
+  // If neither queue saw a gap that shows in tenths of a minute, the scores get more places.
+  gap = max((old_a - old_b).abs(), (new_a - new_b).abs())
+  places = if gap < 0.1 { 3 } else { 1 }
 
   var rows: List<List<Text>> = [
     ["Request", "Trainee", "Solo", "Booked", "Refunds", "Old score", "Solo", "Shared", "New score"],
@@ -90,17 +88,23 @@ fn explanation(compared: Comparison, at: Int, swapped: Swap, ids: [Text]) -> Tex
       parts = causes.of(compared, at, swapped, member)
       old_parts = [parts.old_solo, parts.booked, parts.refunds, parts.old_score]
       new_parts = [parts.new_solo, parts.shared, parts.new_score]
-      cells = (old_parts[..] + new_parts).map(part => tables.score(part))
+      cells = (old_parts[..] + new_parts).map(part => tables.score(part, places))
       rows.push([request.id, member.name] + cells)
     }
   }
 
-  """
+  var text = """
     For {ids.join(", ")}:
-    The old queue put {a.id} ({tables.score(old_a)}) before {b.id} ({tables.score(old_b)}).
-    The new one put {b.id} ({tables.score(new_b)}) before {a.id} ({tables.score(new_a)}).
+    The old queue put {a.id} ({tables.score(old_a, places)}) before {b.id} ({tables.score(old_b, places)}).
+    The new one put {b.id} ({tables.score(new_b, places)}) before {a.id} ({tables.score(new_a, places)}).
     {tables.numbers(rows, labels: 2)}
     """
+  if gap < rounding {
+    text += "In each queue, these two requests' scores agree to a thousandth of a minute.\n"
+    text += "Either rounding broke a tie, or practice that has all but faded did.\n"
+  }
+
+  text
 }
 
 fn effects(spread: Spread, trainees: Int) -> Text {

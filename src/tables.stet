@@ -16,7 +16,7 @@ pub fn hours(request: Request) -> Text {
 
 pub fn names(trainees: [Trainee]) -> Text { trainees.map(trainee => trainee.name).join(", ") }
 
-pub fn score(minutes: F64) -> Text { minutes.round_to(1).to_fixed(1) }
+pub fn score(minutes: F64, places: Int = 1) -> Text { minutes.round_to(places).to_fixed(places) }
 
 pub fn refusal(reason: Refusal) -> Text {
   match reason {
