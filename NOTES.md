@@ -4,12 +4,21 @@
 - **"Keeps the room calendar"** is read as "goes on using the Python module's calendar". Both queues
   book studios in it, and only scoring and awards are replaced.
 - **"What they would have been without it"** is read as being about scores alone. Awards that were
-  made before the cancellation stand, even if the cancelled session's cost had decided them.
+  made before the cancellation stand, even if the cancelled session's cost had decided them. That's so
+  even on its own day: if Ara's 17:00 is cancelled, she doesn't get back the 19:00 that it cost her.
+  The alternative is to decide such a day again without the session.
 - **The spec doesn't say how the old queue scores.** Here it ranks a group by the trainee who booked,
   charges her all of the minutes, and refunds a cancellation at full price, however far it has faded.
-  It obeys limits and curfews, and fades at the new queue's rate, so those never cause a difference.
+  It obeys limits and curfews, and fades at the new queue's rate, though it rounds differently.
 - **"Practiced least recently"** is read as "has the lowest fading score", and not as "has gone the
   longest without a session".
+- **Should a group go by its members' average?** It does, so a trainee with a score of 108 who lists
+  two idle friends goes ahead of one with 54. The alternative is its highest member's score.
+- **Does an award that's cancelled on its own day count as the first difference?** It does, though it
+  changes nobody's hours. The report then has no spread to show, and doesn't follow the first
+  difference that lasts. The alternative is to compare just the sessions that outlast their day.
+- **Which score should the reports show after a second turn?** They show the second turn's, unmarked.
+  So someone who lost at 60 can be shown losing at 0 to a rival at 9. The alternative is to show both.
 
 ## Rules that must always hold
 1. The shares charged for a rehearsal add up exactly to its minutes.

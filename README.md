@@ -40,7 +40,7 @@ For a whole made-up term, of 12 trainees, 2 studios and 84 days:
 
 The exit code is 0 whether or not the queues differ, 1 if an answer from the Python would break a
 rule, 2 for a bad command line or term file, and 3 if the output couldn't be written. If the Python
-itself crashes, it's 101.
+itself crashes, it's 101. A closed pipe, as with `| head`, ends it quietly with 141.
 
 ## A term file
     {
@@ -61,8 +61,8 @@ runs from 06:00 to 06:00, so 01:00 is the night after `date`, and a curfew of 06
 
 ## What's proved, and what's only tested
 Proved, for any term whose replay finishes, and whatever the Python answers:
-- **Shares.** Those charged for a rehearsal add up exactly to its minutes, and are within a minute of
-  each other.
+- **Shares.** Those that the new queue charges for a rehearsal add up exactly to its minutes, and are
+  within a minute of each other.
 - **Limits.** A day's plan never takes a trainee over her daily limit or past her curfew, and never
   has a studio or a trainee in two sessions at once. It accepts just one answer to a request of that
   day: the first listed studio that's free if the request fits, and otherwise a reason that's true.
@@ -70,12 +70,13 @@ Proved, for any term whose replay finishes, and whatever the Python answers:
   then. If a cancellation that day made room, those who were turned away, and aren't cancelled
   themselves, get exactly one more turn. The day's plan has just the awards that outlast the day.
 - **Lowest score first.** On every turn, the new queue takes the waiting request whose members have
-  the lowest average score, and the first listed of equal ones, and it records that average. A score
-  is a trainee's share of each session that stands at that moment, less a tenth for each night since.
-  The fade and the average are rounded down to a billionth of a minute.
+  the lowest average score, and the first listed of equal ones. A score is a trainee's share of each
+  session that stands at that moment, less a tenth for each night since. The fade and the average are
+  rounded down to a billionth of a minute.
 - **Cancellations.** A session stands from its award until the morning of its cancellation, or until
   the second turns if that's on its own day. The new queue charges for those sessions and no others,
-  so a cancellation leaves every score exactly what it would have been without the session.
+  so a cancellation takes exactly that session out of every score. It doesn't undo other awards, so
+  a studio that someone lost because of the session's cost stays lost.
 - **The first difference.** The queues disagree on the day that's found, and on no earlier one. If
   none is found, they never do. All of that day's differing awards are listed, the earliest first.
 - **The spread.** The second replay follows the same rules from the old queue's sessions up to that
@@ -94,8 +95,9 @@ Only tested:
 - The Python, and that a replay with the real Python finishes.
 - The rest of reading a term, such as its times, and that a name always means the same trainee.
 - That each day's plan is given the term's studios.
-- All that's under WHY, the order of the changes and who each newly reaches, each trainee's total
-  minutes, the exit codes, and all that's printed.
+- All that's under WHY, and the scores as they're shown in minutes.
+- Whether each change in the spread is a win or a loss, their order, and who each newly reaches.
+- Each trainee's total minutes, the exit codes, and all that's printed.
 - That rounding the fade costs a score under a hundred-millionth of the minutes behind it.
 
 The new queue's turns, scores and sessions, and the spread, are also compared with a plain model, on
