@@ -51,6 +51,7 @@ itself crashes, it's 101. A closed pipe, as with `| head`, ends it quietly with 
       ],
       "requests": [
         {"id": "a", "date": "2027-03-08", "from": "19:00", "to": "20:30",
+         "earliest": "17:00", "latest": "22:00",
          "members": ["Hana", "Yuna"], "cancelled": "2027-03-10"}
       ]
     }
@@ -58,6 +59,9 @@ itself crashes, it's 101. A closed pipe, as with `| head`, ends it quietly with 
 A request is for any one studio, and its first member is the one who booked. `daily_limit` is in
 minutes. `cancelled` is optional, and is the date on which the academy cancelled the session. A day
 runs from 06:00 to 06:00, so 01:00 is the night after `date`, and a curfew of 06:00 means none.
+
+`earliest` and `latest` are the request's window: the earliest start and the latest end that it
+accepts. Each is optional, and they default to `from` and `to`.
 
 ## What's proved, and what's only tested
 Proved, for any term whose replay finishes, and whatever the Python answers:

@@ -20,7 +20,7 @@ pub fn day(number: Int) -> Date {
 pub fn request(id: Str, number: Int, hours: Str, members: [Trainee]) -> Request {
   start = clock.parse_start(hours[..5]) else panic("that's a time")
   end = clock.parse_end(hours[6..]) else panic("that's a time")
-  Request { id, date: day(number), start, end, members }
+  Request { id, date: day(number), start, end, earliest: start, latest: end, members }
 }
 
 pub fn cancelled_on(number: Int, session: Request) -> Request {
@@ -75,11 +75,14 @@ fn term_of(edit rng: random.Rng, count: Size, evenings: [Int], cancelled_within:
     rng.shuffle(edit trainees)
     evening = evenings[rng.below(evenings.size)]
     start = 780 + 30 * rng.below(7)
+    end = start + [30, 47, 60, 91][rng.below(4)]
     Request {
       id: "r{number}",
       date: day(evening),
       start,
-      end: start + [30, 47, 60, 91][rng.below(4)],
+      end,
+      earliest: start,
+      latest: end,
       members: trainees[..[1, 1, 1, 2, 3, 4][rng.below(6)]],
       cancelled: if rng.below(4) == 0 {
         day(evening - 1 + rng.below(cancelled_within + 1))

@@ -12,9 +12,11 @@ pub data Request {
   date: Date,
   start: Time,
   end: Time,
+  earliest: Time,  // the earliest start that it accepts
+  latest: Time,    // the latest end
   members: List<Trainee>,
   cancelled: Date? = none,  // when the academy cancelled it
-} where start < end and members.size > 0
+} where earliest <= start < end <= latest and members.size > 0
 
 pub fn Request.minutes(self) -> Int { @end - @start }
 

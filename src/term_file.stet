@@ -22,6 +22,8 @@ data RequestEntry {
   date: Day,
   from: Text,
   to: Text,
+  earliest: Text?,
+  latest: Text?,
   members: List<Name>,
   cancelled: Day?,
 }
@@ -76,6 +78,13 @@ fn read_request(entry: RequestEntry, roster: Map<Text, Trainee>) -> Request {
     fail entry.invalid("it must end after it starts, and by 06:00")
   }
 
+  earliest = clock.parse_start(entry.earliest else entry.from)
+    else fail entry.invalid("earliest must be a time, as HH:MM")
+  latest = clock.parse_end(entry.latest else entry.to)
+    else fail entry.invalid("latest must be a time, as HH:MM")
+  if earliest > start { fail entry.invalid("earliest can't be after from") }
+  if latest < end { fail entry.invalid("latest can't be before to") }
+
   refuse_repeats("request {entry.id}: member", entry.members)
   members = entry.members.map(name => {
     roster.get(unicode.name_key(name)) else fail entry.invalid("{name} isn't a trainee")
@@ -83,7 +92,16 @@ fn read_request(entry: RequestEntry, roster: Map<Text, Trainee>) -> Request {
 
   if members.is_empty() { fail entry.invalid("it has no members") }
 
-  Request { id: entry.id, date: entry.date, start, end, members, cancelled: entry.cancelled }
+  Request {
+    id: entry.id,
+    date: entry.date,
+    start,
+    end,
+    earliest,
+    latest,
+    members,
+    cancelled: entry.cancelled,
+  }
 }
 
 fn RequestEntry.invalid(self, problem: Str) -> InvalidTerm {

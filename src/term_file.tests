@@ -44,6 +44,42 @@ test "a request needs known members and a stretch of one day" {
     == "request b: it must end after it starts, and by 06:00"
 }
 
+// The valid term, with these fields added to its request from 23:30 to 00:30.
+fn with_window(fields: Str) -> Text { valid.replace(`"id": "a"`, `"id": "a", ` + fields) }
+
+fn window_of(source: Str) -> Text {
+  request = parse(source).requests[0]
+  "{clock.format(request.earliest)}-{clock.format(request.latest)}"
+}
+
+test "a window's ends are each optional, and are read like from and to" {
+  expect window_of(valid) == "23:30-00:30"
+  expect window_of(with_window(`"earliest": "23:30", "latest": "00:30"`)) == "23:30-00:30"
+  expect window_of(with_window(`"earliest": "19:07"`)) == "19:07-00:30"
+  expect window_of(with_window(`"latest": "02:00"`)) == "23:30-02:00"
+
+  all_day = parse(with_window(`"earliest": "06:00", "latest": "06:00"`)).requests[0]
+  expect (all_day.earliest, all_day.latest) == (0, clock.day_minutes)
+}
+
+test "a window has to be made of times, and to hold the hours asked for" {
+  expect parse(with_window(each(`"earliest": "7pm"`, `"earliest": ""`))) fails InvalidTerm {
+    message: "request a: earliest must be a time, as HH:MM",
+  }
+
+  expect parse(with_window(`"latest": "24:00"`)) fails InvalidTerm {
+    message: "request a: latest must be a time, as HH:MM",
+  }
+
+  expect parse(with_window(each(`"earliest": "23:31"`, `"earliest": "00:15"`))) fails InvalidTerm {
+    message: "request a: earliest can't be after from",
+  }
+
+  expect parse(
+    with_window(each(`"latest": "00:29"`, `"latest": "23:45"`, `"latest": "06:01"`))
+  ) fails InvalidTerm { message: "request a: latest can't be before to" }
+}
+
 test "a trainee needs a name, a limit and a curfew" {
   expect problem("22:00", "late") == "trainee Hana: the curfew must be a time, as HH:MM"
   expect problem("120", each("-1", "1441")).contains("trainees[0].daily_limit")
