@@ -8,6 +8,10 @@ const day_starts_at = 360
 // The minutes since the practice day began.
 pub type Time = Int where 0 <= it <= day_minutes
 
+pub data Hours { start: Time, end: Time }
+
+pub fn Hours.overlap(self, other: Hours) -> Bool { @start < other.end and other.start < @end }
+
 // Reads HH:MM as the time at which something starts, so 06:00 is the start of the day.
 pub fn parse_start(text: Str) -> Time? {
   if text.size != "HH:MM".size { return none }

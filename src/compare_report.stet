@@ -40,7 +40,7 @@ fn first_difference(differing: [Pair]) -> Text {
   (giver, refuser) = if first.after.is_award() { ("new", "old") } else { ("old", "new") }
   """
     FIRST DIFFERING AWARD
-    On {tables.date(request.date)} the {giver} queue gives {tables.hours(request)} to {tables.names(request.members)}, and the {refuser} one doesn't.
+    On {tables.date(request.date)} the {giver} queue gives {tables.hours(request.hours())} to {tables.names(request.members)}, and the {refuser} one doesn't.
 
     {tables.side_by_side(differing)}
     """
@@ -138,7 +138,7 @@ fn changes_table(spread: Spread) -> Text {
     var row: List<Text> = [
       tables.date(pair.request.date),
       pair.request.id,
-      tables.hours(pair.request),
+      tables.hours(pair.request.hours()),
       tables.names(pair.request.members),
       if pair.after.outcome is :refused(reason) { "lost: {tables.refusal(reason)}" } else { "won" },
       tables.score(pair.after.score),

@@ -1,9 +1,10 @@
 // One day's sessions. Every answer, from either queue, has to be accepted by a Plan, so the rules
 // on this type hold whatever the Python answers.
 import time { Date }
+import ./clock { Hours }
 import ./term { Request, Trainee }
 
-pub data Session { request: Request, studio: Text }
+pub data Session { request: Request, studio: Text, hours: Hours }
 
 pub type Plan {
   pub readonly date: Date,
@@ -13,9 +14,11 @@ pub type Plan {
   claim every session in @sessions {
     session.request.date == @date and @studios.has(session.studio)
   }
+  // A session keeps its length, and lies inside its window.
+  claim every session in @sessions { session.request.accepts(session.hours) }
   // Nobody is kept past her curfew.
   claim every session in @sessions {
-    every member in session.request.members { session.request.end <= member.curfew }
+    every member in session.request.members { session.hours.end <= member.curfew }
   }
   // Nobody goes over her daily limit. A rehearsal counts in full here, and not just her share.
   claim every trainee: Trainee { minutes_in(@sessions, trainee) <= trainee.daily_limit }
@@ -26,18 +29,14 @@ pub type Plan {
 
 spec fn minutes_in(sessions: [Session], trainee: Trainee) -> Int {
   sessions.sum(session => {
-    if session.request.members.has(trainee) {
-      session.request.end - session.request.start
-    } else {
-      0
-    }
+    if session.request.members.has(trainee) { session.hours.end - session.hours.start } else { 0 }
   })
 }
 
-spec fn at_different_times(a: Request, b: Request) -> Bool { a.end <= b.start or b.end <= a.start }
+spec fn at_different_times(a: Hours, b: Hours) -> Bool { a.end <= b.start or b.end <= a.start }
 
 spec fn are_apart(a: Session, b: Session) -> Bool {
-  at_different_times(a.request, b.request)
+  at_different_times(a.hours, b.hours)
     or (a.studio != b.studio
       and every member in b.request.members { not a.request.members.has(member) })
 }
@@ -53,26 +52,37 @@ pub fn Plan.minutes(self, trainee: Trainee) -> Int {
   claim result == minutes_in(@sessions, trainee)
 
   @sessions.sum(session => if session.request.members.has(trainee) {
-    session.request.minutes()
+    session.hours.end - session.hours.start
   } else {
     0
   })
 }
 
-pub fn overlap(a: Request, b: Request) -> Bool { a.start < b.end and b.start < a.end }
-
-spec fn Plan.can_take_part(self, member: Trainee, request: Request) -> Bool {
-  request.end <= member.curfew
-    and minutes_in(@sessions, member) + request.end - request.start <= member.daily_limit
+spec fn Plan.can_take_part(self, member: Trainee, hours: Hours) -> Bool {
+  hours.end <= member.curfew
+    and minutes_in(@sessions, member) + hours.end - hours.start <= member.daily_limit
     and every session in @sessions {
-      at_different_times(session.request, request) or not session.request.members.has(member)
+      at_different_times(session.hours, hours) or not session.request.members.has(member)
     }
 }
 
-spec fn Plan.is_free(self, studio: Text, request: Request) -> Bool {
+spec fn Plan.is_free(self, studio: Text, hours: Hours) -> Bool {
   every held in @sessions {
-    at_different_times(held.request, request) or held.studio != studio
+    at_different_times(held.hours, hours) or held.studio != studio
   }
+}
+
+spec fn Plan.is_first_free(self, studio: Text, hours: Hours) -> Bool {
+  @studios.find(studio) is some(at)
+    and @is_free(studio, hours)
+    and every earlier in 0..at { not @is_free(@studios[earlier], hours) }
+}
+
+// Whether a request could be given these hours.
+pub spec fn Plan.fits(self, request: Request, hours: Hours) -> Bool {
+  request.accepts(hours)
+    and (every member in request.members { @can_take_part(member, hours) })
+    and any studio in @studios { @is_free(studio, hours) }
 }
 
 // Whether a reason for turning a request away is true.
@@ -87,22 +97,25 @@ pub spec fn Plan.bears_out(self, reason: Refusal, request: Request) -> Bool {
     }
     :elsewhere(name) => any member in request.members {
       member.name == name and any held in @sessions {
-        held.request.members.has(member) and not at_different_times(held.request, request)
+        held.request.members.has(member) and not at_different_times(held.hours, request.hours())
       }
     }
-    :no_studio => every studio in @studios { not @is_free(studio, request) }
+    :no_studio => every studio in @studios { not @is_free(studio, request.hours()) }
   }
 }
 
 // Returns the first reason why one of the members can't take part.
 pub fn Plan.refusal(self, request: Request) -> Refusal? {
-  claim (result is none) == every member in request.members { @can_take_part(member, request) }
+  claim (result is none)
+    == every member in request.members { @can_take_part(member, request.hours()) }
   claim if result is some(reason) { @bears_out(reason, request) }
 
   for member in request.members {
     if request.end > member.curfew { return :past_curfew(member.name) }
     if @minutes(member) + request.minutes() > member.daily_limit { return :over_limit(member.name) }
-    if @sessions.any(held => overlap(held.request, request) and held.request.members.has(member)) {
+    if @sessions.any(
+      held => held.hours.overlap(request.hours()) and held.request.members.has(member)
+    ) {
       return :elsewhere(member.name)
     }
   }
@@ -112,15 +125,8 @@ pub fn Plan.refusal(self, request: Request) -> Refusal? {
 
 // The one answer that the rules allow: the first listed studio that's free, or why there's none.
 pub fn Plan.right_outcome(self, request: Request) -> Outcome {
-  claim (result is :awarded(_))
-    == ((every member in request.members { @can_take_part(member, request) })
-      and any studio in @studios { @is_free(studio, request) })
-  claim if result is :awarded(studio) {
-    @studios.find(studio) is some(at)
-      and @is_free(studio, request)
-      and every earlier in 0..at { not @is_free(@studios[earlier], request) }
-  }
-
+  claim (result is :awarded(_)) == @fits(request, request.hours())
+  claim if result is :awarded(studio) { @is_first_free(studio, request.hours()) }
   claim if result is :refused(reason) { @bears_out(reason, request) }
 
   if @refusal(request) is some(reason) { return :refused(reason) }
@@ -129,11 +135,11 @@ pub fn Plan.right_outcome(self, request: Request) -> Outcome {
   for at, held in @sessions {
     invariant every studio in @studios {
       taken.has(studio) == any other in @sessions[..at] {
-        other.studio == studio and not at_different_times(other.request, request)
+        other.studio == studio and not at_different_times(other.hours, request.hours())
       }
     }
 
-    if overlap(held.request, request) { taken.push(held.studio) }
+    if held.hours.overlap(request.hours()) { taken.push(held.studio) }
   }
 
   studio = @studios.first_where(each => not taken.has(each)) else return :refused(:no_studio)
@@ -146,13 +152,16 @@ pub fn Plan.accept(edit self, request: Request, outcome: Outcome) -> Bool {
   claim result == (request.date == @date and outcome == (old self).right_outcome(request))
   claim @sessions
     == if result and outcome is :awarded(studio) {
-      old @sessions + [Session { request, studio }]
+      old @sessions + [Session { request, studio, hours: request.hours() }]
     } else {
       old @sessions
     }
 
   if request.date != @date or outcome != @right_outcome(request) { return false }
-  if outcome is :awarded(studio) { @sessions.push(Session { request, studio }) }
+  if outcome is :awarded(studio) {
+    @sessions.push(Session { request, studio, hours: request.hours() })
+  }
+
   true
 }
 

@@ -18,7 +18,9 @@ pub spec fn decides_each_once(decisions: [Decision], requests: [Request]) -> Boo
 
 pub spec fn sessions_in(decisions: [Decision]) -> [Session] {
   decisions.flat_map(decision => match decision.outcome {
-    :awarded(studio) => [Session { request: decision.request, studio }]
+    :awarded(studio) => [
+      Session { request: decision.request, studio, hours: decision.request.hours() },
+    ]
     :refused(_) => []
   })
 }
@@ -99,7 +101,7 @@ pub fn Day.last_decisions(self) -> Map<Text, Decision> {
 pub fn admit(edit plan: Plan, request: Request, outcome: Outcome) {
   claim succeeds == (request.date == plan.date and outcome == (old plan).right_outcome(request))
   claim if succeeds and outcome is :awarded(studio) {
-    plan.sessions == old plan.sessions + [Session { request, studio }]
+    plan.sessions == old plan.sessions + [Session { request, studio, hours: request.hours() }]
   } else {
     plan.sessions == old plan.sessions
   }

@@ -53,7 +53,7 @@ fn turn_in(day: Day, round: Round, request: Request) -> Turn? {
 
 fn awards(decisions: [Decision]) -> List<Session> {
   decisions.filter_map(decision => if decision.outcome is :awarded(studio) {
-    Session { request: decision.request, studio }
+    Session { request: decision.request, studio, hours: decision.request.hours() }
   } else {
     none
   })
@@ -78,7 +78,7 @@ fn rank(day: Day, turn: Turn) -> Int {
 // one.
 fn is_in_the_way(session: Session, loser: Turn, winner: Turn) -> Bool {
   rival = session.request
-  is_at_same_time = plan.overlap(rival, loser.decision.request)
+  is_at_same_time = session.hours.overlap(loser.decision.request.hours())
   match loser.decision.outcome {
     :refused(:over_limit(name)) => {
       has_member(rival, name) and not winner.held.any(other => other.request == rival)

@@ -1,18 +1,16 @@
 // The pieces that the reports are made of.
 import time { Date }
 import unicode
-import ./clock
+import ./clock { Hours }
 import ./comparison { Pair }
 import ./plan { Outcome, Refusal }
-import ./term { Request, Trainee }
+import ./term { Trainee }
 
 const weekdays = ["Mon", "Tue", "Wed", "Thu", "Fri", "Sat", "Sun"]
 
 pub fn date(day: Date) -> Text { "{weekdays[day.weekday() - 1]} {day}" }
 
-pub fn hours(request: Request) -> Text {
-  "{clock.format(request.start)}-{clock.format(request.end)}"
-}
+pub fn hours(span: Hours) -> Text { "{clock.format(span.start)}-{clock.format(span.end)}" }
 
 pub fn names(trainees: [Trainee]) -> Text { trainees.map(trainee => trainee.name).join(", ") }
 
@@ -42,7 +40,7 @@ pub fn side_by_side(pairs: [Pair]) -> Text {
   for pair in pairs {
     var row: List<Text> = [
       pair.request.id,
-      hours(pair.request),
+      hours(pair.request.hours()),
       names(pair.request.members),
       score(pair.before.score),
       outcome(pair.before.outcome),

@@ -1,6 +1,6 @@
 // A term: the studios, the trainees, and every request that they made.
 import time { Date }
-import ./clock { Time }
+import ./clock { Hours, Time }
 
 pub type DailyLimit = Int where 0 <= it <= clock.day_minutes
 
@@ -19,6 +19,14 @@ pub data Request {
 } where earliest <= start < end <= latest and members.size > 0
 
 pub fn Request.minutes(self) -> Int { @end - @start }
+
+// The hours that it asks for.
+pub fn Request.hours(self) -> Hours { Hours { start: @start, end: @end } }
+
+// Whether these hours are as long as those that it asks for, and lie inside its window.
+pub spec fn Request.accepts(self, hours: Hours) -> Bool {
+  hours.end - hours.start == @end - @start and @earliest <= hours.start and hours.end <= @latest
+}
 
 pub fn Request.shares_a_member(self, other: Request) -> Bool {
   @members.any(member => other.members.has(member))
