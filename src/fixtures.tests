@@ -1,7 +1,7 @@
 // Trainees and requests for the tests.
 import random
 import time { Date }
-import ./clock
+import ./clock { Hours }
 import ./term { Request, Term, Trainee }
 
 pub const ara = Trainee { name: "Ara", daily_limit: 180, curfew: 1440 }
@@ -16,11 +16,20 @@ pub fn day(number: Int) -> Date {
   Date.of(2027, 3, 1)?.plus_days(number - 1) else panic("the calendar has that day")
 }
 
-// `hours` is written as in "19:00-20:30".
-pub fn request(id: Str, number: Int, hours: Str, members: [Trainee]) -> Request {
+// Hours are written as in "19:00-20:30".
+pub fn span(hours: Str) -> Hours {
   start = clock.parse_start(hours[..5]) else panic("that's a time")
   end = clock.parse_end(hours[6..]) else panic("that's a time")
+  Hours { start, end }
+}
+
+pub fn request(id: Str, number: Int, hours: Str, members: [Trainee]) -> Request {
+  Hours { start, end } = span(hours)
   Request { id, date: day(number), start, end, earliest: start, latest: end, members }
+}
+
+pub fn between(window: Str, asked: Request) -> Request {
+  Request { ..asked, earliest: span(window).start, latest: span(window).end }
 }
 
 pub fn cancelled_on(number: Int, session: Request) -> Request {

@@ -4,6 +4,8 @@ import time { Date }
 import ./clock { Hours }
 import ./term { Request, Trainee }
 
+part moves
+
 pub data Session { request: Request, studio: Text, hours: Hours }
 
 pub type Plan {
@@ -42,9 +44,26 @@ spec fn are_apart(a: Session, b: Session) -> Bool {
 }
 
 // Why a request is turned away. The text is the name of the member who can't take part.
-pub type Refusal = past_curfew(Text) | over_limit(Text) | elsewhere(Text) | no_studio
+pub type Refusal =
+  | past_curfew(Text)
+  | over_limit(Text)
+  | elsewhere(Text)
+  | no_studio
+  | no_other_hours  // on a turn to move
 
-pub type Outcome = awarded(studio: Text) | refused(Refusal)
+pub type Outcome = awarded(studio: Text) | moved(studio: Text, Hours) | refused(Refusal)
+
+// What a request can get on its turn.
+pub type Offer = hours_asked | other_hours
+
+// The session that an answer gives a request, if any.
+pub spec fn sessions_for(request: Request, outcome: Outcome) -> [Session] {
+  match outcome {
+    :awarded(studio) => [Session { request, studio, hours: request.hours() }]
+    :moved(studio, hours) => [Session { request, studio, hours }]
+    :refused(_) => []
+  }
+}
 
 pub fn Plan.new(date: Date, studios: [Text]) -> Plan { Plan { date, studios } }
 
@@ -101,6 +120,7 @@ pub spec fn Plan.bears_out(self, reason: Refusal, request: Request) -> Bool {
       }
     }
     :no_studio => every studio in @studios { not @is_free(studio, request.hours()) }
+    :no_other_hours => every hours: Hours { hours == request.hours() or not @fits(request, hours) }
   }
 }
 
@@ -146,20 +166,30 @@ pub fn Plan.right_outcome(self, request: Request) -> Outcome {
   :awarded(studio)
 }
 
-// Returns whether an answer is the right one. If it is, and it's an award, this adds the session.
-pub fn Plan.accept(edit self, request: Request, outcome: Outcome) -> Bool {
-  claim @date == old @date and @studios == old @studios
-  claim result == (request.date == @date and outcome == (old self).right_outcome(request))
-  claim @sessions
-    == if result and outcome is :awarded(studio) {
-      old @sessions + [Session { request, studio, hours: request.hours() }]
-    } else {
-      old @sessions
-    }
+pub fn Plan.right_answer(self, request: Request, offer: Offer) -> Outcome {
+  match offer {
+    :hours_asked => @right_outcome(request)
+    :other_hours => @right_move(request)
+  }
+}
 
-  if request.date != @date or outcome != @right_outcome(request) { return false }
-  if outcome is :awarded(studio) {
-    @sessions.push(Session { request, studio, hours: request.hours() })
+// Returns whether an answer is the right one. If it is, this adds any session that it gives.
+pub fn Plan.accept(
+  edit self,
+  request: Request,
+  outcome: Outcome,
+  offer: Offer = :hours_asked,
+) -> Bool {
+  claim @date == old @date and @studios == old @studios
+  claim result == (request.date == @date and outcome == (old self).right_answer(request, offer))
+  claim @sessions
+    == if result { old @sessions + sessions_for(request, outcome) } else { old @sessions }
+
+  if request.date != @date or outcome != @right_answer(request, offer) { return false }
+  match outcome {
+    :awarded(studio) => @sessions.push(Session { request, studio, hours: request.hours() })
+    :moved(studio, hours) => @sessions.push(Session { request, studio, hours })
+    :refused(_) => {}
   }
 
   true

@@ -17,12 +17,7 @@ pub spec fn decides_each_once(decisions: [Decision], requests: [Request]) -> Boo
 }
 
 pub spec fn sessions_in(decisions: [Decision]) -> [Session] {
-  decisions.flat_map(decision => match decision.outcome {
-    :awarded(studio) => [
-      Session { request: decision.request, studio, hours: decision.request.hours() },
-    ]
-    :refused(_) => []
-  })
+  decisions.flat_map(decision => plan.sessions_for(decision.request, decision.outcome))
 }
 
 // Nobody was turned away for a reason that isn't so.

@@ -22,12 +22,14 @@ pub fn refusal(reason: Refusal) -> Text {
     :over_limit(name) => "{name}'s limit"
     :elsewhere(name) => "{name} is busy"
     :no_studio => "full"
+    :no_other_hours => "no other hours"
   }
 }
 
 fn outcome(decided: Outcome) -> Text {
   match decided {
     :awarded(studio) => studio
+    :moved(studio, span) => "{studio} at {hours(span)}"
     :refused(reason) => "no: {refusal(reason)}"
   }
 }

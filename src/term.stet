@@ -28,6 +28,12 @@ pub spec fn Request.accepts(self, hours: Hours) -> Bool {
   hours.end - hours.start == @end - @start and @earliest <= hours.start and hours.end <= @latest
 }
 
+// Its hours, this many minutes later, or none if they'd leave its window.
+pub fn Request.shifted(self, minutes: Int) -> Hours? {
+  if not (@earliest - @start <= minutes <= @latest - @end) { return none }
+  Hours { start: @start + minutes, end: @end + minutes }
+}
+
 pub fn Request.shares_a_member(self, other: Request) -> Bool {
   @members.any(member => other.members.has(member))
 }
