@@ -47,6 +47,17 @@ pub fn crowded_term(seed: u32) -> Term {
   term_of(edit rng, count, [1, 2, 3, 4, 5, 6], cancelled_within: 3)
 }
 
+// Gives most of a term's requests a window. Each end may be a minute away, or up to three hours.
+pub fn with_windows(take term: Term, seed: u32) -> Term {
+  var rng = random.new(seed)
+  for edit each in term.requests {
+    each.earliest -= [0, 0, 1, 30, 60, rng.below(181)][rng.below(6)]
+    each.latest += [0, 0, 1, 30, 60, rng.below(181)][rng.below(6)]
+  }
+
+  term
+}
+
 // A crowded term whose evenings are this many nights apart. With 0, they're all one evening.
 pub fn spaced_term(seed: u32, nights: u8) -> Term {
   var term = crowded_term(seed)

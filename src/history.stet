@@ -7,7 +7,7 @@ pub spec fn is_awarded_in(decisions: [Decision], request: Request) -> Bool {
   }
 }
 
-// Whether a request got a studio in either round, even if its session was then cancelled.
+// Whether a request got its hours in either round, even if its session was then cancelled.
 pub spec fn Day.awards(self, request: Request) -> Bool {
   is_awarded_in(@first_round, request) or is_awarded_in(@second_round, request)
 }
@@ -38,12 +38,23 @@ spec fn Day.second_line(self, agenda: Agenda) -> [Request] {
   }
 }
 
+// The requests that have a window, still stand, and were turned away from the hours they asked for.
+spec fn Day.moving_line(self, agenda: Agenda) -> [Request] {
+  agenda.requests.filter(
+    each => not @awards(each) and each.cancelled != agenda.date and each.has_window()
+  )
+}
+
 // Each round decides its requests once each, and the plan has just the awards that outlast the day.
 pub spec fn Day.follows(self, agenda: Agenda) -> Bool {
   @plan.date == agenda.date
     and decides_each_once(@first_round, agenda.requests)
     and decides_each_once(@second_round, @second_line(agenda))
-    and @plan.sessions == @kept() + sessions_in(@second_round)
+    and (@moves.is_empty() or decides_each_once(@moves, @moving_line(agenda)))
+    and all_keep_to(@first_round, :hours_asked)
+    and all_keep_to(@second_round, :hours_asked)
+    and all_keep_to(@moves, :other_hours)
+    and @plan.sessions == @kept() + sessions_in(@second_round) + sessions_in(@moves)
 }
 
 // These are the days of the first few agendas, or of all of them.
@@ -66,7 +77,7 @@ pub spec fn standing_after(days: [Day]) -> [Request] {
   if days.last() is some(last) { standing_on(days, last.plan.date) } else { [] }
 }
 
-// Both rounds went in turn. In the second, the sessions that were cancelled that day don't count.
+// Each round went in turn. After the first, the sessions that were cancelled that day don't count.
 spec fn took_turns<Q: Queue>(day: Day, agenda: Agenda, morning: [Request]) -> Bool {
   Q.is_in_turn(day.first_round, agenda.requests, morning, agenda.date)
     and (day.second_round.is_empty()
@@ -76,6 +87,17 @@ spec fn took_turns<Q: Queue>(day: Day, agenda: Agenda, morning: [Request]) -> Bo
         morning + requests_in(day.kept()),
         agenda.date,
       ))
+    and if Q.makes_moves() {
+      decides_each_once(day.moves, day.moving_line(agenda))
+        and Q.is_in_turn(
+          day.moves,
+          day.moving_line(agenda),
+          morning + requests_in(day.kept() + sessions_in(day.second_round)),
+          agenda.date,
+        )
+    } else {
+      day.moves.is_empty()
+    }
 }
 
 // Each day from `first` on went by the earlier days' sessions that weren't yet cancelled. So a

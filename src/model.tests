@@ -4,12 +4,13 @@ import time { Date }
 import ./term { Request, Term, Trainee }
 
 // `worth` is what each of its minutes still counts for, in billionths.
-data Held { request: Request, studio: Text, worth: Int = 1_000_000_000 }
+data Held { request: Request, studio: Text, start: Int, worth: Int = 1_000_000_000 }
 
-pub data Turn { request: Request, score: Int, studio: Text? }
+// `given` is the studio and the start.
+pub data Turn { request: Request, score: Int, given: (Text, Int)? }
 
-// Every turn in order, and the sessions that outlasted their day.
-pub data Played { turns: List<Turn> = [], sessions: List<(Request, Text)> = [] }
+// Every turn in order, and the sessions that outlasted their day, with their studios and starts.
+pub data Played { turns: List<Turn> = [], sessions: List<(Request, Text, Int)> = [] }
 
 // The minutes are dealt out one at a time, like cards.
 pub fn share(session: Request, trainee: Trainee) -> Int {
@@ -28,21 +29,45 @@ fn scores(term: Term, held: [Held]) -> Map<Trainee, Int> {
   })
 }
 
-fn free_studio(term: Term, held: [Held], wanted: Request) -> Text? {
-  todays = held.filter(each => each.request.date == wanted.date)
+fn length(request: Request) -> Int { request.end - request.start }
+
+fn free_studio(term: Term, todays: [Held], wanted: Request, start: Int) -> Text? {
+  end = start + length(wanted)
   at_once =
-    todays.filter(each => max(each.request.start, wanted.start) < min(each.request.end, wanted.end))
+    todays.filter(each => max(each.start, start) < min(each.start + length(each.request), end))
   for member in wanted.members {
-    hers = todays.filter(each => each.request.members.has(member))
-    total = hers.sum(each => each.request.end - each.request.start) + wanted.end - wanted.start
-    if wanted.end > member.curfew or total > member.daily_limit { return none }
+    total =
+      todays.sum(each => if each.request.members.has(member) { length(each.request) } else { 0 })
+    if end > member.curfew or total + length(wanted) > member.daily_limit { return none }
     if at_once.any(each => each.request.members.has(member)) { return none }
   }
 
   term.studios.first_where(studio => at_once.all(each => each.studio != studio))
 }
 
-fn serve(term: Term, edit held: List<Held>, take waiting: List<Request>) -> List<Turn> {
+// On a turn to move, this tries every start in the window, and then picks the best.
+fn place(term: Term, held: [Held], wanted: Request, may_move: Bool) -> (Text, Int)? {
+  todays = held.filter(each => each.request.date == wanted.date)
+  (first, last) = if may_move {
+    (wanted.earliest, wanted.latest)
+  } else {
+    (wanted.start, wanted.end)
+  }
+
+  var places = List<(Text, Int)>()
+  for start in first..=last - length(wanted) {
+    if free_studio(term, todays, wanted, start) is some(studio) { places.push((studio, start)) }
+  }
+
+  places.min_by(((_, start)) => ((start - wanted.start).abs(), start))
+}
+
+fn serve(
+  term: Term,
+  edit held: List<Held>,
+  take waiting: List<Request>,
+  may_move: Bool = false,
+) -> List<Turn> {
   var turns = List<Turn>()
   while not waiting.is_empty() {
     current = scores(term, held)
@@ -50,17 +75,23 @@ fn serve(term: Term, edit held: List<Held>, take waiting: List<Request>) -> List
       .map(each => Turn {
         request: each,
         score: each.members.sum(member => current[member]) / each.members.size,
-        studio: none,
+        given: none,
       })
       .sorted_by(turn => turn.score)[0]
 
     waiting.retain(each => each.id != next.request.id)
-    studio = free_studio(term, held, next.request)
-    if studio is some(given) { held.push(Held { request: next.request, studio: given }) }
-    turns.push(Turn { ..next, studio })
+    given = place(term, held, next.request, may_move)
+    if given is some((studio, start)) { held.push(Held { request: next.request, studio, start }) }
+    turns.push(Turn { ..next, given })
   }
 
   turns
+}
+
+fn still_waiting(asked: [Request], held: [Held]) -> List<Request> {
+  asked.filter(
+    each => each.cancelled != each.date and held.all(other => other.request.id != each.id)
+  )
 }
 
 // Plays every day of a term. Up to and including `scripted_until`, it takes no turns, and just
@@ -74,7 +105,9 @@ pub fn play(term: Term, script: [Request] = [], scripted_until: Date? = none) ->
     held.retain(each => not (each.request.cancelled is some(date) and date <= today))
     if scripted_until is some(last) and today <= last {
       for each in script {
-        if each.date == today { held.push(Held { request: each, studio: "" }) }
+        if each.date == today {
+          held.push(Held { request: each, studio: "", start: each.start })
+        }
       }
 
       continue
@@ -88,14 +121,21 @@ pub fn play(term: Term, script: [Request] = [], scripted_until: Date? = none) ->
 
     has_made_room = held.any(each => each.request.cancelled == today)
     held.retain(each => each.request.cancelled != today)
-    second_turns = serve(term, edit held, asked.filter(each => {
-      each.cancelled != today and held.all(other => other.request.id != each.id)
-    }))
+    second_turns = serve(term, edit held, still_waiting(asked, held))
 
     // Without a cancellation, a second turn wins nothing, so the real queue needn't give one.
     if has_made_room { played.turns.extend(second_turns) }
+
+    // Nor need it give a turn to move to a request that has no window, unless that would place it.
+    moves = serve(term, edit held, still_waiting(asked, held), may_move: true)
+    played.turns.extend(moves.filter(turn => {
+      turn.given is not none or turn.request.latest - turn.request.earliest > length(turn.request)
+    }))
+
     for each in held {
-      if each.request.date == today { played.sessions.push((each.request, each.studio)) }
+      if each.request.date == today {
+        played.sessions.push((each.request, each.studio, each.start))
+      }
     }
   }
 

@@ -2,7 +2,7 @@
 import time { Date }
 import ./agenda { Agenda }
 import ./legacy { Calendar }
-import ./plan { Outcome, Plan }
+import ./plan { Offer, Outcome, Plan }
 import ./replay { Day, Decision, Queue, WrongAnswer }
 import ./scores { Ledger }
 import ./term { Request, Term, Trainee, ids_differ }
@@ -70,6 +70,8 @@ pub NewQueue is Queue {
     lowest_goes_first(decisions, requests, standing, today)
   }
 
+  spec fn makes_moves() -> Bool { true }
+
   // A score is worked out when it's asked for, so there's nothing to fade.
   fn begin_day(edit self, _date: Date) {}
 
@@ -78,36 +80,12 @@ pub NewQueue is Queue {
   }
 
   fn award(edit self, requests: [Request], edit plan: Plan) -> List<Decision> fails WrongAnswer {
-    today = plan.date
-    var line = requests.map(request => Waiting { request, score: @group_score(request, today) })
-    var decisions = List<Decision>()
-    while next_in_line(line) is some(at) {
-      invariant is_permutation(
-        decisions.map(each => each.request) + line.map(each => each.request),
-        requests,
-      )
-      invariant plan.date == old plan.date
-      invariant plan.sessions == old plan.sessions + replay.sessions_in(decisions)
-      invariant @sessions == old @sessions + replay.requests_in(replay.sessions_in(decisions))
-      invariant replay.has_true_reasons(decisions, plan)
-      invariant line.map(each => each.request) == still_waiting(requests, decisions)
-      invariant is_current(line, @sessions, today)
-      invariant lowest_goes_first(decisions, requests, old @sessions, today)
+    @take_turns(requests, edit plan, :hours_asked)
+  }
 
-      spec counted = @sessions
-      spec line_before = line
-      Waiting { request, score } = line.remove(at)
-      outcome = @serve(request, edit plan)
-      if outcome is :awarded(_) { @rescore(edit line, request, today, proof_only(counted)) }
-
-      decision = Decision { request, score: scores.in_minutes(score), outcome }
-      proof first_in_line(line_before, at, decision, counted, today)
-      proof one_more_turn(decisions, decision, requests, old @sessions, today)
-      proof one_fewer_waits(requests, decisions, decision, at)
-      decisions.push(decision)
-    }
-
-    decisions
+  fn offer_moves(edit self, requests: [Request], edit plan: Plan) -> List<Decision>
+      fails WrongAnswer {
+    @take_turns(requests, edit plan, :other_hours)
   }
 
   fn cancel(edit self, request: Request) {
@@ -116,6 +94,60 @@ pub NewQueue is Queue {
     @ledger.cancel(request)
     @sessions = proof_only(@sessions.filter(session => session != request))
   }
+}
+
+// Gives each request one turn, the lowest current score first.
+fn NewQueue.take_turns(
+  edit self,
+  requests: [Request],
+  edit plan: Plan,
+  offer: Offer,
+) -> List<Decision> {
+  proved require ids_differ(requests)
+  claim plan.date == old plan.date and plan.studios == old plan.studios
+  claim if succeeds {
+    replay.decides_each_once(result, requests)
+      and lowest_goes_first(result, requests, old @sessions, plan.date)
+      and replay.all_keep_to(result, offer)
+      and replay.has_true_reasons(result, plan)
+      and plan.sessions == old plan.sessions + replay.sessions_in(result)
+      and @sessions == old @sessions + replay.requests_in(replay.sessions_in(result))
+  }
+
+  today = plan.date
+  var line = requests.map(request => Waiting { request, score: @group_score(request, today) })
+  var decisions = List<Decision>()
+  while next_in_line(line) is some(at) {
+    invariant is_permutation(
+      decisions.map(each => each.request) + line.map(each => each.request),
+      requests,
+    )
+    invariant plan.date == old plan.date and plan.studios == old plan.studios
+    invariant plan.sessions == old plan.sessions + replay.sessions_in(decisions)
+    invariant @sessions == old @sessions + replay.requests_in(replay.sessions_in(decisions))
+    invariant replay.has_true_reasons(decisions, plan) and replay.all_keep_to(decisions, offer)
+    invariant line.map(each => each.request) == still_waiting(requests, decisions)
+    invariant is_current(line, @sessions, today)
+    invariant lowest_goes_first(decisions, requests, old @sessions, today)
+
+    spec counted = @sessions
+    spec line_before = line
+    Waiting { request, score } = line.remove(at)
+    outcome = match offer {
+      :hours_asked => @serve(request, edit plan)
+      :other_hours => @try_to_move(request, edit plan)
+    }
+
+    if outcome is not :refused(_) { @rescore(edit line, request, today, proof_only(counted)) }
+
+    decision = Decision { request, score: scores.in_minutes(score), outcome }
+    proof first_in_line(line_before, at, decision, counted, today)
+    proof one_more_turn(decisions, decision, requests, old @sessions, today)
+    proof one_fewer_waits(requests, decisions, decision, at)
+    decisions.push(decision)
+  }
+
+  decisions
 }
 
 // A group goes by its members' average, so it makes no difference who books.
@@ -167,5 +199,21 @@ fn NewQueue.serve(edit self, request: Request, edit plan: Plan) -> Outcome {
 
   replay.admit(edit plan, request, outcome)
   if outcome is :awarded(_) { @charge(request) }
+  outcome
+}
+
+// The plan finds the hours, and the calendar has to agree on the studio.
+fn NewQueue.try_to_move(edit self, request: Request, edit plan: Plan) -> Outcome {
+  :moved(_, hours) = plan.right_move(request) else return :refused(:no_other_hours)
+
+  booking = Request { ..request, start: hours.start, end: hours.end }
+  outcome: Outcome = if @calendar.book(booking) is some(studio) {
+    :moved(studio, hours)
+  } else {
+    :refused(:no_studio)
+  }
+
+  replay.admit(edit plan, request, outcome, :other_hours)
+  @charge(request)
   outcome
 }

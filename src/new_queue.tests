@@ -1,4 +1,4 @@
-import ./fixtures { ara, bomi, cancelled_on, chae, dain, in_one_studio, request }
+import ./fixtures { ara, between, bomi, cancelled_on, chae, dain, in_one_studio, request }
 import ./legacy { Legacy }
 
 // Returns the ids of each day's sessions, in the order of their awards, with one studio to give.
@@ -71,4 +71,37 @@ test "a calendar that makes up a studio is caught" {
   expect sessions([request("a", 1, "19:00-20:00", [ara])]) fails WrongAnswer {
     message: "giving Sun to request a would break a rule",
   }
+}
+
+// Ara has the only studio at 19:00, and Bomi would take any hour until 21:00.
+fn ara_then_bomi() -> List<Request> {
+  [
+    request("a", 1, "19:00-20:00", [ara]),
+    between("19:00-21:00", request("b", 1, "19:00-20:00", [bomi])),
+  ]
+}
+
+test "a move can't take the hours that someone asked for, however high her score" {
+  expect sessions(ara_then_bomi()) == ["a b"]
+  expect sessions(ara_then_bomi() + [request("a again", 1, "20:00-21:00", [ara])]) == ["a a again"]
+}
+
+test "a move is charged at once, so one trainee can't take all of the spare hours" {
+  expect sessions(
+    ara_then_bomi() + [
+      between("18:00-20:00", request("b again", 1, "19:00-20:00", [bomi])),
+      between("18:00-20:00", request("c", 1, "19:00-20:00", [chae])),
+    ]
+  ) == ["a b c"]
+}
+
+test "a calendar that gives a move the wrong studio, or none, is caught" {
+  (answer, problem) = each(
+    (some("Sun"), "giving Sun to request b would break a rule"),
+    (none, "request b was turned away, though it could have Moon"),
+  )
+  Legacy.book.answer_next("Moon")
+  Legacy.book.answer_next(none)
+  Legacy.book.answer_next(answer)
+  expect sessions(ara_then_bomi()) fails WrongAnswer { message } and message == problem
 }

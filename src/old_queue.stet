@@ -26,6 +26,8 @@ pub OldQueue is Queue {
     true
   }
 
+  spec fn makes_moves() -> Bool { false }
+
   fn begin_day(edit self, date: Date) { @python.advance_to(date) }
 
   fn score(self, trainee: Trainee, _today: Date) -> F64 { @python.score(trainee.name) }
@@ -39,6 +41,7 @@ pub OldQueue is Queue {
       invariant plan.date == old plan.date
       invariant plan.sessions == old plan.sessions + replay.sessions_in(decisions)
       invariant replay.has_true_reasons(decisions, plan)
+      invariant replay.all_keep_to(decisions, :hours_asked)
 
       request = unanswered.swap_remove(answer.id)
         else fail WrongAnswer { message: "request {answer.id} wasn't waiting for an answer" }
@@ -52,6 +55,11 @@ pub OldQueue is Queue {
 
     @sessions = proof_only(@sessions + replay.requests_in(replay.sessions_in(decisions)))
     decisions
+  }
+
+  fn offer_moves(edit self, _requests: [Request], edit _plan: Plan) -> List<Decision>
+      fails WrongAnswer {
+    []
   }
 
   fn cancel(edit self, request: Request) {

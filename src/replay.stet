@@ -1,7 +1,7 @@
 // Takes a queue through a term, a day at a time. Both queues get the same calls from here.
 import time { Date }
 import ./agenda { Agenda }
-import ./plan { Outcome, Plan, Refusal, Session }
+import ./plan { Offer, Outcome, Plan, Refusal, Session, sessions_for }
 import ./term { Request, Term, Trainee, ids_differ }
 
 part history
@@ -17,7 +17,7 @@ pub spec fn decides_each_once(decisions: [Decision], requests: [Request]) -> Boo
 }
 
 pub spec fn sessions_in(decisions: [Decision]) -> [Session] {
-  decisions.flat_map(decision => plan.sessions_for(decision.request, decision.outcome))
+  decisions.flat_map(decision => sessions_for(decision.request, decision.outcome))
 }
 
 // Nobody was turned away for a reason that isn't so.
@@ -25,6 +25,19 @@ pub spec fn has_true_reasons(decisions: [Decision], plan: Plan) -> Bool {
   every decision in decisions {
     if decision.outcome is :refused(reason) { plan.bears_out(reason, decision.request) }
   }
+}
+
+// A turn for the hours asked gives no others, and a turn to move never gives those.
+pub spec fn Decision.keeps_to(self, offer: Offer) -> Bool {
+  match @outcome {
+    :awarded(_) => offer is :hours_asked
+    :moved(_, hours) => offer is :other_hours and hours != @request.hours()
+    :refused(reason) => (offer is :other_hours) == (reason is :no_other_hours)
+  }
+}
+
+pub spec fn all_keep_to(decisions: [Decision], offer: Offer) -> Bool {
+  every decision in decisions { decision.keeps_to(offer) }
 }
 
 pub spec fn requests_in(sessions: [Session]) -> [Request] { sessions.map(each => each.request) }
@@ -41,6 +54,8 @@ pub trait Queue {
     today: Date,
   ) -> Bool
 
+  spec makes_moves() -> Bool
+
   begin_day(edit self, date: Date)
     claim @standing() == old @standing()
 
@@ -50,11 +65,30 @@ pub trait Queue {
   award(edit self, requests: [Request], edit plan: Plan) -> List<Decision> fails WrongAnswer
     proved require ids_differ(requests)
     claim plan.date == old plan.date
-    claim if succeeds { decides_each_once(result, requests) }
+    claim if succeeds {
+      decides_each_once(result, requests) and all_keep_to(result, :hours_asked)
+    }
     claim if succeeds { plan.sessions == old plan.sessions + sessions_in(result) }
     claim if succeeds { has_true_reasons(result, plan) }
     claim if succeeds {
       Self.is_in_turn(result, requests, old @standing(), plan.date)
+    }
+    claim if succeeds {
+      @standing() == old @standing() + requests_in(sessions_in(result))
+    }
+
+  // Gives each request a turn to move, if this queue makes moves, and adds those to the plan.
+  offer_moves(edit self, requests: [Request], edit plan: Plan) -> List<Decision> fails WrongAnswer
+    proved require ids_differ(requests)
+    claim plan.date == old plan.date and plan.studios == old plan.studios
+    claim if succeeds and Self.makes_moves() {
+      decides_each_once(result, requests)
+        and Self.is_in_turn(result, requests, old @standing(), plan.date)
+    }
+    claim if succeeds and not Self.makes_moves() { result.is_empty() }
+    claim if succeeds { plan.sessions == old plan.sessions + sessions_in(result) }
+    claim if succeeds {
+      all_keep_to(result, :other_hours) and has_true_reasons(result, plan)
     }
     claim if succeeds {
       @standing() == old @standing() + requests_in(sessions_in(result))
@@ -70,6 +104,7 @@ pub data Day {
   morning_scores: Map<Trainee, F64>,  // of those who asked for a studio, before any award
   first_round: List<Decision>,
   second_round: List<Decision>,  // for those who were turned away, if a cancellation made room
+  moves: List<Decision>,         // the turns to move, for those who were still turned away
   plan: Plan,                    // the sessions that stood at the end of the day
 }
 
@@ -93,15 +128,16 @@ pub fn Day.last_decisions(self) -> Map<Text, Decision> {
 
 // Checks an answer, and adds it to the plan if it's an award. A queue calls this before it charges
 // for an award, or reports an award or a refusal that came from the Python.
-pub fn admit(edit plan: Plan, request: Request, outcome: Outcome) {
-  claim succeeds == (request.date == plan.date and outcome == (old plan).right_outcome(request))
-  claim if succeeds and outcome is :awarded(studio) {
-    plan.sessions == old plan.sessions + [Session { request, studio, hours: request.hours() }]
+pub fn admit(edit plan: Plan, request: Request, outcome: Outcome, offer: Offer = :hours_asked) {
+  claim succeeds
+    == (request.date == plan.date and outcome == (old plan).right_answer(request, offer))
+  claim if succeeds {
+    plan.sessions == old plan.sessions + sessions_for(request, outcome)
   } else {
     plan.sessions == old plan.sessions
   }
 
-  claim plan.date == old plan.date
+  claim plan.date == old plan.date and plan.studios == old plan.studios
   claim if succeeds and outcome is :refused(reason) { plan.bears_out(reason, request) }
 
   // A later award never makes an earlier refusal wrong.
@@ -109,11 +145,13 @@ pub fn admit(edit plan: Plan, request: Request, outcome: Outcome) {
     if (old plan).bears_out(reason, other) { plan.bears_out(reason, other) }
   }
 
-  if plan.accept(request, outcome) { return }
+  if plan.accept(request, outcome, offer) { return }
 
-  message = match (outcome, plan.right_outcome(request)) {
-    (:awarded(studio), _) => "giving {studio} to request {request.id} would break a rule"
-    (_, :awarded(studio)) => "request {request.id} was turned away, though it could have {studio}"
+  message = match (outcome, plan.right_answer(request, offer)) {
+    (:awarded(studio) | :moved(studio, _), _) =>
+      "giving {studio} to request {request.id} would break a rule"
+    (_, :awarded(studio) | :moved(studio, _)) =>
+      "request {request.id} was turned away, though it could have {studio}"
     else => "request {request.id} was turned away for the wrong reason"
   }
 
@@ -195,13 +233,14 @@ fn run_day<Q: Queue>(edit queue: Q, term: Term, agenda: Agenda) -> Day {
   proof sessions_are_awards(first_round)
   has_made_room = cancel_todays(edit queue, edit plan, proof_only(term), proof_only(morning))
 
-  second_round = if has_made_room {
-    queue.award(turned_away(agenda, first_round), edit plan)
-  } else {
-    []
-  }
+  waiting = turned_away(agenda.requests, first_round, agenda.date)
+  second_round = if has_made_room { queue.award(waiting, edit plan) } else { [] }
 
-  Day { morning_scores, first_round, second_round, plan }
+  // A request without a window has nowhere to move to.
+  movers = turned_away(waiting, second_round, agenda.date).filter(each => each.has_window())
+  moves = queue.offer_moves(movers, edit plan)
+
+  Day { morning_scores, first_round, second_round, moves, plan }
 }
 
 fn scores_of_members<Q: Queue>(queue: Q, agenda: Agenda) -> Map<Trainee, F64> {
@@ -256,16 +295,15 @@ fn cancel_todays<Q: Queue>(
   not cancelled.is_empty()
 }
 
-// The requests that the first round didn't award, and that the academy hasn't cancelled today.
-fn turned_away(agenda: Agenda, first_round: [Decision]) -> List<Request> {
-  proved require ids_differ(agenda.requests) and decides_each_once(first_round, agenda.requests)
-  claim result == agenda.requests.filter(
-    each => not is_awarded_in(first_round, each) and each.cancelled != agenda.date
-  )
+// The requests that a round didn't award, and that the academy hasn't cancelled today.
+fn turned_away(requests: [Request], round: [Decision], today: Date) -> List<Request> {
+  proved require ids_differ(requests) and every each in round { requests.has(each.request) }
+  claim result
+    == requests.filter(each => not is_awarded_in(round, each) and each.cancelled != today)
 
-  awarded = Set.of(first_round.filter(each => each.is_award()).map(each => each.request.id))
-  prove every each in agenda.requests { awarded.has(each.id) == is_awarded_in(first_round, each) }
-  agenda.requests.filter(each => not awarded.has(each.id) and each.cancelled != agenda.date)
+  awarded = Set.of(round.filter(each => each.outcome is :awarded(_)).map(each => each.request.id))
+  prove every each in requests { awarded.has(each.id) == is_awarded_in(round, each) }
+  requests.filter(each => not awarded.has(each.id) and each.cancelled != today)
 }
 
 // The minutes that each trainee spent in sessions that were never cancelled.

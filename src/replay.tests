@@ -1,6 +1,6 @@
 // Whole terms, made from seeds, through both queues.
 import time
-import ./fixtures { crowded_term, long_term }
+import ./fixtures { crowded_term, long_term, spaced_term, with_windows }
 import ./model
 import ./new_queue { NewQueue }
 import ./old_queue { OldQueue }
@@ -19,16 +19,23 @@ fn through_old(term: Term) -> List<Day> {
 fn expect_the_same_as_the_model(term: Term) {
   days = through_new(term)
   played = model.play(term)
-  expect days.flat_map(day => day.plan.sessions).map(each => (each.request, each.studio))
+  expect days
+      .flat_map(day => day.plan.sessions)
+      .map(each => (each.request, each.studio, Int(each.hours.start)))
     == played.sessions
 
-  decisions = days.flat_map(day => day.first_round + day.second_round)
+  decisions = days.flat_map(day => day.first_round + day.second_round + day.moves)
   expect decisions.size == played.turns.size
   for at, turn in played.turns {
     decision = decisions[at]
-    studio: Text? = if decision.outcome is :awarded(given) { given } else { none }
-    expect (decision.request, decision.score, studio)
-      == (turn.request, F64(turn.score) / 1e9, turn.studio)
+    given: (Text, Int)? = match decision.outcome {
+      :awarded(studio) => (studio, decision.request.start)
+      :moved(studio, hours) => (studio, hours.start)
+      :refused(_) => none
+    }
+
+    expect (decision.request, decision.score, given)
+      == (turn.request, F64(turn.score) / 1e9, turn.given)
   }
 }
 
@@ -38,6 +45,24 @@ test "the new queue gives the same turns, scores and sessions as a plain model" 
 
 test "it does so over a term of twelve weeks or more" (seed: u32) {
   expect_the_same_as_the_model(long_term(seed))
+}
+
+test "it makes the same moves as the model" (seed: u32) {
+  expect_the_same_as_the_model(with_windows(crowded_term(seed), seed))
+}
+
+test "it makes them over a long term too" (seed: u32) {
+  expect_the_same_as_the_model(with_windows(long_term(seed), seed))
+}
+
+test "windows don't change who gets the hours that she asked for that day" (seed: u32) {
+  term = spaced_term(seed, 0)
+  for at, day in through_new(with_windows(term, seed)) {
+    expect day.plan.sessions
+        .filter(session => session.hours == session.request.hours())
+        .map(session => (session.request.id, session.studio))
+      == through_new(term)[at].plan.sessions.map(session => (session.request.id, session.studio))
+  }
 }
 
 // The model rounds as the queue does. This doesn't, so it shows how much the rounding can lose.

@@ -38,7 +38,7 @@ test "a later disagreement among other trainees isn't blamed on the first" {
 }
 
 fn awarded_in(played: model.Played) -> Set<Request> {
-  Set.of(played.turns.filter(turn => turn.studio is not none).map(turn => turn.request))
+  Set.of(played.turns.filter(turn => turn.given is not none).map(turn => turn.request))
 }
 
 // Works the whole spread out from three sets of awards: the old queue's, the model's, and the

@@ -28,6 +28,8 @@ pub spec fn Request.accepts(self, hours: Hours) -> Bool {
   hours.end - hours.start == @end - @start and @earliest <= hours.start and hours.end <= @latest
 }
 
+pub fn Request.has_window(self) -> Bool { @earliest < @start or @end < @latest }
+
 // Its hours, this many minutes later, or none if they'd leave its window.
 pub fn Request.shifted(self, minutes: Int) -> Hours? {
   if not (@earliest - @start <= minutes <= @latest - @end) { return none }
