@@ -24,29 +24,52 @@ pub fn render(compared: Comparison) -> Text {
 }
 
 fn summary(compared: Comparison) -> Text {
-  var requests = 0, differing = 0
+  var requests = 0, differing = 0, moved = 0
   for at, agenda in compared.agendas {
     requests += agenda.requests.size
-    differing += compared.pairs(at).count(pair => pair.differs())
+    pairs = compared.pairs(at)
+    differing += pairs.count(pair => pair.differs())
+    moved += pairs.count(pair => pair.is_moved())
   }
 
   verdict = if differing == 0 { "make the same awards" } else { "disagree on {differing}" }
-  "Replayed {requests.with_noun("request", "requests")}. The old and new queues {verdict}.\n"
+  var text =
+    "Replayed {requests.with_noun("request", "requests")}. The old and new queues {verdict}.\n"
+  if moved > 0 {
+    text += "The new queue moved {moved.with_noun("session", "sessions")} to other hours.\n"
+  }
+
+  text
 }
 
 fn first_difference(differing: [Pair]) -> Text {
   first = differing[0]
   request = first.request
   (giver, refuser) = if first.after.is_award() { ("new", "old") } else { ("old", "new") }
+  hours = first.after.hours() else request.hours()
   """
     FIRST DIFFERING AWARD
-    On {tables.date(request.date)} the {giver} queue gives {tables.hours(request.hours())} to {tables.names(request.members)}, and the {refuser} one doesn't.
+    On {tables.date(request.date)} the {giver} queue gives {tables.hours(hours)} to {tables.names(request.members)}, and the {refuser} one doesn't.
 
     {tables.side_by_side(differing)}
     """
 }
 
 fn why(compared: Comparison, at: Int, differing: [Pair]) -> Text {
+  only_moved = differing.filter(pair => pair.differs_only_by_a_move()).map(pair => pair.request.id)
+  others = differing.filter(pair => not pair.differs_only_by_a_move())
+  var parts = List<Text>()
+  if not only_moved.is_empty() {
+    reason = "both queues refused the hours asked for, and only the new one tries other hours"
+    parts.push("For {only_moved.join(", ")}: {reason}.\n")
+  }
+
+  if not others.is_empty() { parts.push(swaps_behind(compared, at, others)) }
+  "WHY\n{parts.join("\n")}"
+}
+
+// Explains awards for which just one queue gave the hours asked for.
+fn swaps_behind(compared: Comparison, at: Int, differing: [Pair]) -> Text {
   var swaps = List<(Swap, List<Text>)>()
   for pair in differing {
     found = swap.behind(compared.old_days[at], compared.new_days[at], pair.request)
@@ -58,7 +81,6 @@ fn why(compared: Comparison, at: Int, differing: [Pair]) -> Text {
   }
 
   """
-    WHY
     The lowest score goes first, and a tie goes to the request that's listed first.
     These were the scores as each queue chose, in faded minutes, with that day's awards so far.
 

@@ -1,4 +1,7 @@
-import ./fixtures { ara, bomi, cancelled_on, chae, crowded_term, dain, day, request, spaced_term }
+import ./fixtures {
+  ara, between, bomi, cancelled_on, chae, crowded_term, dain, day, request, spaced_term,
+  with_windows,
+}
 import ./replay { Decision }
 import ./term { Request, Term }
 
@@ -176,4 +179,39 @@ test "rounding is blamed when there's no group or cancellation to blame" (seed: 
 
   text = report(solos)
   expect text.contains("rounding broke a tie") == text.contains("FIRST DIFFERING AWARD")
+}
+
+test "awards that differ only by a move are listed by the hours asked for, and are all of WHY" {
+  text = report([
+    request("a", 1, "19:00-20:00", [ara]),
+    between("17:00-20:30", request("b", 1, "19:30-20:30", [bomi])),
+    between("19:00-21:00", request("c", 1, "19:00-20:00", [chae])),
+  ])
+  expect text.contains("the new queue gives 20:00-21:00 to Chae, and the old one doesn't")
+  expect text.contains(
+    "\nWHY\nFor c, b: both queues refused the hours asked for, and only the new one tries other hours.\n\nHOW"
+  )
+}
+
+test "a move that's cancelled later is counted as a move, but not in the minutes" {
+  text = report([
+    request("a", 1, "19:00-20:00", [ara]),
+    cancelled_on(2, between("19:00-21:00", request("b", 1, "19:00-20:00", [bomi]))),
+  ])
+  expect text.lines()[1] == "The new queue moved 1 session to other hours."
+  expect text.lines().any(line => line.words().list() == ["Bomi", "0", "0", "0"])
+}
+
+test "WHY names each differing award once, and blames a move only if neither queue gave its hours" (
+  seed: u32,
+) {
+  compared = Comparison.new(with_windows(crowded_term(seed), seed))
+  at = compared.first_difference() else return
+  lines = render(compared).lines().filter(line => line.starts_with("For ")).map(line => "{line}")
+  for pair in compared.differences(at) {
+    [line] = lines.filter(each => each[4..].cut(':').0.split_text(", ").has(pair.request.id))
+      else panic("just one line names {pair.request.id}")
+    got_its_hours = pair.before.outcome is :awarded(_) or pair.after.outcome is :awarded(_)
+    expect line.contains("both queues refused") == not got_its_hours
+  }
 }

@@ -31,7 +31,7 @@ pub fn Comparison.new(term: Term) -> Comparison {
 // What became of one request in two replays.
 pub data Pair { request: Request, before: Decision, after: Decision }
 
-// Pairs each of a day's requests with its last decisions, in order of their start times.
+// Pairs each of a day's requests with its last decisions, in order of the starts they asked for.
 pub fn pair_up(agenda: Agenda, before: Day, after: Day) -> List<Pair> {
   proved require ids_differ(agenda.requests) and before.follows(agenda) and after.follows(agenda)
   claim are_pairs_of(result, agenda, before, after)
@@ -57,8 +57,8 @@ pub spec fn are_pairs_of(pairs: [Pair], agenda: Agenda, before: Day, after: Day)
       every j in 0..i { pairs[j].request.start <= pairs[i].request.start }
     })
     and every pair in pairs {
-      (pair.before.outcome is :awarded(_)) == before.awards(pair.request)
-        and (pair.after.outcome is :awarded(_)) == after.awards(pair.request)
+      pair.before.hours() == before.gives(pair.request)
+        and pair.after.hours() == after.gives(pair.request)
     }
 }
 
@@ -71,16 +71,21 @@ pub fn Comparison.pairs(self, at: Int) -> List<Pair> {
 }
 
 // A request that gets another studio at the same hours hasn't lost or gained anything.
-pub fn Pair.differs(self) -> Bool { @before.is_award() != @after.is_award() }
+pub fn Pair.differs(self) -> Bool { @before.hours() != @after.hours() }
 
-// The requests of a day that one queue awards and the other turns away.
+pub fn Pair.is_moved(self) -> Bool { @after.outcome is :moved(_, _) }
+
+// Both queues refused the hours asked for, and the new one then found others.
+pub fn Pair.differs_only_by_a_move(self) -> Bool { @is_moved() and not @before.is_award() }
+
+// The requests of a day that don't get the same hours from both queues, or a refusal from both.
 pub spec fn Comparison.disputed(self, at: Int) -> [Request] {
   require 0 <= at < @agendas.size
 
-  @agendas[at].requests.filter(each => @old_days[at].awards(each) != @new_days[at].awards(each))
+  @agendas[at].requests.filter(each => @old_days[at].gives(each) != @new_days[at].gives(each))
 }
 
-// The awards that differ on the day at this position. The one that starts earliest is first.
+// The awards that differ on the day at this position. The earliest start asked for is first.
 pub fn Comparison.differences(self, at: Int) -> List<Pair> {
   require 0 <= at < @agendas.size
   claim is_permutation(result.map(pair => pair.request), @disputed(at))
@@ -95,11 +100,11 @@ pub proof fn differing_pairs(pairs: [Pair], agenda: Agenda, before: Day, after: 
   require are_pairs_of(pairs, agenda, before, after)
   claim is_permutation(
     pairs.filter(pair => pair.differs()).map(pair => pair.request),
-    agenda.requests.filter(each => before.awards(each) != after.awards(each)),
+    agenda.requests.filter(each => before.gives(each) != after.gives(each)),
   )
 }
 
-// The position of the first day on which one queue awards a request that the other turns away.
+// The position of the first day on which an award differs.
 pub fn Comparison.first_difference(self) -> Int? {
   claim if result is some(at) { 0 <= at < @agendas.size and not @disputed(at).is_empty() }
   claim every earlier in 0..(result else @agendas.size) { @disputed(earlier).is_empty() }

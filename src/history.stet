@@ -12,8 +12,19 @@ pub spec fn Day.awards(self, request: Request) -> Bool {
   is_awarded_in(@first_round, request) or is_awarded_in(@second_round, request)
 }
 
-pub spec fn Day.is_last(self, decision: Decision) -> Bool {
-  is_last_of(decision, @first_round, @second_round)
+// The hours that a request got, whether it asked for them or was moved to them.
+pub spec fn Day.gives(self, request: Request) -> Hours? {
+  if @awards(request) { return request.hours() }
+  sessions_in(@moves).first_where(session => session.request == request)?.hours
+}
+
+pub spec fn Day.is_last(self, decision: Decision) -> Bool { @is_last_after(decision, @moves) }
+
+spec fn Day.is_last_after(self, decision: Decision, moves: [Decision]) -> Bool {
+  (decision.is_award() and any each in moves { identical(each, decision) })
+    or (is_last_of(decision, @first_round, @second_round) and every each in moves {
+      not each.is_award() or each.request.id != decision.request.id
+    })
 }
 
 spec fn is_last_of(decision: Decision, first: [Decision], second: [Decision]) -> Bool {
@@ -228,13 +239,12 @@ proof fn decided_differ(decisions: [Decision], requests: [Request]) {
   }
 }
 
-// A request's last decision says whether it was awarded at all.
+// A request's last decision says which hours it got, if any.
 pub proof fn last_decision_tells(day: Day, agenda: Agenda) {
   require day.follows(agenda) and ids_differ(agenda.requests)
   claim every decision: Decision {
     if day.is_last(decision) {
-      agenda.requests.has(decision.request)
-        and (decision.outcome is :awarded(_)) == day.awards(decision.request)
+      agenda.requests.has(decision.request) and decision.hours() == day.gives(decision.request)
     }
   }
 

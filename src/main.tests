@@ -82,3 +82,216 @@ test "so does a calendar that's wrongly full" with scenarios {
     }
   })
 }
+
+const four_trainees = `
+  {"name": "Ara", "daily_limit": 180, "curfew": "01:00"},
+  {"name": "Bomi", "daily_limit": 180, "curfew": "01:00"},
+  {"name": "Chae", "daily_limit": 180, "curfew": "01:00"},
+  {"name": "Dain", "daily_limit": 180, "curfew": "01:00"}
+  `
+
+fn term_of(requests: Str, studios: Str = `"Moon"`, trainees: Str = four_trainees) -> Text {
+  "\{\"studios\": [{studios}], \"trainees\": [{trainees}], \"requests\": [{requests}]}"
+}
+
+fn expect_output(command: Str, term: Str, expected: CommandResult) {
+  with_tool(() => {
+    scenarios.write_file("term.json", term)
+    expect run_command(command) == expected
+  })
+}
+
+test "a window that starts after its request is refused" with scenarios {
+  requests = `
+    {"id": "a", "date": "2027-03-08", "from": "23:00", "to": "00:30",
+      "members": ["Ara"], "earliest": "00:15"}
+    `
+  expect_output("calendar term.json", term_of(requests), CommandResult {
+    exit_code: 2,
+    stderr: "fair-turns: request a: earliest can't be after from\n",
+  })
+}
+
+test "a move takes the nearest start in its window, and the earlier of two" with scenarios {
+  requests = `
+    {"id": "a", "date": "2027-03-08", "from": "19:00", "to": "20:00", "members": ["Ara"]},
+    {"id": "b", "date": "2027-03-08", "from": "19:00", "to": "20:00",
+      "members": ["Bomi"], "earliest": "17:00", "latest": "22:00"},
+    {"id": "c", "date": "2027-03-08", "from": "19:00", "to": "20:00",
+      "members": ["Chae"], "latest": "21:00"},
+    {"id": "d", "date": "2027-03-08", "from": "19:00", "to": "20:00",
+      "members": ["Dain"], "earliest": "17:01", "latest": "21:59"}
+    `
+  expected = """
+    Mon 2027-03-08
+    Request  Hours        Members  Score  Old queue  Score  New queue
+    a        19:00-20:00  Ara        0.0  Moon         0.0  Moon
+    b        19:00-20:00  Bomi       0.0  no: full     0.0  Moon at 18:00-19:00
+    c        19:00-20:00  Chae       0.0  no: full     0.0  Moon at 20:00-21:00
+    d        19:00-20:00  Dain       0.0  no: full     0.0  no: full
+
+    """
+  expect_output("calendar term.json", term_of(requests), CommandResult { stdout: expected })
+}
+
+test "moves come after every request for its own hours, and the lowest score moves first"
+    with scenarios {
+  requests = `
+    {"id": "p", "date": "2027-03-08", "from": "17:00", "to": "18:00", "members": ["Bomi"]},
+    {"id": "q", "date": "2027-03-08", "from": "18:00", "to": "20:00", "members": ["Dain"]},
+    {"id": "r", "date": "2027-03-08", "from": "20:00", "to": "20:30", "members": ["Chae"]},
+    {"id": "a", "date": "2027-03-09", "from": "19:00", "to": "20:00", "members": ["Ara"]},
+    {"id": "b", "date": "2027-03-09", "from": "19:00", "to": "20:00",
+      "members": ["Bomi"], "latest": "23:30"},
+    {"id": "c", "date": "2027-03-09", "from": "19:00", "to": "20:00",
+      "members": ["Chae"], "latest": "23:30"},
+    {"id": "d", "date": "2027-03-09", "from": "20:00", "to": "20:47", "members": ["Dain"]}
+    `
+  expected = """
+    Mon 2027-03-08
+    Request  Hours        Members  Score  Old queue  Score  New queue
+    p        17:00-18:00  Bomi       0.0  Moon         0.0  Moon
+    q        18:00-20:00  Dain       0.0  Moon         0.0  Moon
+    r        20:00-20:30  Chae       0.0  Moon         0.0  Moon
+
+    Tue 2027-03-09
+    Request  Hours        Members  Score  Old queue  Score  New queue
+    a        19:00-20:00  Ara        0.0  Moon         0.0  Moon
+    b        19:00-20:00  Bomi      54.0  no: full    54.0  Moon at 21:47-22:47
+    c        19:00-20:00  Chae      27.0  no: full    27.0  Moon at 20:47-21:47
+    d        20:00-20:47  Dain     108.0  Moon       108.0  Moon
+
+    """
+  expect_output("calendar term.json", term_of(requests), CommandResult { stdout: expected })
+}
+
+test "a curfew or a busy member can lead to a move, and a request that can't move keeps its answer"
+    with scenarios {
+  trainees = `
+    {"name": "Ara", "daily_limit": 120, "curfew": "22:00"},
+    {"name": "Bomi", "daily_limit": 180, "curfew": "22:00"},
+    {"name": "Chae", "daily_limit": 180, "curfew": "02:00"},
+    {"name": "Dain", "daily_limit": 180, "curfew": "01:30"}
+    `
+  requests = `
+    {"id": "a", "date": "2027-03-08", "from": "21:30", "to": "22:30",
+      "members": ["Ara"], "earliest": "20:00"},
+    {"id": "b", "date": "2027-03-08", "from": "20:30", "to": "21:30", "members": ["Bomi"]},
+    {"id": "c", "date": "2027-03-08", "from": "23:00", "to": "00:00", "members": ["Chae"]},
+    {"id": "d", "date": "2027-03-08", "from": "23:00", "to": "00:30",
+      "members": ["Chae", "Dain"], "latest": "06:00"},
+    {"id": "e", "date": "2027-03-08", "from": "18:00", "to": "20:01",
+      "members": ["Ara"], "earliest": "06:00", "latest": "22:00"},
+    {"id": "f", "date": "2027-03-08", "from": "23:00", "to": "00:00",
+      "members": ["Bomi"], "earliest": "22:00"}
+    `
+  expected = """
+    Mon 2027-03-08
+    Request  Hours        Members     Score  Old queue          Score  New queue
+    e        18:00-20:01  Ara           0.0  no: Ara's limit      0.0  no: Ara's limit
+    b        20:30-21:30  Bomi          0.0  Moon                 0.0  Moon
+    a        21:30-22:30  Ara           0.0  no: Ara's curfew     0.0  Star at 21:00-22:00
+    c        23:00-00:00  Chae          0.0  Moon                 0.0  Moon
+    d        23:00-00:30  Chae, Dain   60.0  no: Chae is busy    30.0  Moon at 00:00-01:30
+    f        23:00-00:00  Bomi         60.0  no: Bomi's curfew   60.0  no: Bomi's curfew
+
+    """
+  expect_output("calendar term.json", term_of(requests, `"Moon", "Star"`, trainees), CommandResult {
+    stdout: expected,
+  })
+}
+
+test "moves come after second turns, skip what's cancelled that day, and are charged and refunded"
+    with scenarios {
+  requests = `
+    {"id": "a", "date": "2027-03-08", "from": "19:00", "to": "20:00",
+      "members": ["Ara"], "cancelled": "2027-03-08"},
+    {"id": "b", "date": "2027-03-08", "from": "19:00", "to": "20:00",
+      "members": ["Bomi"], "earliest": "17:00"},
+    {"id": "c", "date": "2027-03-08", "from": "19:00", "to": "20:00",
+      "members": ["Chae"], "earliest": "17:00", "cancelled": "2027-03-08"},
+    {"id": "d", "date": "2027-03-08", "from": "19:00", "to": "20:01",
+      "members": ["Dain", "Chae"], "earliest": "17:00", "cancelled": "2027-03-10"},
+    {"id": "e", "date": "2027-03-09", "from": "19:00", "to": "20:00", "members": ["Dain"]},
+    {"id": "f", "date": "2027-03-09", "from": "20:00", "to": "21:00", "members": ["Chae"]},
+    {"id": "g", "date": "2027-03-10", "from": "19:00", "to": "20:00", "members": ["Dain"]}
+    `
+  expected = """
+    Mon 2027-03-08
+    Request  Hours        Members     Score  Old queue  Score  New queue
+    a        19:00-20:00  Ara           0.0  Moon         0.0  Moon                 cancelled 2027-03-08
+    b        19:00-20:00  Bomi          0.0  Moon         0.0  Moon
+    c        19:00-20:00  Chae          0.0  no: full     0.0  no: full             cancelled 2027-03-08
+    d        19:00-20:01  Dain, Chae    0.0  no: full     0.0  Moon at 17:59-19:00  cancelled 2027-03-10
+
+    Tue 2027-03-09
+    Request  Hours        Members  Score  Old queue  Score  New queue
+    e        19:00-20:00  Dain       0.0  Moon        27.9  Moon
+    f        20:00-21:00  Chae       0.0  Moon        27.0  Moon
+
+    Wed 2027-03-10
+    Request  Hours        Members  Score  Old queue  Score  New queue
+    g        19:00-20:00  Dain      54.0  Moon        54.0  Moon
+
+    """
+  expect_output("calendar term.json", term_of(requests), CommandResult { stdout: expected })
+}
+
+test "WHY lists the awards that differ only by a move, and then explains the others"
+    with scenarios {
+  requests = `
+    {"id": "g", "date": "2027-03-08", "from": "18:00", "to": "20:00", "members": ["Ara", "Dain"]},
+    {"id": "h", "date": "2027-03-08", "from": "20:00", "to": "21:30", "members": ["Bomi"]},
+    {"id": "i", "date": "2027-03-08", "from": "21:30", "to": "23:30", "members": ["Chae"]},
+    {"id": "a", "date": "2027-03-09", "from": "19:00", "to": "20:00",
+      "members": ["Bomi"], "latest": "21:00"},
+    {"id": "b", "date": "2027-03-09", "from": "19:00", "to": "20:00", "members": ["Ara"]},
+    {"id": "c", "date": "2027-03-09", "from": "19:00", "to": "20:00",
+      "members": ["Chae"], "latest": "22:00"}
+    `
+  expected = """
+    Replayed 6 requests. The old and new queues disagree on 3.
+    The new queue moved 2 sessions to other hours.
+
+    FIRST DIFFERING AWARD
+    On Tue 2027-03-09 the new queue gives 20:00-21:00 to Bomi, and the old one doesn't.
+
+    Request  Hours        Members  Score  Old queue  Score  New queue
+    a        19:00-20:00  Bomi      81.0  Moon        81.0  Moon at 20:00-21:00
+    b        19:00-20:00  Ara      108.0  no: full    54.0  Moon
+    c        19:00-20:00  Chae     108.0  no: full   108.0  Moon at 21:00-22:00
+
+    WHY
+    For c: both queues refused the hours asked for, and only the new one tries other hours.
+
+    The lowest score goes first, and a tie goes to the request that's listed first.
+    These were the scores as each queue chose, in faded minutes, with that day's awards so far.
+
+    For a, b:
+    The old queue put a (81.0) before b (108.0).
+    The new one put b (54.0) before a (81.0).
+    Request  Trainee  Solo  Booked  Refunds  Old score  Solo  Shared  New score
+    a        Bomi     81.0     0.0      0.0       81.0  81.0     0.0       81.0
+    b        Ara       0.0   108.0      0.0      108.0   0.0    54.0       54.0
+
+    Booked: the old queue charges a whole rehearsal to whoever booked it, and ranks it by her score.
+    Refunds: it refunds a cancelled session in full, even the part that had already faded.
+    Shared: the new queue splits a rehearsal among its members, and ranks it by their average.
+
+    HOW IT SPREADS
+    The new queue was run again, with that day awarded the old way.
+    No later award turns on that day.
+    It reaches 3 of 4 trainees.
+
+    WHO GETS THE HOURS
+    Minutes in a studio over the whole term, without cancelled sessions.
+
+    Trainee  Old queue  New queue  Change
+    Ara            120        180     +60
+    Bomi           150        150       0
+    Chae           120        180     +60
+    Dain           120        120       0
+
+    """
+  expect_output("compare term.json", term_of(requests), CommandResult { stdout: expected })
+}

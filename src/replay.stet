@@ -1,6 +1,7 @@
 // Takes a queue through a term, a day at a time. Both queues get the same calls from here.
 import time { Date }
 import ./agenda { Agenda }
+import ./clock { Hours }
 import ./plan { Offer, Outcome, Plan, Refusal, Session, sessions_for }
 import ./term { Request, Term, Trainee, ids_differ }
 
@@ -108,9 +109,19 @@ pub data Day {
   plan: Plan,                    // the sessions that stood at the end of the day
 }
 
-pub fn Decision.is_award(self) -> Bool { @outcome is :awarded(_) }
+pub fn Decision.is_award(self) -> Bool { @outcome is not :refused(_) }
 
-// Each request's decision by its id. One from the second round replaces the one from the first.
+// The hours that it gives, or none for a refusal.
+pub fn Decision.hours(self) -> Hours? {
+  match @outcome {
+    :awarded(_) => @request.hours()
+    :moved(_, hours) => hours
+    :refused(_) => none
+  }
+}
+
+// Each request's decision by its id. One from the second round replaces the one from the first, and
+// a move replaces either. A turn to move that found no hours replaces nothing.
 pub fn Day.last_decisions(self) -> Map<Text, Decision> {
   claim every id, decision in result { @is_last(decision) and decision.request.id == id }
 
@@ -121,6 +132,14 @@ pub fn Day.last_decisions(self) -> Map<Text, Decision> {
     }
 
     last[decision.request.id] = decision
+  }
+
+  for at, decision in @moves {
+    invariant every id, kept in last {
+      kept.request.id == id and @is_last_after(kept, @moves[..at])
+    }
+
+    if decision.is_award() { last[decision.request.id] = decision }
   }
 
   last

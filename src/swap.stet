@@ -12,7 +12,7 @@ pub data Turn { decision: Decision, round: Round, position: Int, held: List<Sess
 // Each queue took its choice while the other queue's choice was still waiting.
 pub data Swap { old_choice: Turn, new_choice: Turn }
 
-// Finds the swap behind a request that got different outcomes on these two days.
+// Finds the swap behind a request that got the hours it asked for on just one of these two days.
 pub fn behind(old_day: Day, new_day: Day, differing: Request) -> Swap {
   var request = differing
   loop {
