@@ -1,21 +1,21 @@
 // What may be blamed on the first difference. It's only for proofs.
 part of spread
 
-// Whether a later request is awarded by the old queue, by the new one, and by the new one had the
-// first day with a difference gone the old way.
-spec data Fate { request: Request, in_old: Bool, in_new: Bool, otherwise: Bool }
+// The hours that a later request is given by the old queue, by the new one, and by the new one had
+// the first day with a difference gone the old way.
+spec data Fate { request: Request, in_old: Hours?, in_new: Hours?, otherwise: Hours? }
 
 spec fn Spread.is_right(self, compared: Comparison, first: Int, later: [Day]) -> Bool {
   are_later_days(later, compared, first)
     and @sums_up(compared.disputed(first), fates(compared, first, later))
 }
 
-// A disagreement is blamed on the first if the queues would otherwise have agreed, and not if the
-// new queue would have done the same anyway. `disputed` are the first day's differing awards.
+// A disagreement is blamed on the first if the queues would otherwise have agreed, and not if they
+// would have disagreed anyway. `disputed` are the first day's differing awards.
 spec fn Spread.sums_up(self, disputed: [Request], all: [Fate]) -> Bool {
   @knock_on == all.count(fate => fate.in_old != fate.in_new and fate.otherwise == fate.in_old)
     and @independent
-      == all.count(fate => fate.in_old != fate.in_new and fate.otherwise == fate.in_new)
+      == all.count(fate => fate.in_old != fate.in_new and fate.otherwise != fate.in_old)
     and (every request: Request {
       @changes.count(change => change.pair.request == request)
         == all.count(fate => fate.request == request and fate.otherwise != fate.in_new)
@@ -40,9 +40,9 @@ spec fn are_later_days(later: [Day], compared: Comparison, first: Int) -> Bool {
 spec fn fate_of(request: Request, old_day: Day, new_day: Day, otherwise: Day) -> Fate {
   Fate {
     request,
-    in_old: old_day.awards(request),
-    in_new: new_day.awards(request),
-    otherwise: otherwise.awards(request),
+    in_old: old_day.gives(request),
+    in_new: new_day.gives(request),
+    otherwise: otherwise.gives(request),
   }
 }
 
@@ -65,37 +65,28 @@ spec fn fates(compared: Comparison, first: Int, later: [Day]) -> [Fate] {
 }
 
 // What noting one more request does to a spread.
-spec fn Spread.takes_in(
-  self,
-  before: Spread,
-  request: Request,
-  is_changed: Bool,
-  is_disagreement: Bool,
-) -> Bool {
-  @knock_on == before.knock_on + (if is_disagreement and is_changed { 1 } else { 0 })
-    and @independent
-      == before.independent + (if is_disagreement and not is_changed { 1 } else { 0 })
+spec fn Spread.takes_in(self, before: Spread, fate: Fate) -> Bool {
+  is_changed = fate.otherwise != fate.in_new
+  is_disagreement = fate.in_old != fate.in_new
+  is_blamed = fate.otherwise == fate.in_old
+  @knock_on == before.knock_on + (if is_disagreement and is_blamed { 1 } else { 0 })
+    and @independent == before.independent + (if is_disagreement and not is_blamed { 1 } else { 0 })
     and (if is_changed {
       @changes.size == before.changes.size + 1
         and identical(@changes[..before.changes.size], before.changes)
-        and @changes[before.changes.size].pair.request == request
+        and @changes[before.changes.size].pair.request == fate.request
     } else {
       identical(@changes, before.changes)
     })
     and every trainee: Trainee {
       @reached.has(trainee)
-        == (before.reached.has(trainee) or (is_changed and request.members.has(trainee)))
+        == (before.reached.has(trainee) or (is_changed and fate.request.members.has(trainee)))
     }
 }
 
 proof fn one_more(before: Spread, after: Spread, disputed: [Request], all: [Fate], next: Fate) {
   require before.sums_up(disputed, all)
-  require after.takes_in(
-    before,
-    next.request,
-    next.otherwise != next.in_new,
-    next.in_old != next.in_new,
-  )
+  require after.takes_in(before, next)
   claim after.sums_up(disputed, all + [next])
 }
 

@@ -162,7 +162,7 @@ fn changes_table(spread: Spread) -> Text {
       pair.request.id,
       tables.hours(pair.request.hours()),
       tables.names(pair.request.members),
-      if pair.after.outcome is :refused(reason) { "lost: {tables.refusal(reason)}" } else { "won" },
+      effect(pair),
       tables.score(pair.after.score),
       tables.score(pair.before.score),
     ]
@@ -174,6 +174,11 @@ fn changes_table(spread: Spread) -> Text {
   }
 
   unicode.format_table(rows, [:left, :left, :left, :left, :left, :right, :right])
+}
+
+fn effect(changed: Pair) -> Text {
+  if changed.after.outcome is :refused(reason) { return "lost: {tables.refusal(reason)}" }
+  if changed.before.is_award() { "other hours" } else { "won" }
 }
 
 fn totals(compared: Comparison) -> Text {

@@ -295,3 +295,54 @@ test "WHY lists the awards that differ only by a move, and then explains the oth
     """
   expect_output("compare term.json", term_of(requests), CommandResult { stdout: expected })
 }
+
+const three_evenings = `
+  {"id": "a", "date": "2027-03-08", "from": "19:00", "to": "20:00", "members": ["Ara"]},
+  {"id": "b", "date": "2027-03-08", "from": "19:00", "to": "20:00",
+    "members": ["Bomi"], "latest": "22:00"},
+  {"id": "c", "date": "2027-03-09", "from": "19:00", "to": "20:00",
+    "members": ["Bomi"], "earliest": "18:00"},
+  {"id": "d", "date": "2027-03-09", "from": "19:00", "to": "20:00", "members": ["Chae"]},
+  {"id": "e", "date": "2027-03-10", "from": "19:00", "to": "20:00", "members": ["Dain"]},
+  {"id": "f", "date": "2027-03-10", "from": "19:00", "to": "20:00",
+    "members": ["Ara"], "latest": "21:00"}
+  `
+
+test "a move can be the first difference, and can send a later request to other hours"
+    with scenarios {
+  expected = """
+    Replayed 6 requests. The old and new queues disagree on 4.
+    The new queue moved 3 sessions to other hours.
+
+    FIRST DIFFERING AWARD
+    On Mon 2027-03-08 the new queue gives 20:00-21:00 to Bomi, and the old one doesn't.
+
+    Request  Hours        Members  Score  Old queue  Score  New queue
+    b        19:00-20:00  Bomi       0.0  no: full     0.0  Moon at 20:00-21:00
+
+    WHY
+    For b: both queues refused the hours asked for, and only the new one tries other hours.
+
+    HOW IT SPREADS
+    The new queue was run again, with that day awarded the old way.
+    These later awards turn on that day. Otherwise is the score in that replay.
+
+    Day             Request  Hours        Members  Effect       Score  Otherwise
+    Tue 2027-03-09  c        19:00-20:00  Bomi     other hours   54.0        0.0
+    Tue 2027-03-09  d        19:00-20:00  Chae     won            0.0        0.0  reaches Chae
+
+    It reaches 2 of 4 trainees.
+    Of 3 later disagreements between the queues, it causes 2, and 1 would have come anyway.
+
+    WHO GETS THE HOURS
+    Minutes in a studio over the whole term, without cancelled sessions.
+
+    Trainee  Old queue  New queue  Change
+    Ara             60        120     +60
+    Bomi            60        120     +60
+    Chae             0         60     +60
+    Dain            60         60       0
+
+    """
+  expect_output("compare term.json", term_of(three_evenings), CommandResult { stdout: expected })
+}

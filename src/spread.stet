@@ -2,6 +2,7 @@
 // their rules go on making new differences. So the new queue is compared with itself, in a replay
 // where that one day went the old way.
 import ./agenda { Agenda }
+import ./clock { Hours }
 import ./comparison { Comparison, Pair }
 import ./new_queue { NewQueue }
 import ./replay { Day }
@@ -14,7 +15,7 @@ pub data Change { pair: Pair, newly_reached: List<Trainee> }
 
 pub data Spread {
   changes: List<Change> = [],
-  reached: Set<Trainee> = Set(),  // those who won or lost an award, on the first day or later
+  reached: Set<Trainee> = Set(),  // those whose awards changed, on the first day or later
   knock_on: Int = 0,  // later disagreements between the queues that the first one caused
   independent: Int = 0,  // those that would have come anyway
 }
@@ -95,9 +96,8 @@ fn Spread.add_day(
       so_far + fates_of(effects[..at].map(pair => pair.request), old_day, new_day, otherwise),
     )
 
-    is_disagreement = old_decisions[effect.request.id].is_award() != effect.after.is_award()
     spec before = self
-    @note(effect, is_disagreement)
+    @note(effect, old_decisions[effect.request.id].hours())
     proof one_more(
       before,
       self,
@@ -119,15 +119,20 @@ fn Spread.add_day(
   )
 }
 
-fn Spread.note(edit self, effect: Pair, is_disagreement: Bool) {
-  claim @takes_in(old self, effect.request, effect.differs(), is_disagreement)
+// `in_old` are the hours that the old queue gave the request.
+fn Spread.note(edit self, effect: Pair, in_old: Hours?) {
+  claim @takes_in(old self, Fate {
+    request: effect.request,
+    in_old,
+    in_new: effect.after.hours(),
+    otherwise: effect.before.hours(),
+  })
 
-  if not effect.differs() {
-    if is_disagreement { @independent += 1 }
-    return
+  if in_old != effect.after.hours() {
+    if in_old == effect.before.hours() { @knock_on += 1 } else { @independent += 1 }
   }
 
-  if is_disagreement { @knock_on += 1 }
+  if not effect.differs() { return }
   newly_reached = effect.request.members.filter(member => not @reached.has(member))
   @reached.extend(newly_reached)
   @changes.push(Change { pair: effect, newly_reached })

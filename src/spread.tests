@@ -1,4 +1,4 @@
-import ./fixtures { ara, bomi, chae, crowded_term, dain, long_term, request }
+import ./fixtures { ara, between, bomi, chae, crowded_term, dain, long_term, request, with_windows }
 import ./model
 import ./term { Request, Term }
 
@@ -37,8 +37,22 @@ test "a later disagreement among other trainees isn't blamed on the first" {
   expect spread == Spread { reached: Set.of([ara, bomi]), independent: 2 }
 }
 
-fn awarded_in(played: model.Played) -> Set<Request> {
-  Set.of(played.turns.filter(turn => turn.given is not none).map(turn => turn.request))
+test "a disagreement isn't blamed on the first if it would only have taken another form" {
+  // The old queue refuses both. Whoever lost day 2 moves first, and gets the nearer hours.
+  spread = spread_of([
+    request("c", 3, "19:00-20:00", [chae]),
+    between("19:00-22:00", request("a", 3, "19:00-20:00", [ara])),
+    between("19:00-22:00", request("b", 3, "19:00-20:00", [bomi])),
+  ])
+  expect spread.changes.map(change => change.pair.request.id) == ["a", "b"]
+  expect (spread.knock_on, spread.independent) == (0, 2)
+}
+
+// The start of each request that got a studio.
+fn awarded_in(played: model.Played) -> Map<Request, Int> {
+  Map.of_pairs(
+    played.turns.filter_map(turn => turn.given.map(((_, start)) => (turn.request, start)))
+  )
 }
 
 // Works the whole spread out from three sets of awards: the old queue's, the model's, and the
@@ -46,10 +60,13 @@ fn awarded_in(played: model.Played) -> Set<Request> {
 fn expect_the_same_as_the_model(term: Term) {
   compared = Comparison.new(term)
   old_decisions = compared.old_days.flat_map(day => day.first_round + day.second_round)
-  old_awards = Set.of(old_decisions.filter(each => each.is_award()).map(each => each.request))
+  old_awards = Map.of(
+    old_decisions.filter(each => each.is_award()),
+    each => (each.request, Int(each.request.start)),
+  )
   new_awards = awarded_in(model.play(term))
   in_order = term.requests.sorted_by(each => (each.date, each.start))
-  disputed = in_order.filter(each => old_awards.has(each) != new_awards.has(each))
+  disputed = in_order.filter(each => old_awards.get(each) != new_awards.get(each))
 
   found = compared.first_difference()
   expect found.map(at => compared.agendas[at].date) == disputed.first()?.date
@@ -60,16 +77,17 @@ fn expect_the_same_as_the_model(term: Term) {
   otherwise = awarded_in(model.play(term, script, scripted_until: date))
   spread = Spread.new(compared, first)
   later = disputed.filter(each => each.date > date)
-  expect spread.knock_on == later.count(each => otherwise.has(each) == old_awards.has(each))
-  expect spread.independent == later.count(each => otherwise.has(each) == new_awards.has(each))
+  expect spread.knock_on == later.count(each => otherwise.get(each) == old_awards.get(each))
+  expect spread.independent == later.count(each => otherwise.get(each) != old_awards.get(each))
 
   changed =
-    in_order.filter(each => each.date > date and new_awards.has(each) != otherwise.has(each))
+    in_order.filter(each => each.date > date and new_awards.get(each) != otherwise.get(each))
   expect spread.changes.map(change => change.pair.request) == changed
 
   var reached = Set.of(disputed.filter(each => each.date == date).flat_map(each => each.members))
   for at, change in spread.changes {
-    expect change.pair.after.is_award() == new_awards.has(changed[at])
+    expect change.pair.after.hours().map(hours => Int(hours.start)) == new_awards.get(changed[at])
+    expect change.pair.before.hours().map(hours => Int(hours.start)) == otherwise.get(changed[at])
     expect change.newly_reached == changed[at].members.filter(member => not reached.has(member))
     reached.extend(changed[at].members)
   }
@@ -82,3 +100,7 @@ test "the changes, the counts and who is reached are those that a plain model gi
 }
 
 test "they are over a long term too" (seed: u32) { expect_the_same_as_the_model(long_term(seed)) }
+
+test "they are when requests have windows" (seed: u32) {
+  expect_the_same_as_the_model(with_windows(crowded_term(seed), seed))
+}
