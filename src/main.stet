@@ -12,11 +12,17 @@ import ./term_file
 
 // Replays a term of studio requests through the old queue and the new one.
 type Command =
-  | compare(term: cli.File)  // show the first award that differs, and how its effects spread
+  // show the first award that differs, and how its effects spread
+  | compare(term: cli.File, CompareOptions)
   | calendar(term: cli.File, CalendarOptions)  // show what each queue does with every request
+
+data CompareOptions {
+  exact: Bool,  // make no moves to other hours
+}
 
 data CalendarOptions {
   date: Date?,  // show only this day, as YYYY-MM-DD
+  exact: Bool,  // make no moves to other hours
 }
 
 Command is cli.Cli
@@ -24,15 +30,17 @@ CalendarOptions is cli.Cli { date as "--date DATE" }
 
 data Failure { exit_code: u8, message: Text }
 
-fn read_term(file: cli.File) -> Term {
+fn read_term(file: cli.File, is_exact: Bool) -> Term {
   source = io.read(file.path()) catch e { fail Failure { exit_code: 2, message: "{e}" } }
-  term_file.parse(source) catch e { fail Failure { exit_code: 2, message: e.message } }
+  read = term_file.parse(source) catch e { fail Failure { exit_code: 2, message: e.message } }
+  if is_exact { read.without_windows() } else { read }
 }
 
 fn report_for(command: Command) -> Text {
   match command {
-    :compare(file) => compare_report.render(Comparison(read_term(file)))
-    :calendar(file, options) => calendar_report.render(Comparison(read_term(file)), options.date)
+    :compare(file, options) => compare_report.render(Comparison(read_term(file, options.exact)))
+    :calendar(file, options) =>
+      calendar_report.render(Comparison(read_term(file, options.exact)), options.date)
   }
 }
 

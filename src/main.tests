@@ -346,3 +346,45 @@ test "a move can be the first difference, and can send a later request to other 
     """
   expect_output("compare term.json", term_of(three_evenings), CommandResult { stdout: expected })
 }
+
+test "--exact compares the scoring alone" with scenarios {
+  expected = """
+    Replayed 6 requests. The old and new queues make the same awards.
+
+    WHO GETS THE HOURS
+    Minutes in a studio over the whole term, without cancelled sessions.
+
+    Trainee  Old queue  New queue  Change
+    Ara             60         60       0
+    Bomi            60         60       0
+    Chae             0          0       0
+    Dain            60         60       0
+
+    """
+  expect_output("compare term.json --exact", term_of(three_evenings), CommandResult {
+    stdout: expected,
+  })
+}
+
+test "the calendar takes --exact too" with scenarios {
+  expected = """
+    Mon 2027-03-08
+    Request  Hours        Members  Score  Old queue  Score  New queue
+    a        19:00-20:00  Ara        0.0  Moon         0.0  Moon
+    b        19:00-20:00  Bomi       0.0  no: full     0.0  no: full
+
+    """
+  expect_output(
+    "calendar --exact term.json --date 2027-03-08",
+    term_of(three_evenings),
+    CommandResult { stdout: expected },
+  )
+}
+
+test "--exact still checks windows" with scenarios {
+  expect_output(
+    each("compare term.json --exact", "calendar term.json --exact"),
+    term_of(three_evenings.replace("22:00", "19:59")),
+    CommandResult { exit_code: 2, stderr: "fair-turns: request b: latest can't be before to\n" },
+  )
+}

@@ -42,6 +42,14 @@ pub fn Request.shares_a_member(self, other: Request) -> Bool {
 
 pub data Term { studios: List<Text>, trainees: List<Trainee>, requests: List<Request> }
 
+// The same term, with each request accepting only the hours that it asks for.
+pub fn Term.without_windows(self) -> Term {
+  claim if ids_differ(@requests) { ids_differ(result.requests) }
+
+  requests = @requests.map(each => Request { ..each, earliest: each.start, latest: each.end })
+  Term { studios: @studios, trainees: @trainees, requests }
+}
+
 // The calendar, the ledger and the reports all know a request by its id.
 pub spec fn ids_differ(requests: [Request]) -> Bool {
   every i in 0..requests.size {
