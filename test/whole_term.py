@@ -11,15 +11,16 @@ from pathlib import Path
 sys.path.insert(0, str(Path(__file__).resolve().parent.parent / "terms"))
 from make_term import make_term
 
-term = make_term(trainee_count=200, studio_count=20, days=120)
+term = make_term(trainee_count=200, studio_count=20, days=120, slack=180)
 Path("term.json").write_text(json.dumps(term))
+Path("no-windows.json").write_text(json.dumps(make_term(trainee_count=200, studio_count=20, days=120)))
 trainees = {trainee["name"]: trainee for trainee in term["trainees"]}
 requests = {request["id"]: request for request in term["requests"]}
 
 
-def run(command):
+def run(*args):
     """Returns the report's lines, each split into its columns."""
-    output = subprocess.check_output([os.environ["PROGRAM"], command, "term.json"], encoding="utf-8")
+    output = subprocess.check_output([os.environ["PROGRAM"], *args], encoding="utf-8")
     return [re.split(r"  +", line) for line in output.splitlines()]
 
 
@@ -28,15 +29,29 @@ def minute(clock):
     return (hour + 24 if hour < 6 else hour) * 60 + minutes
 
 
-def check_awards(rows, column):
+def span(start, end):
+    return range(minute(start), minute(end))
+
+
+def award(row, column):
+    """Returns the studio and the minutes that one queue gave, or None twice for a refusal."""
+    if row[column].startswith("no: "):
+        return None, None
+    studio, _, moved_to = row[column].partition(" at ")
+    return studio, span(*(moved_to or row[1]).split("-"))
+
+
+def check_awards(rows, column, makes_moves):
     """Checks one queue's column of the calendar, and returns each trainee's minutes."""
     taken, daily, practiced = defaultdict(set), Counter(), Counter()
     for row in rows:
-        request, studio = requests[row[0]], row[column]
-        if studio.startswith("no: "):
+        request, (studio, minutes) = requests[row[0]], award(row, column)
+        if studio is None:
             continue
         assert studio in term["studios"], row
-        minutes = range(minute(request["from"]), minute(request["to"]))
+        asked = span(request["from"], request["to"])
+        window = span(request["earliest"], request["latest"]) if makes_moves else asked
+        assert len(minutes) == len(asked) and minutes[0] in window and minutes[-1] in window, row
         for name in request["members"]:
             assert minutes.stop <= minute(trainees[name]["curfew"]), row
         if request.get("cancelled") == request["date"]:
@@ -53,12 +68,13 @@ def check_awards(rows, column):
         request = requests[row[0]]
         if row[column].startswith("no: ") and request.get("cancelled") != request["date"]:
             assert has_true_reason(request, row[column].removeprefix("no: "), taken, daily), row
+            assert not (makes_moves and could_fit(request, taken, daily)), row
     return practiced
 
 
 def has_true_reason(request, reason, taken, daily):
     """Says whether the sessions that stood at the end of the day bear out a refusal."""
-    date, minutes = request["date"], range(minute(request["from"]), minute(request["to"]))
+    date, minutes = request["date"], span(request["from"], request["to"])
     reasons = {"full": not any(taken[studio, date].isdisjoint(minutes) for studio in term["studios"])}
     for name in request["members"]:
         reasons[f"{name}'s curfew"] = minutes.stop > minute(trainees[name]["curfew"])
@@ -67,15 +83,42 @@ def has_true_reason(request, reason, taken, daily):
     return reasons[reason]
 
 
-calendar = [row for row in run("calendar") if row[0] in requests]
-asked = [id for id, request in requests.items() if request.get("cancelled", "9") >= request["date"]]
-assert sorted(row[0] for row in calendar) == sorted(asked)
-old, new = check_awards(calendar, 4), check_awards(calendar, 6)
+def could_fit(request, taken, daily):
+    """Says whether a request fits anywhere in its window, at the end of its day."""
+    date, length = request["date"], len(span(request["from"], request["to"]))
+    free = set(span(request["earliest"], request["latest"]))
+    for name in request["members"]:
+        if daily[name, date] + length > trainees[name]["daily_limit"]:
+            return False
+        curfew = minute(trainees[name]["curfew"])
+        free = {at for at in free - taken[name, date] if at < curfew}
+    for studio in term["studios"]:
+        minutes = sorted(free - taken[studio, date])
+        if any(last - first == length - 1 for first, last in zip(minutes, minutes[length - 1 :])):
+            return True
+    return False
 
-report = run("compare")
-differing = [row for row in calendar if row[4].startswith("no: ") != row[6].startswith("no: ")]
-assert report[0][0].endswith(f"disagree on {len(differing)}."), report[0]
-assert next(row for row in report if row[0] in requests) == differing[0]
-totals = {row[0]: (int(row[1]), int(row[2])) for row in report[-len(trainees) :]}
-assert totals == {name: (old[name], new[name]) for name in trainees}
-assert min(new[name] for name in trainees) > 0
+
+def check_reports(file, makes_moves):
+    """Checks both reports of a term, and returns the comparison."""
+    calendar = [row for row in run("calendar", file) if row[0] in requests]
+    asked = [id for id, request in requests.items() if request.get("cancelled", "9") >= request["date"]]
+    assert sorted(row[0] for row in calendar) == sorted(asked)
+    old, new = check_awards(calendar, 4, makes_moves=False), check_awards(calendar, 6, makes_moves)
+
+    report = run("compare", file)
+    differing = [row for row in calendar if award(row, 4)[1] != award(row, 6)[1]]
+    assert report[0][0].endswith(f"disagree on {len(differing)}."), report[0]
+    moved = sum(" at " in row[6] for row in calendar)
+    second_line = f"The new queue moved {moved:,} sessions to other hours." if makes_moves else ""
+    assert report[1] == [second_line], report[1]
+    assert next(row for row in report if row[0] in requests) == differing[0]
+    totals = {row[0]: (int(row[1]), int(row[2])) for row in report[-len(trainees) :]}
+    assert totals == {name: (old[name], new[name]) for name in trainees}
+    assert min(new[name] for name in trainees) > 0
+    return report
+
+
+check_reports("term.json", makes_moves=True)
+without_windows = check_reports("no-windows.json", makes_moves=False)
+assert run("compare", "term.json", "--exact") == without_windows
