@@ -88,7 +88,23 @@ pub spec fn standing_after(days: [Day]) -> [Request] {
   if days.last() is some(last) { standing_on(days, last.plan.date) } else { [] }
 }
 
-// Each round went in turn. After the first, the sessions that were cancelled that day don't count.
+// Before the moves, no request that's still turned away fits at the hours that it asked for.
+spec fn Day.has_no_hours_asked_left(self, agenda: Agenda) -> Bool {
+  every request in agenda.requests {
+    @awards(request) or request.cancelled == agenda.date or not @plan.fits(request, request.hours())
+  }
+}
+
+// No request that's still turned away, and isn't cancelled that day, fits anywhere in its window.
+spec fn Day.leaves_no_room(self, agenda: Agenda) -> Bool {
+  every request in agenda.requests {
+    if @gives(request) is none and request.cancelled != agenda.date {
+      every hours: Hours { not @plan.fits(request, hours) }
+    }
+  }
+}
+
+// Both rounds went in turn. In the second, the sessions that were cancelled that day don't count.
 spec fn took_turns<Q: Queue>(day: Day, agenda: Agenda, morning: [Request]) -> Bool {
   Q.is_in_turn(day.first_round, agenda.requests, morning, agenda.date)
     and (day.second_round.is_empty()
@@ -98,17 +114,17 @@ spec fn took_turns<Q: Queue>(day: Day, agenda: Agenda, morning: [Request]) -> Bo
         morning + requests_in(day.kept()),
         agenda.date,
       ))
-    and if Q.makes_moves() {
-      decides_each_once(day.moves, day.moving_line(agenda))
-        and Q.is_in_turn(
-          day.moves,
-          day.moving_line(agenda),
-          morning + requests_in(day.kept() + sessions_in(day.second_round)),
-          agenda.date,
-        )
-    } else {
-      day.moves.is_empty()
-    }
+}
+
+// A queue that makes moves gave each of the line a turn, in its order, and so left no room unused.
+spec fn made_its_moves<Q: Queue>(day: Day, agenda: Agenda, morning: [Request]) -> Bool {
+  if not Q.makes_moves() { return day.moves.is_empty() }
+
+  line = day.moving_line(agenda)
+  standing = morning + requests_in(day.kept() + sessions_in(day.second_round))
+  decides_each_once(day.moves, line)
+    and Q.is_in_turn(day.moves, line, standing, agenda.date)
+    and day.leaves_no_room(agenda)
 }
 
 // Each day from `first` on went by the earlier days' sessions that weren't yet cancelled. So a
@@ -117,6 +133,7 @@ spec fn took_turns<Q: Queue>(day: Day, agenda: Agenda, morning: [Request]) -> Bo
 pub spec fn all_took_turns<Q: Queue>(days: [Day], agendas: [Agenda], first: Int) -> Bool {
   0 <= first and days.size <= agendas.size and every at in first..days.size {
     took_turns<Q>(days[at], agendas[at], standing_on(days[..at], agendas[at].date))
+      and made_its_moves<Q>(days[at], agendas[at], standing_on(days[..at], agendas[at].date))
   }
 }
 
@@ -130,7 +147,26 @@ proof fn overnight(sessions: [Request], cancelled: [Request], last: Date, next: 
 }
 
 proof fn sessions_are_awards(decisions: [Decision]) {
-  claim every session in sessions_in(decisions) { is_awarded_in(decisions, session.request) }
+  require all_keep_to(decisions, :hours_asked)
+  claim every session in sessions_in(decisions) {
+    is_awarded_in(decisions, session.request) and session.hours == session.request.hours()
+  }
+}
+
+proof fn sessions_are_moves(decisions: [Decision]) {
+  require all_keep_to(decisions, :other_hours)
+  claim every session in sessions_in(decisions) {
+    any decision in decisions {
+      decision.request == session.request
+        and decision.outcome == :moved(session.studio, session.hours)
+    }
+  }
+
+  claim every decision in decisions {
+    if decision.outcome is :moved(studio, hours) {
+      sessions_in(decisions).has(Session { request: decision.request, studio, hours })
+    }
+  }
 }
 
 proof fn decided_were_asked(decisions: [Decision], requests: [Request]) {
@@ -147,9 +183,12 @@ proof fn planned_were_asked(day: Day, agenda: Agenda) {
     agenda.requests.has(session) and session.cancelled != agenda.date
   }
 
+  sessions_are_awards(day.first_round)
   sessions_are_awards(day.second_round)
   decided_were_asked(day.first_round, agenda.requests)
   decided_were_asked(day.second_round, day.second_line(agenda))
+  sessions_are_moves(day.moves)
+  if not day.moves.is_empty() { decided_were_asked(day.moves, day.moving_line(agenda)) }
 }
 
 proof fn held_were_asked(days: [Day], agendas: [Agenda], term: Term) {
@@ -251,4 +290,70 @@ pub proof fn last_decision_tells(day: Day, agenda: Agenda) {
   decided_were_asked(day.first_round, agenda.requests)
   decided_were_asked(day.second_round, day.second_line(agenda))
   decided_differ(day.second_round, day.second_line(agenda))
+  sessions_are_moves(day.moves)
+  if not day.moves.is_empty() {
+    decided_were_asked(day.moves, day.moving_line(agenda))
+    decided_differ(day.moves, day.moving_line(agenda))
+  }
+}
+
+// A day's sessions at the hours asked for are just those that stood before its moves.
+pub proof fn moves_take_nobodys_hours(day: Day, agenda: Agenda) {
+  require day.follows(agenda)
+  claim day.plan.sessions.filter(session => session.hours == session.request.hours())
+    == day.kept() + sessions_in(day.second_round)
+
+  spec before = day.kept() + sessions_in(day.second_round)
+  sessions_are_awards(day.first_round)
+  sessions_are_awards(day.second_round)
+  sessions_are_moves(day.moves)
+  filter_all(before, session => session.hours == session.request.hours())
+  filter_none(sessions_in(day.moves), session => session.hours == session.request.hours())
+  filter_join(before, sessions_in(day.moves), session => session.hours == session.request.hours())
+}
+
+// Those whom a round turned away don't fit at the hours that they asked for.
+proof fn turned_away_do_not_fit(round: [Decision], requests: [Request], after: Plan) {
+  require decides_each_once(round, requests) and all_keep_to(round, :hours_asked)
+  require has_true_reasons(round, after)
+  claim every request in requests {
+    is_awarded_in(round, request) or not after.fits(request, request.hours())
+  }
+
+  decided_were_asked(round, requests)
+  after.refused_does_not_fit()
+}
+
+// `first` is the plan after the first round, which only changes if a cancellation makes room.
+proof fn last_refusals_hold(day: Day, agenda: Agenda, first: Plan) {
+  require day.follows(agenda) and day.moves.is_empty()
+  require has_true_reasons(day.first_round, first) and has_true_reasons(day.second_round, day.plan)
+  require first.sessions == sessions_in(day.first_round)
+  require (any session in first.sessions { session.request.cancelled == agenda.date })
+    or day.plan.studios == first.studios
+  claim day.has_no_hours_asked_left(agenda)
+
+  if any session in first.sessions { session.request.cancelled == agenda.date } {
+    turned_away_do_not_fit(day.second_round, day.second_line(agenda), day.plan)
+  } else {
+    turned_away_do_not_fit(day.first_round, agenda.requests, first)
+    filter_all(first.sessions, session => session.request.cancelled != day.plan.date)
+    plan.only_fills_up(first, day.plan, [])
+  }
+}
+
+// `before` is the day as it was before its moves.
+proof fn no_room_is_left(before: Day, day: Day, agenda: Agenda) {
+  require before.has_no_hours_asked_left(agenda)
+  require identical(day.first_round, before.first_round)
+    and identical(day.second_round, before.second_round)
+  require decides_each_once(day.moves, day.moving_line(agenda))
+  require all_keep_to(day.moves, :other_hours) and has_true_reasons(day.moves, day.plan)
+  require day.plan.studios == before.plan.studios
+  require day.plan.sessions == before.plan.sessions + sessions_in(day.moves)
+  claim day.leaves_no_room(agenda)
+
+  decided_were_asked(day.moves, day.moving_line(agenda))
+  sessions_are_moves(day.moves)
+  plan.only_fills_up(before.plan, day.plan, sessions_in(day.moves))
 }

@@ -27,26 +27,54 @@ pub fn Plan.right_move(self, request: Request) -> Outcome {
     return :refused(:no_other_hours)
   }
 
-  // Every minute of the window may be tried, so the day's sessions are only gone through once.
-  busy = @hours_of_members(request)
-  taken = @studios.map(studio => @hours_in(studio))
-  for minutes in 1..=max(request.start - request.earliest, request.latest - request.end) {
-    for shift in [-minutes, minutes] {
-      hours = request.shifted(shift) else continue
-      if request.members.any(member => hours.end > member.curfew) or not is_clear(busy, hours) {
-        continue
-      }
-
-      if taken.find_where(held => is_clear(held, hours)) is some(at) {
-        return :moved(@studios[at], hours)
-      }
+  obstacles = @obstacles_to(request)
+  for minutes in 1..max(request.start - request.earliest, request.latest - request.end) + 1 {
+    invariant every other: Hours {
+      if 0 < distance(request, other) < minutes { not @fits(request, other) }
     }
+
+    if @move_by(-minutes, request, obstacles) is some(earlier) { return earlier }
+    if @move_by(minutes, request, obstacles) is some(later) { return later }
   }
 
   :refused(:no_other_hours)
 }
 
+// When a request's members are busy, and when each studio is taken. Every minute of a window may be
+// tried, so these are picked out of the day's sessions just once.
+data Obstacles { busy: List<Hours>, taken: List<List<Hours>> }
+
+fn Plan.obstacles_to(self, request: Request) -> Obstacles {
+  claim @has_obstacles(result, request)
+
+  Obstacles { busy: @hours_of_members(request), taken: @studios.map(studio => @hours_in(studio)) }
+}
+
+spec fn Plan.has_obstacles(self, obstacles: Obstacles, request: Request) -> Bool {
+  (every hours: Hours { avoids(hours, obstacles.busy) == @are_free(request, hours) })
+    and obstacles.taken.size == @studios.size
+    and every at, studio in @studios {
+      every hours: Hours {
+        avoids(hours, obstacles.taken[at]) == @is_free(studio, hours)
+      }
+    }
+}
+
+spec fn avoids(wanted: Hours, held: [Hours]) -> Bool {
+  every hours in held { at_different_times(hours, wanted) }
+}
+
+spec fn Plan.are_free(self, request: Request, hours: Hours) -> Bool {
+  every member in request.members {
+    every held in @sessions {
+      at_different_times(held.hours, hours) or not held.request.members.has(member)
+    }
+  }
+}
+
 fn Plan.hours_of_members(self, request: Request) -> List<Hours> {
+  claim every hours: Hours { avoids(hours, result) == @are_free(request, hours) }
+
   @sessions.filter_map(held => if held.request.shares_a_member(request) {
     held.hours
   } else {
@@ -54,8 +82,57 @@ fn Plan.hours_of_members(self, request: Request) -> List<Hours> {
   })
 }
 
-fn Plan.hours_in(self, studio: Str) -> List<Hours> {
+fn Plan.hours_in(self, studio: Text) -> List<Hours> {
+  claim every hours: Hours { avoids(hours, result) == @is_free(studio, hours) }
+
   @sessions.filter_map(held => if held.studio == studio { held.hours } else { none })
 }
 
-fn is_clear(held: [Hours], wanted: Hours) -> Bool { not held.any(hours => hours.overlap(wanted)) }
+// Moves a request this many minutes later, if it fits there.
+fn Plan.move_by(self, minutes: Int, request: Request, obstacles: Obstacles) -> Outcome? {
+  proved require @has_obstacles(obstacles, request)
+  proved require every member in request.members {
+    minutes_in(@sessions, member) + request.end - request.start <= member.daily_limit
+  }
+
+  claim if result is some(outcome) {
+    outcome is :moved(studio, hours)
+      and hours.start == request.start + minutes
+      and @fits(request, hours)
+      and @is_first_free(studio, hours)
+  } else {
+    every hours: Hours {
+      hours.start != request.start + minutes or not @fits(request, hours)
+    }
+  }
+
+  hours = try request.shifted(minutes)
+  if request.members.any(member => hours.end > member.curfew) { return none }
+  if not is_clear(obstacles.busy, hours) { return none }
+
+  at = try obstacles.taken.find_where(held => is_clear(held, hours))
+  :moved(@studios[at], hours)
+}
+
+fn is_clear(held: [Hours], wanted: Hours) -> Bool {
+  claim result == avoids(wanted, held)
+
+  not held.any(hours => hours.overlap(wanted))
+}
+
+// A request that was rightly refused the hours that it asked for doesn't fit there.
+pub proof fn Plan.refused_does_not_fit(self) {
+  claim every reason: Refusal, request: Request {
+    if reason is not :no_other_hours and @bears_out(reason, request) {
+      not @fits(request, request.hours())
+    }
+  }
+}
+
+// More sessions never make room.
+pub proof fn only_fills_up(before: Plan, after: Plan, added: [Session]) {
+  require after.studios == before.studios and after.sessions == before.sessions + added
+  claim every request: Request, hours: Hours {
+    if after.fits(request, hours) { before.fits(request, hours) }
+  }
+}

@@ -128,7 +128,9 @@ pub spec fn Plan.bears_out(self, reason: Refusal, request: Request) -> Bool {
 pub fn Plan.refusal(self, request: Request) -> Refusal? {
   claim (result is none)
     == every member in request.members { @can_take_part(member, request.hours()) }
-  claim if result is some(reason) { @bears_out(reason, request) }
+  claim if result is some(reason) {
+    reason is not :no_other_hours and @bears_out(reason, request)
+  }
 
   for member in request.members {
     if request.end > member.curfew { return :past_curfew(member.name) }
@@ -148,6 +150,7 @@ pub fn Plan.right_outcome(self, request: Request) -> Outcome {
   claim (result is :awarded(_)) == @fits(request, request.hours())
   claim if result is :awarded(studio) { @is_first_free(studio, request.hours()) }
   claim if result is :refused(reason) { @bears_out(reason, request) }
+  claim result is not :moved(_, _) and result != :refused(:no_other_hours)
 
   if @refusal(request) is some(reason) { return :refused(reason) }
 

@@ -235,11 +235,44 @@ fn run_day<Q: Queue>(edit queue: Q, term: Term, agenda: Agenda) -> Day {
 
   spec morning = without(old queue.standing(), agenda.late_cancellations)
   claim if succeeds {
+    result.follows(agenda)
+      and took_turns<Q>(result, agenda, morning)
+      and made_its_moves<Q>(result, agenda, morning)
+  }
+
+  claim if succeeds {
+    queue.standing() == morning + requests_in(result.plan.sessions)
+  }
+
+  proof agenda.ids_still_differ(term.requests)
+  var day = give_hours_asked(edit queue, term, agenda)
+  spec before = day
+  day.moves = queue.offer_moves(day.waiting_to_move(agenda), edit day.plan)
+  prove if Q.makes_moves() { day.leaves_no_room(agenda) } by {
+    no_room_is_left(before, day, agenda)
+  }
+
+  day
+}
+
+// Plays a day as far as its moves: its cancellations, its first turns and any second ones.
+fn give_hours_asked<Q: Queue>(edit queue: Q, term: Term, agenda: Agenda) -> Day {
+  proved require ids_differ(term.requests) and agenda.is_from(term.requests)
+  proved require every session in queue.standing() {
+    term.requests.has(session) and session.date < agenda.date
+  }
+
+  spec morning = without(old queue.standing(), agenda.late_cancellations)
+  claim if succeeds {
     result.follows(agenda) and took_turns<Q>(result, agenda, morning)
   }
 
   claim if succeeds {
     queue.standing() == morning + requests_in(result.plan.sessions)
+  }
+
+  claim if succeeds {
+    result.moves.is_empty() and result.has_no_hours_asked_left(agenda)
   }
 
   queue.begin_day(agenda.date)
@@ -250,16 +283,18 @@ fn run_day<Q: Queue>(edit queue: Q, term: Term, agenda: Agenda) -> Day {
   first_round = queue.award(agenda.requests, edit plan)
   proof decided_were_asked(first_round, agenda.requests)
   proof sessions_are_awards(first_round)
+  spec first_plan = plan
   has_made_room = cancel_todays(edit queue, edit plan, proof_only(term), proof_only(morning))
 
-  waiting = turned_away(agenda.requests, first_round, agenda.date)
-  second_round = if has_made_room { queue.award(waiting, edit plan) } else { [] }
+  second_round = if has_made_room {
+    queue.award(turned_away(agenda, first_round), edit plan)
+  } else {
+    []
+  }
 
-  // A request without a window has nowhere to move to.
-  movers = turned_away(waiting, second_round, agenda.date).filter(each => each.has_window())
-  moves = queue.offer_moves(movers, edit plan)
-
-  Day { morning_scores, first_round, second_round, moves, plan }
+  day = Day { morning_scores, first_round, second_round, moves: [], plan }
+  proof last_refusals_hold(day, agenda, first_plan)
+  day
 }
 
 fn scores_of_members<Q: Queue>(queue: Q, agenda: Agenda) -> Map<Trainee, F64> {
@@ -286,7 +321,7 @@ fn cancel_todays<Q: Queue>(
   }
 
   proved require queue.standing() == morning + requests_in(plan.sessions)
-  claim plan.date == old plan.date
+  claim plan.date == old plan.date and plan.studios == old plan.studios
   claim plan.sessions
     == (old plan.sessions).filter(session => session.request.cancelled != plan.date)
   claim queue.standing() == morning + requests_in(plan.sessions)
@@ -296,7 +331,7 @@ fn cancel_todays<Q: Queue>(
     plan.sessions.map(session => session.request).filter(each => each.cancelled == plan.date)
   cancel_all(edit queue, term, cancelled)
   for at, request in cancelled {
-    invariant plan.date == old plan.date
+    invariant plan.date == old plan.date and plan.studios == old plan.studios
     invariant plan.sessions
       == (old plan.sessions).filter(session => not cancelled[..at].has(session.request))
 
@@ -314,15 +349,39 @@ fn cancel_todays<Q: Queue>(
   not cancelled.is_empty()
 }
 
-// The requests that a round didn't award, and that the academy hasn't cancelled today.
-fn turned_away(requests: [Request], round: [Decision], today: Date) -> List<Request> {
-  proved require ids_differ(requests) and every each in round { requests.has(each.request) }
-  claim result
-    == requests.filter(each => not is_awarded_in(round, each) and each.cancelled != today)
+// The requests that the first round didn't award, and that the academy hasn't cancelled today.
+fn turned_away(agenda: Agenda, first_round: [Decision]) -> List<Request> {
+  proved require ids_differ(agenda.requests) and decides_each_once(first_round, agenda.requests)
+  claim result == agenda.requests.filter(
+    each => not is_awarded_in(first_round, each) and each.cancelled != agenda.date
+  )
 
-  awarded = Set.of(round.filter(each => each.outcome is :awarded(_)).map(each => each.request.id))
-  prove every each in requests { awarded.has(each.id) == is_awarded_in(round, each) }
-  requests.filter(each => not awarded.has(each.id) and each.cancelled != today)
+  proof decided_were_asked(first_round, agenda.requests)
+  awarded = awarded_ids(first_round, proof_only(agenda))
+  agenda.requests.filter(each => not awarded.has(each.id) and each.cancelled != agenda.date)
+}
+
+// Those who get a turn to move. A request without a window has nowhere to go, so it needs none.
+fn Day.waiting_to_move(self, agenda: Agenda) -> List<Request> {
+  proved require ids_differ(agenda.requests) and @follows(agenda)
+  claim result == @moving_line(agenda) and ids_differ(result)
+
+  proof decided_were_asked(@first_round, agenda.requests)
+  proof decided_were_asked(@second_round, @second_line(agenda))
+  awarded = awarded_ids(@first_round, proof_only(agenda))
+    .union(awarded_ids(@second_round, proof_only(agenda)))
+  prove every each in agenda.requests { awarded.has(each.id) == @awards(each) }
+  agenda.requests.filter(each => {
+    not awarded.has(each.id) and each.cancelled != agenda.date and each.has_window()
+  })
+}
+
+fn awarded_ids(round: [Decision], agenda: ProofOnly<Agenda>) -> Set<Text> {
+  proved require ids_differ(agenda.requests)
+  proved require every decision in round { agenda.requests.has(decision.request) }
+  claim every each in agenda.requests { result.has(each.id) == is_awarded_in(round, each) }
+
+  Set.of(round.filter(each => each.outcome is :awarded(_)).map(each => each.request.id))
 }
 
 // The minutes that each trainee spent in sessions that were never cancelled.
