@@ -183,7 +183,6 @@ proof fn planned_were_asked(day: Day, agenda: Agenda) {
     agenda.requests.has(session) and session.cancelled != agenda.date
   }
 
-  sessions_are_awards(day.first_round)
   sessions_are_awards(day.second_round)
   decided_were_asked(day.first_round, agenda.requests)
   decided_were_asked(day.second_round, day.second_line(agenda))
@@ -287,7 +286,6 @@ pub proof fn last_decision_tells(day: Day, agenda: Agenda) {
     }
   }
 
-  decided_were_asked(day.first_round, agenda.requests)
   decided_were_asked(day.second_round, day.second_line(agenda))
   decided_differ(day.second_round, day.second_line(agenda))
   sessions_are_moves(day.moves)
@@ -305,11 +303,9 @@ pub proof fn moves_take_nobodys_hours(day: Day, agenda: Agenda) {
 
   spec before = day.kept() + sessions_in(day.second_round)
   sessions_are_awards(day.first_round)
-  sessions_are_awards(day.second_round)
   sessions_are_moves(day.moves)
   filter_all(before, session => session.hours == session.request.hours())
   filter_none(sessions_in(day.moves), session => session.hours == session.request.hours())
-  filter_join(before, sessions_in(day.moves), session => session.hours == session.request.hours())
 }
 
 // Those whom a round turned away don't fit at the hours that they asked for.
@@ -319,9 +315,6 @@ proof fn turned_away_do_not_fit(round: [Decision], requests: [Request], after: P
   claim every request in requests {
     is_awarded_in(round, request) or not after.fits(request, request.hours())
   }
-
-  decided_were_asked(round, requests)
-  after.refused_does_not_fit()
 }
 
 // `first` is the plan after the first round, which only changes if a cancellation makes room.
@@ -338,7 +331,6 @@ proof fn last_refusals_hold(day: Day, agenda: Agenda, first: Plan) {
   } else {
     turned_away_do_not_fit(day.first_round, agenda.requests, first)
     filter_all(first.sessions, session => session.request.cancelled != day.plan.date)
-    plan.only_fills_up(first, day.plan, [])
   }
 }
 

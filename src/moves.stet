@@ -29,6 +29,7 @@ pub fn Plan.right_move(self, request: Request) -> Outcome {
 
   obstacles = @obstacles_to(request)
   for minutes in 1..max(request.start - request.earliest, request.latest - request.end) + 1 {
+    // Nothing nearer fits, so the first hours that do are the nearest.
     invariant every other: Hours {
       if 0 < distance(request, other) < minutes { not @fits(request, other) }
     }
@@ -118,15 +119,6 @@ fn is_clear(held: [Hours], wanted: Hours) -> Bool {
   claim result == avoids(wanted, held)
 
   not held.any(hours => hours.overlap(wanted))
-}
-
-// A request that was rightly refused the hours that it asked for doesn't fit there.
-pub proof fn Plan.refused_does_not_fit(self) {
-  claim every reason: Refusal, request: Request {
-    if reason is not :no_other_hours and @bears_out(reason, request) {
-      not @fits(request, request.hours())
-    }
-  }
 }
 
 // More sessions never make room.

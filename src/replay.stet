@@ -244,7 +244,6 @@ fn run_day<Q: Queue>(edit queue: Q, term: Term, agenda: Agenda) -> Day {
     queue.standing() == morning + requests_in(result.plan.sessions)
   }
 
-  proof agenda.ids_still_differ(term.requests)
   var day = give_hours_asked(edit queue, term, agenda)
   spec before = day
   day.moves = queue.offer_moves(day.waiting_to_move(agenda), edit day.plan)
@@ -356,7 +355,6 @@ fn turned_away(agenda: Agenda, first_round: [Decision]) -> List<Request> {
     each => not is_awarded_in(first_round, each) and each.cancelled != agenda.date
   )
 
-  proof decided_were_asked(first_round, agenda.requests)
   awarded = awarded_ids(first_round, proof_only(agenda))
   agenda.requests.filter(each => not awarded.has(each.id) and each.cancelled != agenda.date)
 }
