@@ -73,4 +73,5 @@ None.
 - Names and ids are matched without regard to case, and can't repeat. An unknown field is an error,
   and so is a date in the year 0.
 - A bad time in a window, an `earliest` after `from` or a `latest` before `to` is an error that names
-  the request and the field.
+  the request and the field. As with `from`, a value that isn't a string is reported by the request's
+  position, and not its id. A window's end that's `null` counts as left out.

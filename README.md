@@ -12,6 +12,7 @@ night. The new one replaces the scoring and the awards:
 | A rehearsal is charged to | whoever booked it | all its members, in even shares |
 | A group is ranked by | the score of whoever booked | its members' average |
 | A cancellation | refunds the full minutes, even those that had faded | leaves no trace in any score |
+| A request that's turned away | gets nothing | moves to the nearest hours in its window that fit |
 
 ## Running it
 Building needs Python 3.11 or later and a C compiler. Keep tmp/main.foreign beside the program.
@@ -21,9 +22,9 @@ Building needs Python 3.11 or later and a C compiler. Keep tmp/main.foreign besi
     tmp/main calendar terms/first-week.json --date 2027-03-09
 
 `compare` prints [this report](terms/first-week.txt). It traces each of the first day's differing
-awards to two requests that the queues took in opposite orders, and takes their scores apart. To tell
-the first difference's effects from later, unrelated ones, it runs the new queue once more with that
-one day awarded the old way.
+awards to two requests that the queues took in opposite orders, and takes their scores apart, unless
+the award differs only by a move. To tell the first difference's effects from later, unrelated ones,
+it runs the new queue once more with that one day awarded the old way.
 
 `calendar` shows what each queue did with every request, or just with one day's:
 
@@ -33,10 +34,15 @@ one day awarded the old way.
     tue-2    19:00-20:30  Hana     108.0  no: full    36.0  Moon
     tue-3    20:30-22:00  Yuna       0.0  Moon         0.0  Moon
 
-For a whole made-up term, of 12 trainees, 2 studios and 84 days:
+A moved request's answer is shown as `Moon at 20:00-21:00`. Both commands take `--exact`, which makes
+no moves, so that the scoring alone can be compared.
 
-    python3 terms/make_term.py 12 2 84 > tmp/term.json
+For a whole made-up term, of 12 trainees, 2 studios and 84 days, with windows that reach 120 minutes
+either side of each request (leave that number out for none):
+
+    python3 terms/make_term.py 12 2 84 120 > tmp/term.json
     tmp/main compare tmp/term.json
+    tmp/main compare tmp/term.json --exact
 
 The exit code is 0 whether or not the queues differ, 1 if an answer from the Python would break a
 rule, 2 for a bad command line or term file, and 3 if the output couldn't be written. If the Python
@@ -61,28 +67,37 @@ minutes. `cancelled` is optional, and is the date on which the academy cancelled
 runs from 06:00 to 06:00, so 01:00 is the night after `date`, and a curfew of 06:00 means none.
 
 `earliest` and `latest` are the request's window: the earliest start and the latest end that it
-accepts. Each is optional, and they default to `from` and `to`.
+accepts. Each is optional, and they default to `from` and `to`. Only the new queue uses them.
+NOTES.md has the rules for moves.
 
 ## What's proved, and what's only tested
 Proved, for any term whose replay finishes, and whatever the Python answers:
 - **Shares.** Those that the new queue charges for a rehearsal add up exactly to its minutes, and are
   within a minute of each other.
 - **Limits.** A day's plan never takes a trainee over her daily limit or past her curfew, and never
-  has a studio or a trainee in two sessions at once. It accepts just one answer to a request of that
-  day: the first listed studio that's free if the request fits, and otherwise a reason that's true.
+  has a studio or a trainee in two sessions at once. That goes for moved sessions too. On a turn for
+  the hours asked, it accepts just one answer: the first listed studio that's free if the request
+  fits, and otherwise a reason that's true.
 - **Every request is decided once,** on its own day and by both queues, unless it was cancelled before
   then. If a cancellation that day made room, those who were turned away, and aren't cancelled
-  themselves, get exactly one more turn. The day's plan has just the awards that outlast the day.
-- **Lowest score first.** On every turn, the new queue takes the waiting request whose members have
-  the lowest average score, and the first listed of equal ones. A score is a trainee's share of each
-  session that stands at that moment, less a tenth for each night since. The fade and the average are
-  rounded down to a billionth of a minute.
+  themselves, get exactly one more turn for their hours. In the new queue alone, each that has a
+  window and is still turned away then gets exactly one turn to move, unless it's cancelled that day.
+  The day's plan has just the awards and moves that outlast the day.
+- **Moves.** A moved session keeps its length and members, and lies inside its window. The plan
+  accepts just one move: the nearest start that fits, the earlier of two, in the first listed studio
+  that's free. A day's moves never change who gets the hours that she asked for that day. After them,
+  no request that's still turned away, and isn't cancelled that day, fits anywhere in its window.
+- **Lowest score first.** On every turn, including those to move, the new queue takes the waiting
+  request whose members have the lowest average score, and the first listed of equal ones. A score is
+  a trainee's share of each session that stands at that moment, moved or not, less a tenth for each
+  night since. The fade and the average are rounded down to a billionth of a minute.
 - **Cancellations.** A session stands from its award until the morning of its cancellation, or until
   the second turns if that's on its own day. The new queue charges for those sessions and no others,
   so a cancellation takes exactly that session out of every score. It doesn't undo other awards, so
   a studio that someone lost because of the session's cost stays lost.
-- **The first difference.** The queues disagree on the day that's found, and on no earlier one. If
-  none is found, they never do. All of that day's differing awards are listed, the earliest first.
+- **The first difference.** Two awards differ unless both are refusals or both give the same hours.
+  The queues disagree on the day that's found, and on no earlier one. If none is found, they never
+  do. All of that day's differing awards are listed, and the first asked for the earliest start.
 - **The spread.** The second replay follows the same rules from the old queue's sessions up to that
   day. The changes are just the later requests that it decides differently from the new queue. A
   later disagreement is blamed on the first only if that replay sides with the old queue, and is
@@ -97,14 +112,18 @@ it serves requests, aren't checked.
 
 Only tested:
 - The Python, and that a replay with the real Python finishes.
-- The rest of reading a term, such as its times, and that a name always means the same trainee.
+- The rest of reading a term, such as its times and windows, and that a name always means the same
+  trainee.
+- That `--exact` makes no moves and changes nothing else.
 - That each day's plan is given the term's studios.
 - All that's under WHY, and the scores as they're shown in minutes.
-- Whether each change in the spread is a win or a loss, their order, and who each newly reaches.
-- Each trainee's total minutes, the exit codes, and all that's printed.
+- Whether each change in the spread is a win, a loss or other hours, their order, and who each newly
+  reaches.
+- Each trainee's total minutes, the count of moves, the exit codes, and all that's printed.
 - That rounding the fade costs a score under a hundred-millionth of the minutes behind it.
 
-The new queue's turns, scores and sessions, and the spread, are also compared with a plain model, on
-generated terms of six days and of twelve weeks or more. A script checks limits, curfews, double
-bookings and the reasons for refusals in the printed calendar of a term with 200 trainees and 24,000
-requests, which takes two or three seconds to replay.
+The new queue's turns, moves, scores and sessions are also compared with a plain model, on generated
+terms of six days and of twelve weeks or more, with and without windows. So is the spread, but with
+windows only on the short terms. A script checks limits, curfews, double bookings, windows, unused
+room and the reasons for refusals in the printed calendar of a term with 200 trainees and 24,000
+requests. That takes about four seconds to compare, or six with three hours of window either side.

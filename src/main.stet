@@ -14,7 +14,8 @@ import ./term_file
 type Command =
   // show the first award that differs, and how its effects spread
   | compare(term: cli.File, CompareOptions)
-  | calendar(term: cli.File, CalendarOptions)  // show what each queue does with every request
+  // show what each queue does with every request
+  | calendar(term: cli.File, CalendarOptions)
 
 data CompareOptions {
   exact: Bool,  // make no moves to other hours

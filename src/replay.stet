@@ -145,8 +145,8 @@ pub fn Day.last_decisions(self) -> Map<Text, Decision> {
   last
 }
 
-// Checks an answer, and adds it to the plan if it's an award. A queue calls this before it charges
-// for an award, or reports an award or a refusal that came from the Python.
+// Checks an answer, and adds it to the plan if it's an award or a move. A queue calls this before
+// it charges for a session, or reports an answer that came from the Python.
 pub fn admit(edit plan: Plan, request: Request, outcome: Outcome, offer: Offer = :hours_asked) {
   claim succeeds
     == (request.date == plan.date and outcome == (old plan).right_answer(request, offer))
