@@ -7,8 +7,8 @@ None.
 1. The shares charged for a rehearsal add up exactly to its minutes.
 2. No award takes a trainee over her daily limit, or keeps her past her curfew. Nor does a move.
 3. When the academy cancels a session, its members' scores become what they would have been without
-   it, and nobody else's score moves.
-4. Those who have practiced least of late are served first.
+   it, and nobody else's score moves. That holds under a cap too.
+4. Those who have practiced least of late are served first. What a cap has forgiven doesn't count.
 5. No studio is given out twice at once, and nobody is due in two studios at once.
 6. The award that's shown as the first to differ is the first, and nothing is blamed on it that
    would have happened anyway.
@@ -17,6 +17,8 @@ None.
 9. A moved session lies inside its window.
 10. After a day's moves, no request that's still turned away, and isn't cancelled that day, could
     fit anywhere in its window.
+11. No score in the new queue is ever over the term's cap.
+12. A term without a cap has nothing forgiven, and its reports don't mention a cap.
 
 ## Other rules that a user would notice
 ### Turns and scores
@@ -31,6 +33,17 @@ None.
 - The new queue rounds down to a billionth of a minute: what a minute counts for after each night,
   and a group's average. So practice counts for nothing after about six months.
 - The old queue obeys limits and curfews, and fades at the new queue's rate, but rounds differently.
+
+### The cap
+- Whenever a charge would take a trainee's score in the new queue over the cap, her score becomes the
+  cap. That goes for moves, the spread's replay and `--exact`. The old queue has no cap.
+- A score at the cap fades just as one solo session of that many minutes would. So does one that
+  lands exactly on it, so trainees who reach the cap on one day stay tied until one is charged again.
+- A rehearsal is shared first, and then each member's score is capped. A group goes by the average of
+  the capped scores. What one member is forgiven isn't passed to another.
+- Daily limits and total minutes count every minute, forgiven or not.
+- After a cancellation, the cap is applied afresh to the sessions that still stand. So a score may
+  not fall at all, and minutes that were only forgiven because of that session count again.
 
 ### Cancellations
 - A request that's cancelled before its day reaches neither queue, and isn't in the reports.
@@ -64,6 +77,9 @@ None.
   several pairs had a part in it. Both of the pair may have got a studio in both queues. Rounding is
   only named as a possible cause if the pair's scores are within a thousandth of a minute of each
   other in both queues.
+- Every score of the new queue is shown capped. If the term has a cap, even one that nobody reaches,
+  each table under WHY has a `Capped` column, which is New score less Solo and Shared. Those two are
+  without the cap. The notes under the tables then end with a line that gives the cap.
 - The spread's replay makes moves on the days after the first difference. A request that it and the
   new queue place at different hours has the effect `other hours`. A later disagreement is blamed on
   the first only if that replay's award doesn't differ from the old queue's. So if all three differ,
@@ -75,3 +91,5 @@ None.
 - A bad time in a window, an `earliest` after `from` or a `latest` before `to` is an error that names
   the request and the field. As with `from`, a value that isn't a string is reported by the request's
   position, and not its id. A window's end that's `null` counts as left out.
+- A `score_cap` that's `null` counts as left out. Anything else but a whole number from 1 to 100000
+  is an error that names `score_cap`.
