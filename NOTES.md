@@ -92,4 +92,4 @@ None.
   the request and the field. As with `from`, a value that isn't a string is reported by the request's
   position, and not its id. A window's end that's `null` counts as left out.
 - A `score_cap` that's `null` counts as left out. Anything else but a whole number from 1 to 100000
-  is an error that names `score_cap`.
+  is an error that names `score_cap`. As with `daily_limit`, that includes `100.0` and `1e2`.

@@ -388,3 +388,15 @@ test "--exact still checks windows" with scenarios {
     CommandResult { exit_code: 2, stderr: "fair-turns: request b: latest can't be before to\n" },
   )
 }
+
+// Gives a term a cap, which is written as it would be in the file.
+fn capped_at(cap: Str, term: Str) -> Text { "\{\"score_cap\": {cap}, {term[1..]}" }
+
+test "a cap that's out of range is refused" with scenarios {
+  request = `{"id": "a", "date": "2027-03-08", "from": "18:00", "to": "20:00", "members": ["Ara"]}`
+  expect_output(
+    each("compare term.json", "calendar term.json"),
+    capped_at(each("0", "100001"), term_of(request)),
+    CommandResult { exit_code: 2, stderr: "fair-turns: \"score_cap\": must be 1 to 100000\n" },
+  )
+}

@@ -3,6 +3,7 @@ import time { Date }
 import ./clock { Hours, Time }
 
 pub type DailyLimit = Int where 0 <= it <= clock.day_minutes
+pub type ScoreCap = Int where 1 <= it <= 100_000  // in minutes
 
 pub data Trainee { name: Text, daily_limit: DailyLimit, curfew: Time }
 
@@ -40,14 +41,20 @@ pub fn Request.shares_a_member(self, other: Request) -> Bool {
   @members.any(member => other.members.has(member))
 }
 
-pub data Term { studios: List<Text>, trainees: List<Trainee>, requests: List<Request> }
+pub data Term {
+  studios: List<Text>,
+  trainees: List<Trainee>,
+  requests: List<Request>,
+  score_cap: ScoreCap? = none,  // only the new queue uses it
+}
 
 // The same term, with each request accepting only the hours that it asks for.
 pub fn Term.without_windows(self) -> Term {
   claim if ids_differ(@requests) { ids_differ(result.requests) }
+  claim result.score_cap == @score_cap
 
   requests = @requests.map(each => Request { ..each, earliest: each.start, latest: each.end })
-  Term { studios: @studios, trainees: @trainees, requests }
+  Term { ..self, requests }
 }
 
 // The calendar, the ledger and the reports all know a request by its id.

@@ -3,7 +3,7 @@ import json { Json }
 import time { Date }
 import unicode
 import ./clock
-import ./term { DailyLimit, Request, Term, Trainee }
+import ./term { DailyLimit, Request, ScoreCap, Term, Trainee }
 
 type Name = Text where is_name(it), "can't be blank or have control characters"
 
@@ -14,7 +14,13 @@ fn is_name(text: Str) -> Bool {
 // Python has no year 0.
 type Day = Date where it.year > 0, "can't be in the year 0"
 
-data TermEntry { studios: List<Name>, trainees: List<TraineeEntry>, requests: List<RequestEntry> }
+data TermEntry {
+  studios: List<Name>,
+  trainees: List<TraineeEntry>,
+  requests: List<RequestEntry>,
+  score_cap: ScoreCap?,
+}
+
 data TraineeEntry { name: Name, daily_limit: DailyLimit, curfew: Text }
 
 data RequestEntry {
@@ -43,7 +49,7 @@ pub fn parse(source: [u8]) -> Term {
   trainees = entry.trainees.map(trainee => read_trainee(trainee))
   roster = Map.of(trainees, trainee => (unicode.name_key(trainee.name), trainee))
   requests = entry.requests.map(request => read_request(request, roster))
-  Term { studios: entry.studios, trainees, requests }
+  Term { studios: entry.studios, trainees, requests, score_cap: entry.score_cap }
 }
 
 fn refuse_repeats(kind: Str, names: [Text]) {

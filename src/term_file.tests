@@ -86,6 +86,21 @@ test "a trainee needs a name, a limit and a curfew" {
   expect problem("Hana", each(" ", `\u001b[2J`)).contains("can't be blank or have control")
 }
 
+fn with_cap(value: Str) -> Text {
+  valid.replace(`"studios"`, "\"score_cap\": {value}, \"studios\"")
+}
+
+test "a cap is optional, and is from 1 to 100000 minutes" {
+  expect parse(each(valid, with_cap("null"))).score_cap is none
+  expect parse(with_cap("1")).score_cap == 1
+  expect parse(with_cap("100000")).score_cap == 100_000
+}
+
+test "any other cap is refused by name" {
+  value = each("0", "-1", "100001", "99.5", "1e999", "9".repeat(30), `"100"`, "true", "[]", `{}`)
+  expect parse(with_cap(value)) fails InvalidTerm { message } and message.contains("score_cap")
+}
+
 test "a date that Python can't hold is refused" {
   expect problem(each("2027-03-02", "2027-03-05"), "0000-12-31").contains("can't be in the year 0")
   expect problem(each("2027-03-02", "2027-03-05"), each("0001-01-01", "9999-12-31")) == "nothing"
