@@ -20,7 +20,7 @@ pub type NewQueue {
 pub fn NewQueue.new(studios: [Text]) -> NewQueue {
   claim result.standing() == []
 
-  NewQueue { calendar: Calendar.open(studios), ledger: Ledger.new() }
+  NewQueue { calendar: Calendar.open(studios), ledger: Ledger.new(none) }
 }
 
 // Takes over the first days of a term from another queue, with their cancellations and charges.

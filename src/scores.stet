@@ -2,9 +2,9 @@
 // whole numbers, so a cancelled session leaves no trace, not even in the rounding.
 import time { Date }
 import ./shares
-import ./term { Request, Trainee }
+import ./term { Request, ScoreCap, Trainee }
 
-part no_trace, usage
+part account, no_trace, usage
 
 // Scores count billionths of a minute.
 pub const minute = 1_000_000_000
@@ -71,23 +71,22 @@ pub fn charges_for(session: Request) -> List<Charge> {
   })
 }
 
-pub type Ledger { accounts: Map<Trainee, List<Charge>> = Map() }
+pub type Ledger { pub readonly cap: ScoreCap?, accounts: Map<Trainee, Account> = Map() }
+  claim every _, account in @accounts { account.cap == @cap }
 
-pub fn Ledger.new() -> Ledger { Ledger {} }
+pub fn Ledger.new(cap: ScoreCap?) -> Ledger { Ledger { cap } }
 
 // Everything that a trainee has been charged, oldest first.
-spec fn Ledger.account(self, trainee: Trainee) -> [Charge] { @accounts.get(trainee) else [] }
-
-spec fn faded_total(charges: [Charge], today: Date) -> Int {
-  charges.sum(charge => charge.minutes * worth(charge.date, today))
+spec fn Ledger.account(self, trainee: Trainee) -> [Charge] {
+  if @accounts.get(trainee) is some(account) { account.charges } else { [] }
 }
 
 pub fn Ledger.score(self, trainee: Trainee, today: Date) -> Int {
-  claim result == faded_total(@account(trainee), today)
+  claim result == capped_total(@account(trainee), @cap, today)
   claim result >= 0
 
-  charges = @accounts.get(trainee) else return 0
-  charges.sum(charge => charge.minutes * weight(charge.date, today))
+  account = @accounts.get(trainee) else return 0
+  account.score(today)
 }
 
 pub fn Ledger.charge(edit self, session: Request) {
@@ -103,7 +102,7 @@ pub fn Ledger.charge(edit self, session: Request) {
         == (old self).account(trainee) + charges[..at].filter(each => each.trainee == trainee)
     }
 
-    @accounts.get_or_insert(charge.trainee, []).push(charge)
+    @accounts.get_or_insert(charge.trainee, Account { cap: @cap }).add(charge)
   }
 }
 
@@ -126,7 +125,7 @@ pub fn Ledger.cancel(edit self, session: Request) {
         == if session.members[..at].has(trainee) { without(before, session) } else { before }
     }
 
-    edit charges = @accounts.get(member) else continue
-    charges.retain(charge => charge.session != session.id)
+    edit account = @accounts.get(member) else continue
+    account.remove(session)
   }
 }

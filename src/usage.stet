@@ -31,6 +31,10 @@ spec fn account_for(sessions: [Request], trainee: Trainee) -> [Charge] {
   sessions.flat_map(session => charges_to(trainee, session))
 }
 
+spec fn faded_total(charges: [Charge], today: Date) -> Int {
+  charges.sum(charge => charge.minutes * worth(charge.date, today))
+}
+
 pub proof fn score_is_usage(ledger: Ledger, sessions: [Request], today: Date) {
   require ledger.is_for(sessions)
   claim every trainee: Trainee {
