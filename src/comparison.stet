@@ -23,7 +23,8 @@ pub fn Comparison.new(term: Term) -> Comparison {
   claim if succeeds { result.term == term }
 
   agendas = agenda.days_of(term.requests)
-  var old_queue = OldQueue.new(term.studios), new_queue = NewQueue.new(term.studios)
+  var old_queue = OldQueue.new(term.studios)
+  var new_queue = NewQueue.new(term.studios, term.score_cap)
   old_days = replay.run(edit old_queue, term, agendas)
   new_days = replay.run(edit new_queue, term, agendas)
   Comparison { term, agendas, old_days, new_days }

@@ -58,6 +58,12 @@ pub fn with_windows(take term: Term, seed: u32) -> Term {
   term
 }
 
+// Gives a term a cap, from one that every session reaches to one that few trainees do.
+pub fn with_cap(term: Term, seed: u32) -> Term {
+  var rng = random.new(seed)
+  Term { ..term, score_cap: [1, 30, 60, 100, 1 + rng.below(400), 1 + rng.below(400)][rng.below(6)] }
+}
+
 // A crowded term whose evenings are this many nights apart. With 0, they're all one evening.
 pub fn spaced_term(seed: u32, nights: u8) -> Term {
   var term = crowded_term(seed)

@@ -400,3 +400,141 @@ test "a cap that's out of range is refused" with scenarios {
     CommandResult { exit_code: 2, stderr: "fair-turns: \"score_cap\": must be 1 to 100000\n" },
   )
 }
+
+test "a score stops at the cap, and fades from there" with scenarios {
+  requests = `
+    {"id": "a", "date": "2027-03-08", "from": "18:00", "to": "20:00", "members": ["Ara"]},
+    {"id": "b", "date": "2027-03-09", "from": "18:00", "to": "19:00", "members": ["Ara"]},
+    {"id": "c", "date": "2027-03-09", "from": "20:00", "to": "20:30", "members": ["Ara"]},
+    {"id": "d", "date": "2027-03-12", "from": "18:00", "to": "18:20", "members": ["Ara"]},
+    {"id": "e", "date": "2027-03-13", "from": "18:00", "to": "19:00", "members": ["Ara"]}
+    `
+  expected = """
+    Mon 2027-03-08
+    Request  Hours        Members  Score  Old queue  Score  New queue
+    a        18:00-20:00  Ara        0.0  Moon         0.0  Moon
+
+    Tue 2027-03-09
+    Request  Hours        Members  Score  Old queue  Score  New queue
+    b        18:00-19:00  Ara      108.0  Moon        90.0  Moon
+    c        20:00-20:30  Ara      168.0  Moon       100.0  Moon
+
+    Fri 2027-03-12
+    Request  Hours        Members  Score  Old queue  Score  New queue
+    d        18:00-18:20  Ara      144.3  Moon        72.9  Moon
+
+    Sat 2027-03-13
+    Request  Hours        Members  Score  Old queue  Score  New queue
+    e        18:00-19:00  Ara      147.9  Moon        83.6  Moon
+
+    """
+  term = capped_at("100", term_of(requests))
+  expect_output("calendar term.json", term, CommandResult { stdout: expected })
+}
+
+test "a group goes by the average of its members' capped scores" with scenarios {
+  trainees = `
+    {"name": "Ara", "daily_limit": 300, "curfew": "01:00"},
+    {"name": "Bomi", "daily_limit": 180, "curfew": "01:00"},
+    {"name": "Chae", "daily_limit": 180, "curfew": "01:00"}
+    `
+  requests = `
+    {"id": "a", "date": "2027-03-08", "from": "15:00", "to": "18:00", "members": ["Ara"]},
+    {"id": "b", "date": "2027-03-08", "from": "18:00", "to": "19:20", "members": ["Chae"]},
+    {"id": "g", "date": "2027-03-08", "from": "20:00", "to": "21:20", "members": ["Ara", "Bomi"]},
+    {"id": "x", "date": "2027-03-09", "from": "19:00", "to": "20:00", "members": ["Chae"]},
+    {"id": "y", "date": "2027-03-09", "from": "19:00", "to": "20:00", "members": ["Ara", "Bomi"]},
+    {"id": "z", "date": "2027-03-10", "from": "19:00", "to": "20:00", "members": ["Bomi"]}
+    `
+  expected = """
+    Mon 2027-03-08
+    Request  Hours        Members    Score  Old queue  Score  New queue
+    a        15:00-18:00  Ara          0.0  Moon         0.0  Moon
+    b        18:00-19:20  Chae         0.0  Moon         0.0  Moon
+    g        20:00-21:20  Ara, Bomi  180.0  Moon        50.0  Moon
+
+    Tue 2027-03-09
+    Request  Hours        Members    Score  Old queue  Score  New queue
+    x        19:00-20:00  Chae        72.0  Moon        72.0  no: full
+    y        19:00-20:00  Ara, Bomi  234.0  no: full    63.0  Moon
+
+    Wed 2027-03-10
+    Request  Hours        Members  Score  Old queue  Score  New queue
+    z        19:00-20:00  Bomi       0.0  Moon        59.4  Moon
+
+    """
+  term = capped_at("100", term_of(requests, `"Moon"`, trainees))
+  expect_output("calendar term.json", term, CommandResult { stdout: expected })
+}
+
+test "trainees at the cap are tied, and their limits still count every minute" with scenarios {
+  trainees = `
+    {"name": "Ara", "daily_limit": 240, "curfew": "01:00"},
+    {"name": "Bomi", "daily_limit": 240, "curfew": "01:00"}
+    `
+  requests = `
+    {"id": "a", "date": "2027-03-08", "from": "14:00", "to": "17:00", "members": ["Ara"]},
+    {"id": "b", "date": "2027-03-08", "from": "17:00", "to": "19:00", "members": ["Bomi"]},
+    {"id": "c", "date": "2027-03-08", "from": "19:00", "to": "20:00", "members": ["Ara"]},
+    {"id": "d", "date": "2027-03-08", "from": "19:00", "to": "20:00", "members": ["Bomi"]},
+    {"id": "e", "date": "2027-03-08", "from": "21:00", "to": "22:30", "members": ["Ara"]}
+    `
+  expected = """
+    Mon 2027-03-08
+    Request  Hours        Members  Score  Old queue        Score  New queue
+    a        14:00-17:00  Ara        0.0  Moon               0.0  Moon
+    b        17:00-19:00  Bomi       0.0  Moon               0.0  Moon
+    c        19:00-20:00  Ara      180.0  no: full         100.0  Moon
+    d        19:00-20:00  Bomi     120.0  Moon             100.0  no: full
+    e        21:00-22:30  Ara      180.0  no: Ara's limit  100.0  no: Ara's limit
+
+    """
+  term = capped_at("100", term_of(requests, `"Moon"`, trainees))
+  expect_output("calendar term.json", term, CommandResult { stdout: expected })
+}
+
+test "a move is capped too" with scenarios {
+  requests = `
+    {"id": "a", "date": "2027-03-08", "from": "19:00", "to": "20:50", "members": ["Ara"]},
+    {"id": "b", "date": "2027-03-08", "from": "19:00", "to": "22:00",
+      "members": ["Bomi"], "latest": "01:00"},
+    {"id": "x", "date": "2027-03-09", "from": "19:00", "to": "20:00", "members": ["Bomi"]},
+    {"id": "y", "date": "2027-03-09", "from": "19:00", "to": "20:00", "members": ["Ara"]}
+    `
+  expected = """
+    Mon 2027-03-08
+    Request  Hours        Members  Score  Old queue  Score  New queue
+    a        19:00-20:50  Ara        0.0  Moon         0.0  Moon
+    b        19:00-22:00  Bomi       0.0  no: full     0.0  Moon at 20:50-23:50
+
+    Tue 2027-03-09
+    Request  Hours        Members  Score  Old queue  Score  New queue
+    x        19:00-20:00  Bomi       0.0  Moon        90.0  Moon
+    y        19:00-20:00  Ara       99.0  no: full    90.0  no: full
+
+    """
+  term = capped_at("100", term_of(requests))
+  expect_output("calendar term.json", term, CommandResult { stdout: expected })
+}
+
+test "a cancellation brings back the minutes that were only forgiven because of it" with scenarios {
+  // Without b, Ara would have 54 + 30 on Tuesday. Without d, she'd have nine tenths of that.
+  requests = `
+    {"id": "a", "date": "2027-03-08", "from": "15:00", "to": "16:00", "members": ["Ara"]},
+    {"id": "b", "date": "2027-03-08", "from": "18:00", "to": "20:00",
+      "members": ["Ara"], "cancelled": "2027-03-10"},
+    {"id": "c", "date": "2027-03-09", "from": "18:00", "to": "18:30", "members": ["Ara"]},
+    {"id": "d", "date": "2027-03-10", "from": "18:00", "to": "20:00",
+      "members": ["Ara"], "cancelled": "2027-03-10"},
+    {"id": "e", "date": "2027-03-10", "from": "19:00", "to": "20:00", "members": ["Ara"]}
+    `
+  expected = """
+    Wed 2027-03-10
+    Request  Hours        Members  Score  Old queue  Score  New queue
+    d        18:00-20:00  Ara       52.8  Moon        75.6  Moon       cancelled 2027-03-10
+    e        19:00-20:00  Ara       52.8  Moon        75.6  Moon
+
+    """
+  term = capped_at("100", term_of(requests))
+  expect_output("calendar term.json --date 2027-03-10", term, CommandResult { stdout: expected })
+}

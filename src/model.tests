@@ -3,8 +3,10 @@
 import time { Date }
 import ./term { Request, Term, Trainee }
 
-// `worth` is what each of its minutes still counts for, in billionths.
-data Held { request: Request, studio: Text, start: Int, worth: Int = 1_000_000_000 }
+// `worths` is what each of its minutes has counted for on each day since, in billionths.
+data Held { request: Request, studio: Text, start: Int, worths: List<Int> = [1_000_000_000] }
+
+fn Held.worth(self) -> Int { @worths[@worths.size - 1] }
 
 // `given` is the studio and the start.
 pub data Turn { request: Request, score: Int, given: (Text, Int)? }
@@ -24,9 +26,27 @@ pub fn share(session: Request, trainee: Trainee) -> Int {
 }
 
 fn scores(term: Term, held: [Held]) -> Map<Trainee, Int> {
-  Map.of(term.trainees, trainee => {
-    (trainee, held.sum(each => share(each.request, trainee) * each.worth))
-  })
+  Map.of(term.trainees, trainee => (trainee, score(term, held, trainee)))
+}
+
+// Lives through a trainee's sessions in order. Whenever the minutes that count against her come to
+// the cap, they're all swapped for the cap, as of that session.
+fn score(term: Term, held: [Held], trainee: Trainee) -> Int {
+  var counted = List<(Int, Int)>()  // some minutes, and the position of their session
+  for at, each in held {
+    if not each.request.members.has(trainee) { continue }
+
+    counted.push((share(each.request, trainee), at))
+    cap = term.score_cap else continue
+    then = counted.sum(((minutes, earlier)) => {
+      worths = held[earlier].worths
+      minutes * worths[worths.size - each.worths.size]
+    })
+
+    if then >= cap * 1_000_000_000 { counted = [(cap, at)] }
+  }
+
+  counted.sum(((minutes, at)) => minutes * held[at].worth())
 }
 
 fn length(request: Request) -> Int { request.end - request.start }
@@ -101,7 +121,7 @@ pub fn play(term: Term, script: [Request] = [], scripted_until: Date? = none) ->
   var played = Played {}, held = List<Held>()
   first = dates.min() else return played
   for today in first.through(dates.max() else first) {
-    for edit each in held { each.worth = each.worth * 9 / 10 }
+    for edit each in held { each.worths.push(each.worth() * 9 / 10) }
     held.retain(each => not (each.request.cancelled is some(date) and date <= today))
     if scripted_until is some(last) and today <= last {
       for each in script {

@@ -5,7 +5,7 @@ import ./legacy { Calendar }
 import ./plan { Offer, Outcome, Plan }
 import ./replay { Day, Decision, Queue, WrongAnswer }
 import ./scores { Ledger }
-import ./term { Request, Term, Trainee, ids_differ }
+import ./term { Request, ScoreCap, Term, Trainee, ids_differ }
 
 part turns
 
@@ -17,10 +17,10 @@ pub type NewQueue {
   // It charges for just the sessions that it has awarded, and that haven't been cancelled.
   claim @ledger.is_for(@sessions)
 
-pub fn NewQueue.new(studios: [Text]) -> NewQueue {
+pub fn NewQueue.new(studios: [Text], cap: ScoreCap?) -> NewQueue {
   claim result.standing() == []
 
-  NewQueue { calendar: Calendar.open(studios), ledger: Ledger.new(none) }
+  NewQueue { calendar: Calendar.open(studios), ledger: Ledger.new(cap) }
 }
 
 // Takes over the first days of a term from another queue, with their cancellations and charges.
@@ -29,7 +29,7 @@ pub fn NewQueue.after(days: [Day], term: Term, agendas: [Agenda]) -> NewQueue {
   proved require replay.follow(days, agendas)
   claim result.standing() == replay.standing_after(days)
 
-  var queue = NewQueue.new(term.studios)
+  var queue = NewQueue.new(term.studios, term.score_cap)
   for at, day in days {
     // The queue holds what it would if it had made these days' awards itself.
     invariant queue.sessions == replay.standing_after(days[..at])

@@ -3,7 +3,7 @@ import ./legacy { Legacy }
 
 // Returns the ids of each day's sessions, in the order of their awards, with one studio to give.
 fn sessions(requests: [Request]) -> List<Text> {
-  var queue = NewQueue.new(["Moon"])
+  var queue = NewQueue.new(["Moon"], none)
   days = replay.run(edit queue, in_one_studio(requests), agenda.days_of(requests))
   days.map(day => day.plan.sessions.map(session => session.request.id).join(" "))
 }

@@ -1,13 +1,13 @@
 // Whole terms, made from seeds, through both queues.
 import time
-import ./fixtures { crowded_term, long_term, spaced_term, with_windows }
+import ./fixtures { crowded_term, long_term, spaced_term, with_cap, with_windows }
 import ./model
 import ./new_queue { NewQueue }
 import ./old_queue { OldQueue }
 import ./term { Term }
 
 fn through_new(term: Term) -> List<Day> {
-  var queue = NewQueue.new(term.studios)
+  var queue = NewQueue.new(term.studios, term.score_cap)
   run(edit queue, term, agenda.days_of(term.requests))
 }
 
@@ -55,6 +55,21 @@ test "it makes them over a long term too" (seed: u32) {
   expect_the_same_as_the_model(with_windows(long_term(seed), seed))
 }
 
+test "it does all of that under a cap" (seed: u32) {
+  term = with_cap(crowded_term(seed), seed)
+  expect_the_same_as_the_model(each(term, with_windows(term, seed)))
+}
+
+test "it does so under a cap over a long term" (seed: u32) {
+  expect_the_same_as_the_model(with_cap(long_term(seed), seed))
+}
+
+test "a cap that nobody reaches changes nothing, and no cap changes the old queue" (seed: u32) {
+  term = with_windows(crowded_term(seed), seed)
+  expect through_new(Term { ..term, score_cap: 100_000 }) == through_new(term)
+  expect through_old(with_cap(term, seed)) == through_old(term)
+}
+
 test "windows don't change who gets the hours that she asked for that day" (seed: u32) {
   term = spaced_term(seed, 0)
   for at, day in through_new(with_windows(term, seed)) {
@@ -82,6 +97,31 @@ test "over a long term, a score stays within a hair of fading by exactly a tenth
       // A minute loses under a billionth each night, and those losses fade too, so under ten in
       // all.
       expect -1e-10 < exact - score <= F64(minutes) * 1e-8
+    }
+
+    sessions.extend(day.plan.sessions.map(session => session.request))
+  }
+}
+
+// This keeps one running score, as the rule is worded, and doesn't round it.
+test "a capped score stays within a hair of a running total that stops at the cap" (seed: u32) {
+  term = with_cap(long_term(seed), seed)
+  cap = F64(term.score_cap else panic("it has a cap"))
+  var sessions = List<Request>()
+  for day in through_new(term) {
+    today = day.plan.date
+    sessions.retain(each => not (each.cancelled is some(date) and date <= today))
+    for trainee, score in day.morning_scores {
+      var exact = 0.0, minutes = 0, since = sessions.first()?.date else today
+      for each in sessions {
+        share = model.share(each, trainee)
+        exact = min(exact * F64(0.9).powi(time.days_between(since, each.date)) + F64(share), cap)
+        minutes += share
+        since = each.date
+      }
+
+      exact *= F64(0.9).powi(time.days_between(since, today))
+      expect score <= cap and -1e-10 < exact - score <= F64(minutes) * 1e-8
     }
 
     sessions.extend(day.plan.sessions.map(session => session.request))

@@ -1,4 +1,6 @@
-import ./fixtures { ara, between, bomi, chae, crowded_term, dain, long_term, request, with_windows }
+import ./fixtures {
+  ara, between, bomi, chae, crowded_term, dain, long_term, request, with_cap, with_windows,
+}
 import ./model
 import ./term { Request, Term }
 
@@ -103,4 +105,9 @@ test "they are over a long term too" (seed: u32) { expect_the_same_as_the_model(
 
 test "they are when requests have windows" (seed: u32) {
   expect_the_same_as_the_model(with_windows(crowded_term(seed), seed))
+}
+
+test "they are under a cap" (seed: u32) {
+  term = with_cap(crowded_term(seed), seed)
+  expect_the_same_as_the_model(each(term, with_windows(term, seed)))
 }
