@@ -7,7 +7,7 @@ import ./swap { Swap }
 import ./term { Request, Trainee }
 
 // All of these are faded minutes. The old score is old_solo + booked + refunds, and the new one is
-// new_solo + shared.
+// new_solo + shared + capped.
 pub data Causes {
   old_solo: F64,
   booked: F64,   // the whole of each rehearsal that she booked
@@ -15,6 +15,7 @@ pub data Causes {
   old_score: F64,
   new_solo: F64,  // only differs from old_solo if that day's awards had already gone differently
   shared: F64,    // her share of each rehearsal that she was in
+  capped: F64,    // what the cap has taken off those two, as a negative number
   new_score: F64,
 }
 
@@ -31,15 +32,23 @@ pub fn of(compared: Comparison, at: Int, swapped: Swap, trainee: Trainee) -> Cau
 
   // The old queue keeps only a total, so its refunds are what the standing sessions don't explain.
   old_morning = compared.old_days[at].morning_scores[trainee]
+
+  // Nothing fades within a day, so capping the day's awards together is like capping each in turn.
   new_morning = compared.new_days[at].morning_scores[trainee]
+  var new_score = new_morning + scores.in_minutes(in_new.solo + in_new.shared)
+  if compared.term.score_cap is some(cap) { new_score = min(new_score, F64(cap)) }
+
+  new_solo = scores.in_minutes(earlier.solo + in_new.solo)
+  shared = scores.in_minutes(earlier.shared + in_new.shared)
   Causes {
     old_solo: scores.in_minutes(earlier.solo + in_old.solo),
     booked: scores.in_minutes(earlier.booked + in_old.booked),
     refunds: old_morning - scores.in_minutes(earlier.solo + earlier.booked),
     old_score: old_morning + scores.in_minutes(in_old.solo + in_old.booked),
-    new_solo: scores.in_minutes(earlier.solo + in_new.solo),
-    shared: scores.in_minutes(earlier.shared + in_new.shared),
-    new_score: new_morning + scores.in_minutes(in_new.solo + in_new.shared),
+    new_solo,
+    shared,
+    capped: new_score - new_solo - shared,
+    new_score,
   }
 }
 

@@ -1,4 +1,4 @@
-import ./fixtures { crowded_term, long_term }
+import ./fixtures { crowded_term, long_term, with_cap }
 
 fn swaps_on(compared: Comparison, at: Int) -> List<Swap> {
   compared.differences(at).map(pair => {
@@ -25,8 +25,31 @@ test "the parts add up to both scores, and only a cancellation leaves a refund" 
   }
 }
 
+test "a cap only takes away, and takes nothing from a score that could never reach it" (seed: u32) {
+  term = with_cap(each(crowded_term(seed), long_term(seed)), seed)
+  cap = term.score_cap else panic("it has a cap")
+  compared = Comparison.new(term)
+  at = compared.first_difference() else return
+  for swapped in swaps_on(compared, at) {
+    for trainee, _ in compared.new_days[at].morning_scores {
+      causes = of(compared, at, swapped, trainee)
+      expect causes.new_score <= F64(cap)
+
+      // The cap and the minutes that it replaced are rounded differently as they fade.
+      expect causes.capped < 1e-5
+
+      asked = term.requests.filter(request => {
+        request.members.has(trainee) and request.date <= compared.agendas[at].date
+      })
+
+      expect asked.sum(request => request.minutes()) >= cap or causes.capped.abs() < 1e-6
+    }
+  }
+}
+
 test "each queue's choice has the score that it recorded, and the other had no less" (seed: u32) {
-  compared = Comparison.new(each(crowded_term(seed), long_term(seed)))
+  term = each(crowded_term(seed), long_term(seed))
+  compared = Comparison.new(each(term, with_cap(term, seed)))
   at = compared.first_difference() else return
   for swapped in swaps_on(compared, at) {
     (by_old, by_new) = (swapped.old_choice.decision, swapped.new_choice.decision)

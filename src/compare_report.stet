@@ -80,7 +80,7 @@ fn swaps_behind(compared: Comparison, at: Int, differing: [Pair]) -> Text {
     }
   }
 
-  """
+  var text = """
     The lowest score goes first, and a tie goes to the request that's listed first.
     These were the scores as each queue chose, in faded minutes, with that day's awards so far.
 
@@ -90,6 +90,11 @@ fn swaps_behind(compared: Comparison, at: Int, differing: [Pair]) -> Text {
     Shared: the new queue splits a rehearsal among its members, and ranks it by their average.
 
     """
+  if compared.term.score_cap is some(cap) {
+    text += "Capped: the new queue forgives whatever would take a score over {cap}.\n"
+  }
+
+  text
 }
 
 // Explains the swap that's behind the differing awards with these ids.
@@ -102,14 +107,22 @@ fn explanation(compared: Comparison, at: Int, swapped: Swap, ids: [Text]) -> Tex
   gap = max((old_a - old_b).abs(), (new_a - new_b).abs())
   places = if gap < 0.1 { 3 } else { 1 }
 
-  var rows: List<List<Text>> = [
-    ["Request", "Trainee", "Solo", "Booked", "Refunds", "Old score", "Solo", "Shared", "New score"],
+  has_cap = compared.term.score_cap is not none
+  var headings: List<Text> = [
+    "Request", "Trainee", "Solo", "Booked", "Refunds", "Old score", "Solo", "Shared",
   ]
+  if has_cap { headings.push("Capped") }
+  headings.push("New score")
+
+  var rows: List<List<Text>> = [headings]
   for request in [a, b] {
     for member in request.members {
       parts = causes.of(compared, at, swapped, member)
       old_parts = [parts.old_solo, parts.booked, parts.refunds, parts.old_score]
-      new_parts = [parts.new_solo, parts.shared, parts.new_score]
+      var new_parts: List<F64> = [parts.new_solo, parts.shared]
+      if has_cap { new_parts.push(parts.capped) }
+      new_parts.push(parts.new_score)
+
       cells = (old_parts[..] + new_parts).map(part => tables.score(part, places))
       rows.push([request.id, member.name] + cells)
     }

@@ -1,25 +1,28 @@
 import ./fixtures {
-  ara, between, bomi, cancelled_on, chae, crowded_term, dain, day, request, spaced_term,
+  ara, between, bomi, cancelled_on, chae, crowded_term, dain, day, request, spaced_term, with_cap,
   with_windows,
 }
 import ./replay { Decision }
-import ./term { Request, Term }
+import ./term { Request, ScoreCap, Term }
 
-fn report(requests: [Request], studios: [Text] = ["Moon"]) -> Text {
-  render(Comparison.new(Term { studios, trainees: [ara, bomi, chae, dain], requests }))
+fn report(requests: [Request], studios: [Text] = ["Moon"], score_cap: ScoreCap? = none) -> Text {
+  render(Comparison.new(Term { studios, trainees: [ara, bomi, chae, dain], requests, score_cap }))
 }
 
 // Each trainee's old and new score, by her name.
 type Scores = Map<Text, (F64, F64)>
 
 // Reads the tables under WHY. A row ends with a name, four numbers for the old queue and three for
-// the new one.
+// the new one, or four if the term has a cap.
 fn scores_under_why(text: Str) -> List<Scores> {
   section = text.split_text("\nWHY\n")[1].cut_text("\nHOW IT SPREADS\n").0
   section.split_text("\n\n").filter(paragraph => paragraph.contains("Old score")).map(paragraph => {
     var shown = Scores()
+    columns = if paragraph.contains("Capped") { 9 } else { 8 }
     for line in paragraph.lines() {
-      [name, _, _, _, before, _, _, after] = line.words().list().last_items(8) else continue
+      words = line.words().list()
+      [name, _, _, _, before, _, _, ..] = words.last_items(columns) else continue
+      after = words[words.size - 1]
       if before.to_float() is some(a) and after.to_float() is some(b) { shown[name] = (a, b) }
     }
 
@@ -159,6 +162,10 @@ test "WHY shows why the queues took two rivals in opposite orders, or says that 
   expect_an_explanation(crowded_term(seed))
 }
 
+test "it does so under a cap" (seed: u32) {
+  expect_an_explanation(with_cap(crowded_term(seed), seed))
+}
+
 test "it does so however far the scores have faded" (seed: u32, nights: u8) {
   // Without the first evening's rivalries, the first difference comes after a gap.
   var term = spaced_term(seed, nights)
@@ -214,4 +221,42 @@ test "WHY names each differing award once, and blames a move only if neither que
     got_its_hours = pair.before.outcome is :awarded(_) or pair.after.outcome is :awarded(_)
     expect line.contains("both queues refused") == not got_its_hours
   }
+}
+
+test "a tie at the cap isn't blamed on rounding" {
+  requests = [
+    request("a", 1, "14:00-16:30", [ara]),
+    request("b", 1, "17:00-19:00", [bomi]),
+    request("c", 2, "19:00-20:00", [ara]),
+    request("d", 2, "19:00-20:00", [bomi]),
+  ]
+  text = report(requests, score_cap: 100)
+  expect text.contains("The new one put c (90.0) before d (90.0).")
+  expect not text.contains("rounding")
+}
+
+test "a cap that nobody reaches still gets its column of zeros, and a note without commas" (
+  seed: u32,
+) {
+  text = report(crowded_term(seed).requests, score_cap: 100_000)
+  if not text.contains("WHY") { return }
+
+  expect text.contains(
+    "average.\nCapped: the new queue forgives whatever would take a score over 100000.\n\nHOW"
+  )
+  for paragraph in text.split_text("\n\n") {
+    rows = paragraph.cut_text("Shared  Capped  New score\n").1
+    expect (rows is not none) == paragraph.contains("Old score")
+    for line in (rows else "").lines().filter(line => line.starts_with("r")) {
+      expect line.words().list().last_items(2)[0] is "0.0" | "0.000"
+    }
+  }
+}
+
+test "if awards differ only by a move, WHY has no table, and so no note about the cap" {
+  requests = [
+    request("a", 1, "19:00-20:00", [ara]),
+    between("19:00-21:00", request("b", 1, "19:00-20:00", [bomi])),
+  ]
+  expect report(requests, score_cap: 10) == report(requests)
 }

@@ -538,3 +538,126 @@ test "a cancellation brings back the minutes that were only forgiven because of 
   term = capped_at("100", term_of(requests))
   expect_output("calendar term.json --date 2027-03-10", term, CommandResult { stdout: expected })
 }
+
+test "WHY shows what the cap forgave, and the spread's replay is capped too" with scenarios {
+  trainees = `
+    {"name": "Ara", "daily_limit": 180, "curfew": "01:00"},
+    {"name": "Bomi", "daily_limit": 180, "curfew": "01:00"},
+    {"name": "Chae", "daily_limit": 180, "curfew": "01:00"}
+    `
+  requests = `
+    {"id": "a", "date": "2027-03-08", "from": "17:00", "to": "20:00", "members": ["Ara"]},
+    {"id": "b", "date": "2027-03-09", "from": "17:00", "to": "18:50", "members": ["Bomi"]},
+    {"id": "c", "date": "2027-03-10", "from": "17:00", "to": "18:30", "members": ["Chae"]},
+    {"id": "x", "date": "2027-03-11", "from": "19:00", "to": "20:00", "members": ["Bomi"]},
+    {"id": "y", "date": "2027-03-11", "from": "19:00", "to": "20:00", "members": ["Ara"]},
+    {"id": "p", "date": "2027-03-12", "from": "19:00", "to": "20:00", "members": ["Ara"]},
+    {"id": "q", "date": "2027-03-12", "from": "19:00", "to": "20:00", "members": ["Chae"]}
+    `
+  expected = """
+    Replayed 7 requests. The old and new queues disagree on 2.
+
+    FIRST DIFFERING AWARD
+    On Thu 2027-03-11 the old queue gives 19:00-20:00 to Bomi, and the new one doesn't.
+
+    Request  Hours        Members  Score  Old queue  Score  New queue
+    x        19:00-20:00  Bomi      89.1  Moon        81.0  no: full
+    y        19:00-20:00  Ara      131.2  no: full    72.9  Moon
+
+    WHY
+    The lowest score goes first, and a tie goes to the request that's listed first.
+    These were the scores as each queue chose, in faded minutes, with that day's awards so far.
+
+    For x, y:
+    The old queue put x (89.1) before y (131.2).
+    The new one put y (72.9) before x (81.0).
+    Request  Trainee   Solo  Booked  Refunds  Old score   Solo  Shared  Capped  New score
+    x        Bomi      89.1     0.0      0.0       89.1   89.1     0.0    -8.1       81.0
+    y        Ara      131.2     0.0      0.0      131.2  131.2     0.0   -58.3       72.9
+
+    Booked: the old queue charges a whole rehearsal to whoever booked it, and ranks it by her score.
+    Refunds: it refunds a cancelled session in full, even the part that had already faded.
+    Shared: the new queue splits a rehearsal among its members, and ranks it by their average.
+    Capped: the new queue forgives whatever would take a score over 100.
+
+    HOW IT SPREADS
+    The new queue was run again, with that day awarded the old way.
+    These later awards turn on that day. Otherwise is the score in that replay.
+
+    Day             Request  Hours        Members  Effect      Score  Otherwise
+    Fri 2027-03-12  p        19:00-20:00  Ara      lost: full   90.0       65.6
+    Fri 2027-03-12  q        19:00-20:00  Chae     won          72.9       72.9  reaches Chae
+
+    It reaches 3 of 3 trainees.
+
+    WHO GETS THE HOURS
+    Minutes in a studio over the whole term, without cancelled sessions.
+
+    Trainee  Old queue  New queue  Change
+    Ara            180        240     +60
+    Bomi           170        110     -60
+    Chae           150        150       0
+
+    """
+  term = capped_at("100", term_of(requests, `"Moon"`, trainees))
+  expect_output("compare term.json", term, CommandResult { stdout: expected })
+}
+
+test "--exact keeps the cap, and WHY caps that day's awards as well" with scenarios {
+  trainees = `
+    {"name": "Ara", "daily_limit": 300, "curfew": "01:00"},
+    {"name": "Bomi", "daily_limit": 180, "curfew": "01:00"},
+    {"name": "Chae", "daily_limit": 180, "curfew": "01:00"}
+    `
+  requests = `
+    {"id": "a", "date": "2027-03-08", "from": "17:00", "to": "20:00", "members": ["Ara"]},
+    {"id": "b", "date": "2027-03-08", "from": "20:00", "to": "21:30", "members": ["Chae"]},
+    {"id": "g", "date": "2027-03-09", "from": "16:00", "to": "17:00", "members": ["Bomi", "Ara"]},
+    {"id": "x", "date": "2027-03-09", "from": "19:00", "to": "20:00",
+      "members": ["Chae"], "latest": "22:00"},
+    {"id": "y", "date": "2027-03-09", "from": "19:00", "to": "20:00", "members": ["Ara", "Bomi"]}
+    `
+  expected = """
+    Replayed 5 requests. The old and new queues disagree on 2.
+
+    FIRST DIFFERING AWARD
+    On Tue 2027-03-09 the old queue gives 19:00-20:00 to Chae, and the new one doesn't.
+
+    Request  Hours        Members    Score  Old queue  Score  New queue
+    x        19:00-20:00  Chae        81.0  Moon        81.0  no: full
+    y        19:00-20:00  Ara, Bomi  162.0  no: full    65.0  Moon
+
+    WHY
+    The lowest score goes first, and a tie goes to the request that's listed first.
+    These were the scores as each queue chose, in faded minutes, with that day's awards so far.
+
+    For x, y:
+    The old queue put x (81.0) before y (162.0).
+    The new one put y (65.0) before x (81.0).
+    Request  Trainee   Solo  Booked  Refunds  Old score   Solo  Shared  Capped  New score
+    x        Chae      81.0     0.0      0.0       81.0   81.0     0.0     0.0       81.0
+    y        Ara      162.0     0.0      0.0      162.0  162.0    30.0   -92.0      100.0
+    y        Bomi       0.0    60.0      0.0       60.0    0.0    30.0     0.0       30.0
+
+    Booked: the old queue charges a whole rehearsal to whoever booked it, and ranks it by her score.
+    Refunds: it refunds a cancelled session in full, even the part that had already faded.
+    Shared: the new queue splits a rehearsal among its members, and ranks it by their average.
+    Capped: the new queue forgives whatever would take a score over 100.
+
+    HOW IT SPREADS
+    The new queue was run again, with that day awarded the old way.
+    No later award turns on that day.
+    It reaches 3 of 3 trainees.
+
+    WHO GETS THE HOURS
+    Minutes in a studio over the whole term, without cancelled sessions.
+
+    Trainee  Old queue  New queue  Change
+    Ara            240        300     +60
+    Bomi            60        120     +60
+    Chae           150         90     -60
+
+    """
+  term = capped_at("100", term_of(requests, `"Moon"`, trainees))
+  expect_output("compare term.json --exact", term, CommandResult { stdout: expected })
+}
