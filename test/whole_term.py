@@ -13,6 +13,7 @@ from make_term import make_term
 
 term = make_term(trainee_count=200, studio_count=20, days=120, slack=180)
 Path("term.json").write_text(json.dumps(term))
+Path("capped.json").write_text(json.dumps({**term, "score_cap": 300}))
 Path("no-windows.json").write_text(json.dumps(make_term(trainee_count=200, studio_count=20, days=120)))
 trainees = {trainee["name"]: trainee for trainee in term["trainees"]}
 requests = {request["id"]: request for request in term["requests"]}
@@ -100,7 +101,7 @@ def could_fit(request, taken, daily):
 
 
 def check_reports(file, makes_moves):
-    """Checks both reports of a term, and returns the comparison."""
+    """Checks both reports of a term, and returns the calendar's rows and the comparison."""
     calendar = [row for row in run("calendar", file) if row[0] in requests]
     asked = [id for id, request in requests.items() if request.get("cancelled", "9") >= request["date"]]
     assert sorted(row[0] for row in calendar) == sorted(asked)
@@ -116,9 +117,13 @@ def check_reports(file, makes_moves):
     totals = {row[0]: (int(row[1]), int(row[2])) for row in report[-len(trainees) :]}
     assert totals == {name: (old[name], new[name]) for name in trainees}
     assert min(new[name] for name in trainees) > 0
-    return report
+    return calendar, report
 
 
-check_reports("term.json", makes_moves=True)
-without_windows = check_reports("no-windows.json", makes_moves=False)
+uncapped, _ = check_reports("term.json", makes_moves=True)
+_, without_windows = check_reports("no-windows.json", makes_moves=False)
 assert run("compare", "term.json", "--exact") == without_windows
+
+capped, _ = check_reports("capped.json", makes_moves=True)
+assert max(float(row[5]) for row in capped) == 300 < max(float(row[5]) for row in uncapped)
+assert [row[:5] for row in capped] == [row[:5] for row in uncapped]  # The old queue has no cap.
