@@ -16,9 +16,11 @@ pub type NewQueue {
 }
   // It charges for just the sessions that it has awarded, and that haven't been cancelled.
   claim @ledger.is_for(@sessions)
+  // A score is capped as of each session's day, which only holds it down if the days come in order.
+  claim scores.in_date_order(@sessions)
 
 pub fn NewQueue.new(studios: [Text], cap: ScoreCap?) -> NewQueue {
-  claim result.standing() == []
+  claim result.standing() == [] and result.score_cap() == cap
 
   NewQueue { calendar: Calendar.open(studios), ledger: Ledger.new(cap) }
 }
@@ -27,18 +29,20 @@ pub fn NewQueue.new(studios: [Text], cap: ScoreCap?) -> NewQueue {
 pub fn NewQueue.after(days: [Day], term: Term, agendas: [Agenda]) -> NewQueue {
   proved require ids_differ(term.requests) and agenda.are_days_of(agendas, term.requests)
   proved require replay.follow(days, agendas)
-  claim result.standing() == replay.standing_after(days)
+  claim result.standing() == replay.standing_after(days) and result.score_cap() == term.score_cap
 
   var queue = NewQueue.new(term.studios, term.score_cap)
   for at, day in days {
     // The queue holds what it would if it had made these days' awards itself.
     invariant queue.sessions == replay.standing_after(days[..at])
+    invariant queue.ledger.cap == term.score_cap
 
     proof replay.next_morning(days[..at], agendas, term)
     replay.cancel_all(edit queue, proof_only(term), agendas[at].late_cancellations)
     spec morning = queue.sessions
     for done, session in day.plan.sessions {
       invariant queue.sessions == morning + replay.requests_in(day.plan.sessions[..done])
+      invariant queue.ledger.cap == term.score_cap
 
       queue.charge(session.request)
     }
@@ -50,7 +54,8 @@ pub fn NewQueue.after(days: [Day], term: Term, agendas: [Agenda]) -> NewQueue {
 }
 
 fn NewQueue.charge(edit self, session: Request) {
-  claim @sessions == old @sessions + [session]
+  proved require replay.none_after(@sessions, session.date)
+  claim @sessions == old @sessions + [session] and @ledger.cap == old @ledger.cap
 
   @ledger.charge(session)
   @sessions = proof_only(@sessions + [session])
@@ -61,13 +66,16 @@ data Waiting { request: Request, score: Int }
 pub NewQueue is Queue {
   spec fn standing(self) -> [Request] { @sessions }
 
+  spec fn score_cap(self) -> ScoreCap? { @ledger.cap }
+
   spec fn is_in_turn(
     decisions: [Decision],
     requests: [Request],
     standing: [Request],
+    cap: ScoreCap?,
     today: Date,
   ) -> Bool {
-    lowest_goes_first(decisions, requests, standing, today)
+    lowest_goes_first(decisions, requests, standing, cap, today)
   }
 
   spec fn makes_moves() -> Bool { true }
@@ -76,7 +84,7 @@ pub NewQueue is Queue {
   fn begin_day(edit self, _date: Date) {}
 
   fn score(self, trainee: Trainee, today: Date) -> F64 {
-    scores.in_minutes(@ledger.score(trainee, today))
+    scores.in_minutes(@own_score(trainee, today))
   }
 
   fn award(edit self, requests: [Request], edit plan: Plan) -> List<Decision> fails WrongAnswer {
@@ -103,11 +111,12 @@ fn NewQueue.take_turns(
   edit plan: Plan,
   offer: Offer,
 ) -> List<Decision> {
-  proved require ids_differ(requests)
+  proved require ids_differ(requests) and replay.none_after(@sessions, plan.date)
   claim plan.date == old plan.date and plan.studios == old plan.studios
+  claim @ledger.cap == old @ledger.cap
   claim if succeeds {
     replay.decides_each_once(result, requests)
-      and lowest_goes_first(result, requests, old @sessions, plan.date)
+      and lowest_goes_first(result, requests, old @sessions, @ledger.cap, plan.date)
       and replay.all_keep_to(result, offer)
       and replay.has_true_reasons(result, plan)
       and plan.sessions == old plan.sessions + replay.sessions_in(result)
@@ -123,12 +132,13 @@ fn NewQueue.take_turns(
       requests,
     )
     invariant plan.date == old plan.date and plan.studios == old plan.studios
+    invariant @ledger.cap == old @ledger.cap and replay.none_after(@sessions, today)
     invariant plan.sessions == old plan.sessions + replay.sessions_in(decisions)
     invariant @sessions == old @sessions + replay.requests_in(replay.sessions_in(decisions))
     invariant replay.has_true_reasons(decisions, plan) and replay.all_keep_to(decisions, offer)
     invariant line.map(each => each.request) == still_waiting(requests, decisions)
-    invariant is_current(line, @sessions, today)
-    invariant lowest_goes_first(decisions, requests, old @sessions, today)
+    invariant is_current(line, @sessions, @ledger.cap, today)
+    invariant lowest_goes_first(decisions, requests, old @sessions, @ledger.cap, today)
 
     spec counted = @sessions
     spec line_before = line
@@ -141,8 +151,8 @@ fn NewQueue.take_turns(
     if outcome is not :refused(_) { @rescore(edit line, request, today, proof_only(counted)) }
 
     decision = Decision { request, score: scores.in_minutes(score), outcome }
-    proof first_in_line(line_before, at, decision, counted, today)
-    proof one_more_turn(decisions, decision, requests, old @sessions, today)
+    proof first_in_line(line_before, at, decision, counted, @ledger.cap, today)
+    proof one_more_turn(decisions, decision, requests, old @sessions, @ledger.cap, today)
     proof one_fewer_waits(requests, decisions, decision, at)
     decisions.push(decision)
   }
@@ -150,12 +160,23 @@ fn NewQueue.take_turns(
   decisions
 }
 
+// The queue gets all of its scores from here.
+fn NewQueue.own_score(self, trainee: Trainee, today: Date) -> Int {
+  claim result == scores.usage(@sessions, @ledger.cap, trainee, today)
+
+  // No score is ever over the cap.
+  claim if @ledger.cap is some(cap) { result <= cap * scores.minute }
+
+  proof scores.never_over_the_cap(@sessions, @ledger.cap, trainee, today)
+  @ledger.score(trainee, today)
+}
+
 // A group goes by its members' average, so it makes no difference who books.
 fn NewQueue.group_score(self, request: Request, today: Date) -> Int {
-  claim result == average(@sessions, request, today)
+  claim result == average(@sessions, @ledger.cap, request, today)
+  claim if @ledger.cap is some(cap) { result <= cap * scores.minute }
 
-  proof scores.score_is_usage(@ledger, @sessions, today)
-  request.members.sum(member => @ledger.score(member, today)) / request.members.size
+  request.members.sum(member => @own_score(member, today)) / request.members.size
 }
 
 // Brings the line up to date after an award, which only moves the scores of its own members.
@@ -166,11 +187,11 @@ fn NewQueue.rescore(
   today: Date,
   before: ProofOnly<List<Request>>,
 ) {
-  proved require @sessions == before + [awarded] and is_current(line, before, today)
+  proved require @sessions == before + [awarded] and is_current(line, before, @ledger.cap, today)
   claim line.map(each => each.request) == (old line).map(each => each.request)
-  claim is_current(line, @sessions, today)
+  claim is_current(line, @sessions, @ledger.cap, today)
 
-  proof others_keep_their_place(before, awarded, today)
+  proof others_keep_their_place(before, @ledger.cap, awarded, today)
   for edit other in line {
     if other.request.shares_a_member(awarded) { other.score = @group_score(other.request, today) }
   }
@@ -189,6 +210,8 @@ fn next_in_line(line: [Waiting]) -> Int? {
 }
 
 fn NewQueue.serve(edit self, request: Request, edit plan: Plan) -> Outcome {
+  proved require replay.none_after(@sessions, plan.date)
+
   if plan.refusal(request) is some(reason) { return :refused(reason) }
 
   outcome: Outcome = if @calendar.book(request) is some(studio) {
@@ -204,6 +227,8 @@ fn NewQueue.serve(edit self, request: Request, edit plan: Plan) -> Outcome {
 
 // The plan finds the hours, and the calendar has to agree on the studio.
 fn NewQueue.try_to_move(edit self, request: Request, edit plan: Plan) -> Outcome {
+  proved require replay.none_after(@sessions, plan.date)
+
   :moved(_, hours) = plan.right_move(request) else return :refused(:no_other_hours)
 
   booking = Request { ..request, start: hours.start, end: hours.end }

@@ -3,7 +3,7 @@ import time { Date }
 import ./legacy { Legacy, PracticeQueue }
 import ./plan { Plan }
 import ./replay { Decision, Queue, WrongAnswer }
-import ./term { Request, Trainee }
+import ./term { Request, ScoreCap, Trainee }
 
 pub type OldQueue { python: PracticeQueue, sessions: ProofOnly<List<Request>> = proof_only([]) }
 
@@ -16,11 +16,14 @@ pub fn OldQueue.new(studios: [Text]) -> OldQueue {
 pub OldQueue is Queue {
   spec fn standing(self) -> [Request] { @sessions }
 
+  spec fn score_cap(self) -> ScoreCap? { none }
+
   // Nothing is proved of the order in which the Python serves requests.
   spec fn is_in_turn(
     _decisions: [Decision],
     _requests: [Request],
     _standing: [Request],
+    _cap: ScoreCap?,
     _today: Date,
   ) -> Bool {
     true

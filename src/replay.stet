@@ -3,7 +3,7 @@ import time { Date }
 import ./agenda { Agenda }
 import ./clock { Hours }
 import ./plan { Offer, Outcome, Plan, Refusal, Session, sessions_for }
-import ./term { Request, Term, Trainee, ids_differ }
+import ./term { Request, ScoreCap, Term, Trainee, ids_differ }
 
 part history
 
@@ -43,28 +43,37 @@ pub spec fn all_keep_to(decisions: [Decision], offer: Offer) -> Bool {
 
 pub spec fn requests_in(sessions: [Session]) -> [Request] { sessions.map(each => each.request) }
 
+pub spec fn none_after(sessions: [Request], date: Date) -> Bool {
+  every session in sessions { session.date <= date }
+}
+
 pub trait Queue {
   // The sessions that it has awarded and not been told to cancel, oldest first.
   spec standing(self) -> [Request]
+
+  // The cap that it holds scores to, which stays the same all term.
+  spec score_cap(self) -> ScoreCap?
 
   // Its own rule for the order of a round, given the sessions that were standing when it began.
   spec is_in_turn(
     decisions: [Decision],
     requests: [Request],
     standing: [Request],
+    cap: ScoreCap?,
     today: Date,
   ) -> Bool
 
   spec makes_moves() -> Bool
 
   begin_day(edit self, date: Date)
-    claim @standing() == old @standing()
+    claim @standing() == old @standing() and @score_cap() == old @score_cap()
 
   score(self, trainee: Trainee, today: Date) -> F64
 
   // Decides each request in turn, and adds those that it awards to the plan.
   award(edit self, requests: [Request], edit plan: Plan) -> List<Decision> fails WrongAnswer
-    proved require ids_differ(requests)
+    proved require ids_differ(requests) and none_after(@standing(), plan.date)
+    claim @score_cap() == old @score_cap()
     claim plan.date == old plan.date
     claim if succeeds {
       decides_each_once(result, requests) and all_keep_to(result, :hours_asked)
@@ -72,7 +81,7 @@ pub trait Queue {
     claim if succeeds { plan.sessions == old plan.sessions + sessions_in(result) }
     claim if succeeds { has_true_reasons(result, plan) }
     claim if succeeds {
-      Self.is_in_turn(result, requests, old @standing(), plan.date)
+      Self.is_in_turn(result, requests, old @standing(), @score_cap(), plan.date)
     }
     claim if succeeds {
       @standing() == old @standing() + requests_in(sessions_in(result))
@@ -80,11 +89,12 @@ pub trait Queue {
 
   // Gives each request a turn to move, if this queue makes moves, and adds those to the plan.
   offer_moves(edit self, requests: [Request], edit plan: Plan) -> List<Decision> fails WrongAnswer
-    proved require ids_differ(requests)
+    proved require ids_differ(requests) and none_after(@standing(), plan.date)
+    claim @score_cap() == old @score_cap()
     claim plan.date == old plan.date and plan.studios == old plan.studios
     claim if succeeds and Self.makes_moves() {
       decides_each_once(result, requests)
-        and Self.is_in_turn(result, requests, old @standing(), plan.date)
+        and Self.is_in_turn(result, requests, old @standing(), @score_cap(), plan.date)
     }
     claim if succeeds and not Self.makes_moves() { result.is_empty() }
     claim if succeeds { plan.sessions == old plan.sessions + sessions_in(result) }
@@ -99,6 +109,7 @@ pub trait Queue {
   cancel(edit self, request: Request)
     proved require every session in @standing() { session.id != request.id or session == request }
     claim @standing() == (old @standing()).filter(session => session != request)
+    claim @score_cap() == old @score_cap()
 }
 
 pub data Day {
@@ -185,9 +196,11 @@ pub fn cancel_all<Q: Queue>(edit queue: Q, term: ProofOnly<Term>, cancelled: [Re
   proved require ids_differ(term.requests)
   proved require term.includes(queue.standing()) and term.includes(cancelled)
   claim queue.standing() == without(old queue.standing(), cancelled)
+  claim queue.score_cap() == old queue.score_cap()
 
   for at, request in cancelled {
     invariant queue.standing() == without(old queue.standing(), cancelled[..at])
+    invariant queue.score_cap() == old queue.score_cap()
 
     queue.cancel(request)
     proof without_one_more(old queue.standing(), cancelled[..at], request)
@@ -208,15 +221,18 @@ pub fn run<Q: Queue>(
   }
 
   claim if succeeds { queue.standing() == standing_after(earlier + result) }
-  claim if succeeds { all_took_turns<Q>(earlier + result, agendas, earlier.size) }
+  claim if succeeds {
+    all_took_turns<Q>(earlier + result, agendas, earlier.size, old queue.score_cap())
+  }
 
   var days = List<Day>()
   for at in earlier.size..agendas.size {
     invariant at == earlier.size + days.size and follow(earlier + days, agendas)
     invariant queue.standing() == standing_after(earlier + days)
+    invariant queue.score_cap() == old queue.score_cap()
 
     // Each day so far went by the sessions that were standing that morning.
-    invariant all_took_turns<Q>(earlier + days, agendas, earlier.size)
+    invariant all_took_turns<Q>(earlier + days, agendas, earlier.size, queue.score_cap())
 
     proof next_morning(earlier + days, agendas, term)
     day = run_day(edit queue, term, agendas[at])
@@ -234,10 +250,11 @@ fn run_day<Q: Queue>(edit queue: Q, term: Term, agenda: Agenda) -> Day {
   }
 
   spec morning = without(old queue.standing(), agenda.late_cancellations)
+  claim queue.score_cap() == old queue.score_cap()
   claim if succeeds {
     result.follows(agenda)
-      and took_turns<Q>(result, agenda, morning)
-      and made_its_moves<Q>(result, agenda, morning)
+      and took_turns<Q>(result, agenda, morning, queue.score_cap())
+      and made_its_moves<Q>(result, agenda, morning, queue.score_cap())
   }
 
   claim if succeeds {
@@ -262,8 +279,9 @@ fn give_hours_asked<Q: Queue>(edit queue: Q, term: Term, agenda: Agenda) -> Day 
   }
 
   spec morning = without(old queue.standing(), agenda.late_cancellations)
+  claim queue.score_cap() == old queue.score_cap()
   claim if succeeds {
-    result.follows(agenda) and took_turns<Q>(result, agenda, morning)
+    result.follows(agenda) and took_turns<Q>(result, agenda, morning, queue.score_cap())
   }
 
   claim if succeeds {
@@ -324,6 +342,7 @@ fn cancel_todays<Q: Queue>(
   claim plan.sessions
     == (old plan.sessions).filter(session => session.request.cancelled != plan.date)
   claim queue.standing() == morning + requests_in(plan.sessions)
+  claim queue.score_cap() == old queue.score_cap()
   claim result == any session in old plan.sessions { session.request.cancelled == plan.date }
 
   cancelled =

@@ -95,6 +95,8 @@ pub fn Ledger.charge(edit self, session: Request) {
       == (old self).account(trainee) + charges_for(session).filter(each => each.trainee == trainee)
   }
 
+  claim @cap == old @cap
+
   charges = charges_for(session)
   for at, charge in charges {
     invariant every trainee: Trainee {
@@ -117,6 +119,8 @@ pub fn Ledger.cancel(edit self, session: Request) {
     @account(trainee)
       == if session.members.has(trainee) { without(before, session) } else { before }
   }
+
+  claim @cap == old @cap
 
   for at, member in session.members {
     invariant every trainee: Trainee {

@@ -40,6 +40,7 @@ fn replay_otherwise(compared: Comparison, first: Int) -> List<Day> {
       compared.old_days[..first + 1] + result,
       compared.agendas,
       first + 1,
+      compared.term.score_cap,
     )
   }
 

@@ -2,8 +2,8 @@
 part of new_queue
 
 // A group goes by its members' average, rounded down to a billionth of a minute.
-spec fn average(sessions: [Request], request: Request, today: Date) -> Int {
-  request.members.sum(member => scores.usage(sessions, member, today)) / request.members.size
+spec fn average(sessions: [Request], cap: ScoreCap?, request: Request, today: Date) -> Int {
+  request.members.sum(member => scores.usage(sessions, cap, member, today)) / request.members.size
 }
 
 spec fn still_waiting(requests: [Request], decisions: [Decision]) -> [Request] {
@@ -12,11 +12,17 @@ spec fn still_waiting(requests: [Request], decisions: [Decision]) -> [Request] {
 
 // Nobody who's waiting has a lower score, nobody who's listed earlier has the same one, and the
 // decision shows that score.
-spec fn is_next(decision: Decision, waiting: [Request], sessions: [Request], today: Date) -> Bool {
-  own = average(sessions, decision.request, today)
+spec fn is_next(
+  decision: Decision,
+  waiting: [Request],
+  sessions: [Request],
+  cap: ScoreCap?,
+  today: Date,
+) -> Bool {
+  own = average(sessions, cap, decision.request, today)
   waiting.find(decision.request) is some(at)
-    and (every other in waiting { own <= average(sessions, other, today) })
-    and (every earlier in 0..at { own < average(sessions, waiting[earlier], today) })
+    and (every other in waiting { own <= average(sessions, cap, other, today) })
+    and (every earlier in 0..at { own < average(sessions, cap, waiting[earlier], today) })
     and any exact: Int {
       exact == own and identical(decision.score, scores.in_minutes(exact))
     }
@@ -27,6 +33,7 @@ spec fn lowest_goes_first(
   decisions: [Decision],
   requests: [Request],
   standing: [Request],
+  cap: ScoreCap?,
   today: Date,
 ) -> Bool {
   every turn, decision in decisions {
@@ -34,13 +41,16 @@ spec fn lowest_goes_first(
       decision,
       still_waiting(requests, decisions[..turn]),
       standing + replay.requests_in(replay.sessions_in(decisions[..turn])),
+      cap,
       today,
     )
   }
 }
 
-spec fn is_current(line: [Waiting], sessions: [Request], today: Date) -> Bool {
-  every waiting in line { waiting.score == average(sessions, waiting.request, today) }
+spec fn is_current(line: [Waiting], sessions: [Request], cap: ScoreCap?, today: Date) -> Bool {
+  every waiting in line {
+    waiting.score == average(sessions, cap, waiting.request, today)
+  }
 }
 
 proof fn first_in_line(
@@ -48,14 +58,15 @@ proof fn first_in_line(
   at: Int,
   decision: Decision,
   sessions: [Request],
+  cap: ScoreCap?,
   today: Date,
 ) {
-  require is_current(line, sessions, today) and 0 <= at < line.size
+  require is_current(line, sessions, cap, today) and 0 <= at < line.size
   require every other in line { line[at].score <= other.score }
   require every earlier in 0..at { line[at].score < line[earlier].score }
   require decision.request == line[at].request
   require identical(decision.score, scores.in_minutes(line[at].score))
-  claim is_next(decision, line.map(each => each.request), sessions, today)
+  claim is_next(decision, line.map(each => each.request), sessions, cap, today)
 }
 
 proof fn one_more_turn(
@@ -63,16 +74,18 @@ proof fn one_more_turn(
   next: Decision,
   requests: [Request],
   standing: [Request],
+  cap: ScoreCap?,
   today: Date,
 ) {
-  require lowest_goes_first(decisions, requests, standing, today)
+  require lowest_goes_first(decisions, requests, standing, cap, today)
   require is_next(
     next,
     still_waiting(requests, decisions),
     standing + replay.requests_in(replay.sessions_in(decisions)),
+    cap,
     today,
   )
-  claim lowest_goes_first(decisions + [next], requests, standing, today)
+  claim lowest_goes_first(decisions + [next], requests, standing, cap, today)
 }
 
 proof fn one_fewer_waits(requests: [Request], decisions: [Decision], next: Decision, at: Int) {
@@ -94,11 +107,16 @@ proof fn decided_leaves(requests: [Request], decisions: [Decision], next: Decisi
   }
 }
 
-proof fn others_keep_their_place(sessions: [Request], awarded: Request, today: Date) {
+proof fn others_keep_their_place(
+  sessions: [Request],
+  cap: ScoreCap?,
+  awarded: Request,
+  today: Date,
+) {
   claim every other: Request {
     (any member in other.members { awarded.members.has(member) })
-      or average(sessions + [awarded], other, today) == average(sessions, other, today)
+      or average(sessions + [awarded], cap, other, today) == average(sessions, cap, other, today)
   }
 
-  scores.others_are_not_charged(sessions, awarded, today)
+  scores.others_are_not_charged(sessions, cap, awarded, today)
 }

@@ -15,11 +15,53 @@ spec fn charges_to(trainee: Trainee, session: Request) -> [Charge] {
   charges_in(session).filter(charge => charge.trainee == trainee)
 }
 
-// A trainee's score: her share of each session, faded by its age.
-pub spec fn usage(sessions: [Request], trainee: Trainee, today: Date) -> Int {
-  sessions.sum(session => {
+// A trainee's score: her share of each session in turn, held to the cap and faded by its age.
+pub spec fn usage(sessions: [Request], cap: ScoreCap?, trainee: Trainee, today: Date) -> Int {
+  capped_total(account_for(sessions, trainee), cap, today)
+}
+
+// Without a cap, every minute of her shares counts.
+pub proof fn no_cap_forgives_nothing(sessions: [Request], trainee: Trainee, today: Date) {
+  claim usage(sessions, none, trainee, today) == sessions.sum(session => {
     charges_to(trainee, session).sum(charge => charge.minutes) * worth(session.date, today)
   })
+
+  uncapped_is_sum(account_for(sessions, trainee), today)
+  total_by_session(sessions, trainee, today)
+}
+
+pub spec fn in_date_order(sessions: [Request]) -> Bool {
+  every i in 0..sessions.size {
+    every j in 0..i { sessions[j].date <= sessions[i].date }
+  }
+}
+
+pub proof fn never_over_the_cap(
+  sessions: [Request],
+  cap: ScoreCap?,
+  trainee: Trainee,
+  today: Date,
+) {
+  require in_date_order(sessions)
+  claim if cap is some(most) { usage(sessions, cap, trainee, today) <= most * minute }
+
+  account_is_in_order(sessions, trainee)
+  if cap is some(most) {
+    total_is_within_cap(account_for(sessions, trainee), most, today)
+  }
+}
+
+proof fn account_is_in_order(sessions: [Request], trainee: Trainee) {
+  require in_date_order(sessions)
+  claim are_oldest_first(account_for(sessions, trainee))
+  claim every charge in account_for(sessions, trainee) {
+    sessions.size > 0 and charge.date <= sessions[sessions.size - 1].date
+  }
+
+  if sessions.last() is some(last) {
+    account_is_in_order(sessions[..sessions.size - 1], trainee)
+    prove every charge in charges_to(trainee, last) { charge.date == last.date }
+  }
 }
 
 // The ledger has the charges for these sessions, and no others.
@@ -35,20 +77,19 @@ spec fn faded_total(charges: [Charge], today: Date) -> Int {
   charges.sum(charge => charge.minutes * worth(charge.date, today))
 }
 
-pub proof fn score_is_usage(ledger: Ledger, sessions: [Request], today: Date) {
-  require ledger.is_for(sessions)
-  claim every trainee: Trainee {
-    faded_total(ledger.account(trainee), today) == usage(sessions, trainee, today)
-  } by {
-    total_is_usage(sessions, trainee, today)
-  }
+proof fn uncapped_is_sum(charges: [Charge], today: Date) {
+  claim capped_total(charges, none, today) == faded_total(charges, today)
+
+  if charges.size > 0 { uncapped_is_sum(charges[..charges.size - 1], today) }
 }
 
-proof fn total_is_usage(sessions: [Request], trainee: Trainee, today: Date) {
-  claim faded_total(account_for(sessions, trainee), today) == usage(sessions, trainee, today)
+proof fn total_by_session(sessions: [Request], trainee: Trainee, today: Date) {
+  claim faded_total(account_for(sessions, trainee), today) == sessions.sum(session => {
+    charges_to(trainee, session).sum(charge => charge.minutes) * worth(session.date, today)
+  })
 
   if sessions.last() is some(last) {
-    total_is_usage(sessions[..sessions.size - 1], trainee, today)
+    total_by_session(sessions[..sessions.size - 1], trainee, today)
     fade_together(charges_to(trainee, last), last.date, today)
   }
 }
@@ -58,10 +99,15 @@ proof fn fade_together(charges: [Charge], date: Date, today: Date) {
   claim faded_total(charges, today) == charges.sum(charge => charge.minutes) * worth(date, today)
 }
 
-pub proof fn others_are_not_charged(sessions: [Request], session: Request, today: Date) {
+pub proof fn others_are_not_charged(
+  sessions: [Request],
+  cap: ScoreCap?,
+  session: Request,
+  today: Date,
+) {
   claim every trainee: Trainee {
     session.members.has(trainee)
-      or usage(sessions + [session], trainee, today) == usage(sessions, trainee, today)
+      or usage(sessions + [session], cap, trainee, today) == usage(sessions, cap, trainee, today)
   }
 }
 
