@@ -36,6 +36,7 @@ fn Account.score(self, today: Date) -> Int {
 
   var total = 0
   for at, charge in @charges {
+    // The total is what her score would be if she'd only had the charges so far.
     invariant total == capped_total(@charges[..at], @cap, today)
 
     if @cap is some(most) and @left_at_cap[at] {

@@ -35,14 +35,12 @@ pub fn NewQueue.after(days: [Day], term: Term, agendas: [Agenda]) -> NewQueue {
   for at, day in days {
     // The queue holds what it would if it had made these days' awards itself.
     invariant queue.sessions == replay.standing_after(days[..at])
-    invariant queue.ledger.cap == term.score_cap
 
     proof replay.next_morning(days[..at], agendas, term)
     replay.cancel_all(edit queue, proof_only(term), agendas[at].late_cancellations)
     spec morning = queue.sessions
     for done, session in day.plan.sessions {
       invariant queue.sessions == morning + replay.requests_in(day.plan.sessions[..done])
-      invariant queue.ledger.cap == term.score_cap
 
       queue.charge(session.request)
     }

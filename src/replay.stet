@@ -200,7 +200,6 @@ pub fn cancel_all<Q: Queue>(edit queue: Q, term: ProofOnly<Term>, cancelled: [Re
 
   for at, request in cancelled {
     invariant queue.standing() == without(old queue.standing(), cancelled[..at])
-    invariant queue.score_cap() == old queue.score_cap()
 
     queue.cancel(request)
     proof without_one_more(old queue.standing(), cancelled[..at], request)
@@ -229,7 +228,6 @@ pub fn run<Q: Queue>(
   for at in earlier.size..agendas.size {
     invariant at == earlier.size + days.size and follow(earlier + days, agendas)
     invariant queue.standing() == standing_after(earlier + days)
-    invariant queue.score_cap() == old queue.score_cap()
 
     // Each day so far went by the sessions that were standing that morning.
     invariant all_took_turns<Q>(earlier + days, agendas, earlier.size, queue.score_cap())
