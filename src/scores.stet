@@ -4,7 +4,7 @@ import time { Date }
 import ./shares
 import ./term { Request, ScoreCap, Trainee }
 
-part account, no_trace, usage
+part account, capping, no_trace, usage
 
 // Scores count billionths of a minute.
 pub const minute = 1_000_000_000
