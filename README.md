@@ -12,6 +12,7 @@ night. The new one replaces the scoring and the awards:
 | A rehearsal is charged to | whoever booked it | all its members, in even shares |
 | A group is ranked by | the score of whoever booked | its members' average |
 | A cancellation | refunds the full minutes, even those that had faded | leaves no trace in any score |
+| A score | has no limit | stops at the term's cap, if it has one |
 | A request that's turned away | gets nothing | moves to the nearest hours in its window that fit |
 
 ## Running it
@@ -51,6 +52,7 @@ itself crashes, it's 101. A closed pipe, as with `| head`, ends it quietly with 
 ## A term file
     {
       "studios": ["Moon", "Star"],
+      "score_cap": 400,
       "trainees": [
         {"name": "Hana", "daily_limit": 180, "curfew": "01:00"},
         {"name": "Yuna", "daily_limit": 120, "curfew": "22:00"}
@@ -69,6 +71,11 @@ runs from 06:00 to 06:00, so 01:00 is the night after `date`, and a curfew of 06
 `earliest` and `latest` are the request's window: the earliest start and the latest end that it
 accepts. Each is optional, and they default to `from` and `to`. Only the new queue uses them.
 NOTES.md has the rules for moves.
+
+`score_cap` is optional, and is a whole number of minutes from 1 to 100000. The new queue forgives
+whatever would take a trainee's score over it. With a cap of 100, a 120-minute session leaves her at
+100, and at 90 the next morning. The tables under WHY then have a `Capped` column, which shows how
+much lower her score is for it. To try another cap on a past term, change the number and run it again.
 
 ## What's proved, and what's only tested
 Proved, for any term whose replay finishes, and whatever the Python answers:
@@ -90,11 +97,17 @@ Proved, for any term whose replay finishes, and whatever the Python answers:
 - **Lowest score first.** On every turn, including those to move, the new queue takes the waiting
   request whose members have the lowest average score, and the first listed of equal ones. A score is
   a trainee's share of each session that stands at that moment, moved or not, less a tenth for each
-  night since. The fade and the average are rounded down to a billionth of a minute.
+  night since, and less what a cap forgives. The fade and the average are rounded down to a billionth
+  of a minute.
+- **The cap.** No trainee's score in the new queue is ever over the term's cap, and nor is a group's
+  average. A share that takes her to the cap or over it leaves her at just the cap, which fades from
+  that day. Any other share counts in full, as they all do without a cap. That goes for moves and for
+  the spread's replay too, and dropping the windows for `--exact` keeps the cap.
 - **Cancellations.** A session stands from its award until the morning of its cancellation, or until
   the second turns if that's on its own day. The new queue charges for those sessions and no others,
-  so a cancellation takes exactly that session out of every score. It doesn't undo other awards, so
-  a studio that someone lost because of the session's cost stays lost.
+  so after a cancellation every score is what the other sessions come to, with any cap applied
+  afresh. It doesn't undo other awards, so a studio that someone lost because of the session's cost
+  stays lost.
 - **The first difference.** Two awards differ unless both are refusals or both give the same hours.
   The queues disagree on the day that's found, and on no earlier one. If none is found, they never
   do. All of that day's differing awards are listed, and the first asked for the earliest start.
@@ -112,18 +125,20 @@ it serves requests, aren't checked.
 
 Only tested:
 - The Python, and that a replay with the real Python finishes.
-- The rest of reading a term, such as its times and windows, and that a name always means the same
-  trainee.
+- The rest of reading a term, such as its times, windows and cap, and that a name always means the
+  same trainee.
 - That `--exact` makes no moves and changes nothing else.
 - That each day's plan is given the term's studios.
-- All that's under WHY, and the scores as they're shown in minutes.
+- All that's under WHY, including its capped scores, and the scores as they're shown in minutes.
+- That a cap doesn't change the old queue, and that a term without one is reported as it always was.
 - Whether each change in the spread is a win, a loss or other hours, their order, and who each newly
   reaches.
 - Each trainee's total minutes, the count of moves, the exit codes, and all that's printed.
 - That rounding the fade costs a score under a hundred-millionth of the minutes behind it.
 
 The new queue's turns, moves, scores and sessions are also compared with a plain model, on generated
-terms of six days and of twelve weeks or more, with and without windows. So is the spread, but with
-windows only on the short terms. A script checks limits, curfews, double bookings, windows, unused
-room and the reasons for refusals in the printed calendar of a term with 200 trainees and 24,000
-requests. That takes about four seconds to compare, or six with three hours of window either side.
+terms of six days and of twelve weeks or more, with windows or a cap, and with neither. So is the
+spread, but with windows or a cap only on the short terms. Those are also tried with both at once.
+A script checks limits, curfews, double bookings, windows, unused room, the cap and the reasons
+for refusals in the printed calendar of a term with 200 trainees and 24,000 requests. That takes about
+four seconds to compare, or six with three hours of window either side, with or without a cap.
