@@ -78,57 +78,56 @@ whatever would take a trainee's score over it. With a cap of 100, a 120-minute s
 much lower her score is for it. To try another cap on a past term, change the number and run it again.
 
 ## What's proved, and what's only tested
-Proved, for any term whose replay finishes, and whatever the Python answers:
-- **Shares.** Those that the new queue charges for a rehearsal add up exactly to its minutes, and are
-  within a minute of each other.
-- **Limits.** A day's plan never takes a trainee over her daily limit or past her curfew, and never
-  has a studio or a trainee in two sessions at once. That goes for moved sessions too. On a turn for
-  the hours asked, it accepts just one answer: the first listed studio that's free if the request
-  fits, and otherwise a reason that's true.
-- **Every request is decided once,** on its own day and by both queues, unless it was cancelled before
-  then. If a cancellation that day made room, those who were turned away, and aren't cancelled
-  themselves, get exactly one more turn for their hours. In the new queue alone, each that has a
-  window and is still turned away then gets exactly one turn to move, unless it's cancelled that day.
-  The day's plan has just the awards and moves that outlast the day.
-- **Moves.** A moved session keeps its length and members, and lies inside its window. The plan
-  accepts just one move: the nearest start that fits, the earlier of two, in the first listed studio
-  that's free. A day's moves never change who gets the hours that she asked for that day. After them,
-  no request that's still turned away, and isn't cancelled that day, fits anywhere in its window.
+Proved, for any term whose replay finishes, and whatever the Python answers. The proofs start from
+the term as it was read, and stop before the report is printed.
+- **Shares.** The new queue's shares of a rehearsal add up exactly to its minutes, and are within a
+  minute of each other.
+- **Limits.** Neither queue takes a trainee over her daily limit or past her curfew, or has a studio
+  or a trainee in two sessions at once. That goes for moved sessions too.
+- **Answers.** If the hours that a request asked for fit on its turn, it gets them in the first listed
+  studio that's free. Otherwise it's turned away for a reason that's true.
+- **Turns.** In both queues, each request gets one turn on its own day, unless it was cancelled
+  earlier. If an award is cancelled that same day, each request that was turned away gets a second
+  turn. In the new queue, each that's still turned away and has a window then gets one turn to move.
+  A request that's cancelled that day gets neither of those extra turns.
+- **Moves.** A moved session keeps its length and members, and lies inside its window. It takes the
+  nearest start that fits, or the earlier of two, in the first listed studio that's free. A move never
+  takes hours from anyone who was awarded them that day. After a day's moves, no request that's still
+  turned away, and isn't cancelled that day, fits anywhere in its window.
 - **Lowest score first.** On every turn, including those to move, the new queue takes the waiting
-  request whose members have the lowest average score, and the first listed of equal ones. A score is
-  a trainee's share of each session that stands at that moment, moved or not, less a tenth for each
-  night since, and less what a cap forgives. The fade and the average are rounded down to a billionth
-  of a minute.
+  request whose members have the lowest average score. A tie goes to the one that's listed first.
+- **Scores.** In the new queue, a trainee's score is her share of each session that stands, moved or
+  not, less what a cap forgives. It loses a tenth of what's left each night. The fade and a group's
+  average are rounded down to a billionth of a minute, which can break a tie.
 - **The cap.** No trainee's score in the new queue is ever over the term's cap, and nor is a group's
-  average. A share that takes her to the cap or over it leaves her at just the cap, which fades from
-  that day. Any other share counts in full, as they all do without a cap. That goes for moves and for
-  the spread's replay too, and dropping the windows for `--exact` keeps the cap.
-- **Cancellations.** A session stands from its award until the morning of its cancellation, or until
-  the second turns if that's on its own day. The new queue charges for those sessions and no others,
-  so after a cancellation every score is what the other sessions come to, with any cap applied
-  afresh. It doesn't undo other awards, so a studio that someone lost because of the session's cost
-  stays lost.
+  average. A share that takes her to the cap or over it leaves her at the cap, and she fades from
+  there. Any other share counts in full. That goes for moves, the spread's replay and `--exact` too.
+- **Cancellations.** After a cancellation, every score in the new queue is what the other sessions
+  come to, with any cap applied afresh. That's so from the morning of the cancellation, or from the
+  second turns if it's on the session's own day. Other awards aren't undone, so a studio that someone
+  lost because of the session's cost stays lost.
 - **The first difference.** Two awards differ unless both are refusals or both give the same hours.
   The queues disagree on the day that's found, and on no earlier one. If none is found, they never
-  do. All of that day's differing awards are listed, and the first asked for the earliest start.
-- **The spread.** The second replay follows the same rules from the old queue's sessions up to that
-  day. The changes are just the later requests that it decides differently from the new queue. A
-  later disagreement is blamed on the first only if that replay sides with the old queue, and is
-  otherwise counted as coming anyway. Those reached are the members of that day's differing awards
-  and of the changes.
-- **Ids.** A term that's been read has no two requests with one id, which the rest relies on.
+  do. All of that day's differing awards are found, and the one that asked for the earliest start
+  comes first.
+- **The spread.** Its replay keeps the old queue's sessions through that day, and follows the new
+  queue's rules from then on. The spread has just the later awards that differ between that replay and
+  the new queue. It reaches the members of those, and of the first day's differing awards. A later
+  disagreement between the queues is blamed on the first only if that replay sides with the old queue.
+  Otherwise it counts as coming anyway.
+- **Ids.** A term in which two requests have the same id is refused.
 
-Checked on every run: nothing is proved about the Python. Each award and each refusal, from the old
-queue or from the calendar, has to be the one that the day's plan accepts, and the old queue has to
-answer every request once. Otherwise the replay stops. The old queue's scores, and the order in which
-it serves requests, aren't checked.
+Checked on every run: nothing is proved about the Python. If the old queue or the room calendar gives
+an answer that breaks the rules under Limits, Answers or Moves, or the old queue doesn't answer each
+request once, the replay stops. The old queue's scores, and the order in which it serves requests,
+aren't checked.
 
 Only tested:
 - The Python, and that a replay with the real Python finishes.
-- The rest of reading a term, such as its times, windows and cap, and that a name always means the
-  same trainee.
+- The rest of reading a term, such as its limits, curfews, times, windows and cap, and that a name
+  always means the same trainee.
 - That `--exact` makes no moves and changes nothing else.
-- That each day's plan is given the term's studios.
+- That the studios on offer each day are the term's.
 - All that's under WHY, including its capped scores, and the scores as they're shown in minutes.
 - That a cap doesn't change the old queue, and that a term without one is reported as it always was.
 - Whether each change in the spread is a win, a loss or other hours, their order, and who each newly
@@ -136,9 +135,10 @@ Only tested:
 - Each trainee's total minutes, the count of moves, the exit codes, and all that's printed.
 - That rounding the fade costs a score under a hundred-millionth of the minutes behind it.
 
-The new queue's turns, moves, scores and sessions are also compared with a plain model, on generated
-terms of six days and of twelve weeks or more, with windows or a cap, and with neither. So is the
-spread, but with windows or a cap only on the short terms. Those are also tried with both at once.
+The new queue's turns, moves, scores and sessions, and the spread, are also compared with a plain
+model on generated terms. Terms of six days are tried with windows, a cap, both and neither. Terms of
+twelve weeks or more are never tried with both, and their spread is only tried with neither.
+
 A script checks limits, curfews, double bookings, windows, unused room, the cap and the reasons
 for refusals in the printed calendar of a term with 200 trainees and 24,000 requests. That takes about
 four seconds to compare, or six with three hours of window either side, with or without a cap.
