@@ -661,3 +661,90 @@ test "--exact keeps the cap, and WHY caps that day's awards as well" with scenar
   term = capped_at("100", term_of(requests, `"Moon"`, trainees))
   expect_output("compare term.json --exact", term, CommandResult { stdout: expected })
 }
+
+test "equal scores tie, however they were rounded as they faded" with scenarios {
+  trainees = `
+    {"name": "Ara", "daily_limit": 180, "curfew": "01:00"},
+    {"name": "Bomi", "daily_limit": 180, "curfew": "01:00"}
+    `
+  requests = `
+    {"id": "p", "date": "2027-03-01", "from": "17:00", "to": "18:40", "members": ["Ara"]},
+    {"id": "q", "date": "2027-03-02", "from": "17:00", "to": "18:30", "members": ["Bomi"]},
+    {"id": "b", "date": "2027-03-11", "from": "19:00", "to": "20:00", "members": ["Bomi"]},
+    {"id": "a", "date": "2027-03-11", "from": "19:00", "to": "20:00", "members": ["Ara"]}
+    `
+  expected = """
+    Replayed 4 requests. The old and new queues make the same awards.
+
+    WHO GETS THE HOURS
+    Minutes in a studio over the whole term, without cancelled sessions.
+
+    Trainee  Old queue  New queue  Change
+    Ara            100        100       0
+    Bomi           150        150       0
+
+    """
+  expect_output(
+    each("compare term.json", "compare term.json --exact"),
+    term_of(requests, `"Moon"`, trainees),
+    CommandResult { stdout: expected },
+  )
+}
+
+test "they tie on a turn to move too" with scenarios {
+  requests = `
+    {"id": "p", "date": "2027-03-01", "from": "17:00", "to": "18:40", "members": ["Ara"]},
+    {"id": "q", "date": "2027-03-02", "from": "17:00", "to": "20:00", "members": ["Chae", "Bomi"]},
+    {"id": "d", "date": "2027-03-11", "from": "19:00", "to": "20:00", "members": ["Dain"]},
+    {"id": "b", "date": "2027-03-11", "from": "19:00", "to": "20:00",
+      "members": ["Bomi"], "latest": "21:00"},
+    {"id": "a", "date": "2027-03-11", "from": "19:00", "to": "20:00",
+      "members": ["Ara"], "latest": "21:00"}
+    `
+  expected = """
+    Mon 2027-03-01
+    Request  Hours        Members  Score  Old queue  Score  New queue
+    p        17:00-18:40  Ara        0.0  Moon         0.0  Moon
+
+    Tue 2027-03-02
+    Request  Hours        Members     Score  Old queue  Score  New queue
+    q        17:00-20:00  Chae, Bomi    0.0  Moon         0.0  Moon
+
+    Thu 2027-03-11
+    Request  Hours        Members  Score  Old queue  Score  New queue
+    d        19:00-20:00  Dain       0.0  Moon         0.0  Moon
+    b        19:00-20:00  Bomi       0.0  no: full    34.9  Moon at 20:00-21:00
+    a        19:00-20:00  Ara       34.9  no: full    34.9  no: full
+
+    """
+  expect_output("calendar term.json", term_of(requests), CommandResult { stdout: expected })
+}
+
+test "a tie is measured from the lowest waiting score, and not from the next one up"
+    with scenarios {
+  // By June, Chae has 0.00105 of a minute, Ara 0.00094 and Bomi nothing.
+  requests = `
+    {"id": "p", "date": "2027-03-01", "from": "17:00", "to": "18:00", "members": ["Ara"]},
+    {"id": "q", "date": "2027-03-02", "from": "17:00", "to": "18:00", "members": ["Chae"]},
+    {"id": "c", "date": "2027-06-14", "from": "19:00", "to": "20:00", "members": ["Chae"]},
+    {"id": "a", "date": "2027-06-14", "from": "19:00", "to": "20:00", "members": ["Ara"]},
+    {"id": "b", "date": "2027-06-14", "from": "19:00", "to": "20:00", "members": ["Bomi"]}
+    `
+  expected = """
+    Mon 2027-03-01
+    Request  Hours        Members  Score  Old queue  Score  New queue
+    p        17:00-18:00  Ara        0.0  Moon         0.0  Moon
+
+    Tue 2027-03-02
+    Request  Hours        Members  Score  Old queue  Score  New queue
+    q        17:00-18:00  Chae       0.0  Moon         0.0  Moon
+
+    Mon 2027-06-14
+    Request  Hours        Members  Score  Old queue  Score  New queue
+    c        19:00-20:00  Chae       0.0  no: full     0.0  no: full
+    a        19:00-20:00  Ara        0.0  no: full     0.0  Moon
+    b        19:00-20:00  Bomi       0.0  Moon         0.0  no: full
+
+    """
+  expect_output("calendar term.json", term_of(requests), CommandResult { stdout: expected })
+}
