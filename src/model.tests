@@ -91,13 +91,15 @@ fn serve(
   var turns = List<Turn>()
   while not waiting.is_empty() {
     current = scores(term, held)
-    next = waiting
-      .map(each => Turn {
-        request: each,
-        score: each.members.sum(member => current[member]) / each.members.size,
-        given: none,
-      })
-      .sorted_by(turn => turn.score)[0]
+    line = waiting.map(each => Turn {
+      request: each,
+      score: each.members.sum(member => current[member]) / each.members.size,
+      given: none,
+    })
+
+    // Those who are less than a thousandth of a minute above the lowest are tied.
+    lowest = line.map(turn => turn.score).sorted()[0]
+    next = line.filter(turn => (turn.score - lowest) * 1000 < 1_000_000_000)[0]
 
     waiting.retain(each => each.id != next.request.id)
     given = place(term, held, next.request, may_move)

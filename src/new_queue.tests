@@ -34,6 +34,34 @@ test "a group gains nothing by having its freshest member book" {
   ]) == ["a b", "solo"]
 }
 
+type TensOfMinutes = Int where 1 <= it <= 18  // up to the daily limit
+
+// Ten of Ara's minutes fade overnight to nine of Bomi's, so the two are equal from then on, though
+// they aren't rounded alike. Dain's request leaves them a first turn, a second one or a move.
+test "of two who have practiced equally, the first listed wins on any turn and any day" (
+  tens: TensOfMinutes,
+  nights: u8,
+) {
+  today = 3 + Int(nights)
+  aras = request("p", 1, "12:00-15:00", [ara])
+  bomis = request("q", 2, "12:00-15:00", [bomi])
+  (dains, window) = each(
+    (request("d", today, "17:00-18:00", [dain]), "19:00-20:00"),
+    (cancelled_on(today, request("d", today, "19:00-20:00", [dain])), "19:00-20:00"),
+    (request("d", today, "19:00-20:00", [dain]), "19:00-21:00"),
+  )
+  (first, second) = each((ara, bomi), (bomi, ara))
+  size = each(1, 2)
+  awarded = sessions([
+    Request { ..aras, end: aras.start + 10 * tens },
+    Request { ..bomis, end: bomis.start + 9 * tens },
+    dains,
+    between(window, request("first", today, "19:00-20:00", [first, chae][..size])),
+    between(window, request("second", today, "19:00-20:00", [second, chae][..size])),
+  ])[2]
+  expect awarded.contains("first") and not awarded.contains("second")
+}
+
 test "a studio that a cancellation frees goes to someone who was turned away" {
   expect sessions([
     cancelled_on(1, request("a", 1, "19:00-20:00", [ara])),

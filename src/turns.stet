@@ -10,8 +10,19 @@ spec fn still_waiting(requests: [Request], decisions: [Decision]) -> [Request] {
   requests.filter(request => not decisions.any(decision => decision.request == request))
 }
 
-// Nobody who's waiting has a lower score, nobody who's listed earlier has the same one, and the
-// decision shows that score.
+// A score is tied for lowest if it's less than a thousandth of a minute above every waiting one.
+spec fn is_tied_for_lowest(
+  score: Int,
+  waiting: [Request],
+  sessions: [Request],
+  cap: ScoreCap?,
+  today: Date,
+) -> Bool {
+  every other in waiting { score < average(sessions, cap, other, today) + 1_000_000 }
+}
+
+// The request is the first listed of those that are tied for lowest, and the decision shows its
+// score. So that no tie is lost, everyone who's listed earlier also has to have a higher score.
 spec fn is_next(
   decision: Decision,
   waiting: [Request],
@@ -21,8 +32,11 @@ spec fn is_next(
 ) -> Bool {
   own = average(sessions, cap, decision.request, today)
   waiting.find(decision.request) is some(at)
-    and (every other in waiting { own <= average(sessions, cap, other, today) })
-    and (every earlier in 0..at { own < average(sessions, cap, waiting[earlier], today) })
+    and is_tied_for_lowest(own, waiting, sessions, cap, today)
+    and (every earlier in 0..at {
+      theirs = average(sessions, cap, waiting[earlier], today)
+      own < theirs and not is_tied_for_lowest(theirs, waiting, sessions, cap, today)
+    })
     and any exact: Int {
       exact == own and identical(decision.score, scores.in_minutes(exact))
     }
