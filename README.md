@@ -12,6 +12,7 @@ night. The new one replaces the scoring and the awards:
 | A rehearsal is charged to | whoever booked it | all its members, in even shares |
 | A group is ranked by | the score of whoever booked | its members' average |
 | A cancellation | refunds the full minutes, even those that had faded | leaves no trace in any score |
+| A tie for lowest is | the very same score | any score less than a thousandth of a minute above the lowest |
 | A score | has no limit | stops at the term's cap, if it has one |
 | A request that's turned away | gets nothing | moves to the nearest hours in its window that fit |
 
@@ -94,11 +95,13 @@ the term as it was read, and stop before the report is printed.
   nearest start that fits, or the earlier of two, in the first listed studio that's free. A move never
   takes hours from anyone who was awarded them that day. After a day's moves, no request that's still
   turned away, and isn't cancelled that day, fits anywhere in its window.
-- **Lowest score first.** On every turn, including those to move, the new queue takes the waiting
-  request whose members have the lowest average score. A tie goes to the one that's listed first.
+- **Lowest score first.** On every turn, including those to move, the new queue ranks the waiting
+  requests by their members' average score. It takes the first listed of those that are less than a
+  thousandth of a minute above the lowest. So of two equal scores the first listed goes first, and
+  nobody goes ahead of a score that's lower by a thousandth of a minute or more.
 - **Scores.** In the new queue, a trainee's score is her share of each session that stands, moved or
   not, less what a cap forgives. It loses a tenth of what's left each night. The fade and a group's
-  average are rounded down to a billionth of a minute, which can break a tie.
+  average are rounded down to a billionth of a minute, and the turns go by those rounded scores.
 - **The cap.** No trainee's score in the new queue is ever over the term's cap, and nor is a group's
   average. A share that takes her to the cap or over it leaves her at the cap, and she fades from
   there. Any other share counts in full. That goes for moves, the spread's replay and `--exact` too.
@@ -133,7 +136,8 @@ Only tested:
 - Whether each change in the spread is a win, a loss or other hours, their order, and who each newly
   reaches.
 - Each trainee's total minutes, the count of moves, the exit codes, and all that's printed.
-- That rounding the fade costs a score under a hundred-millionth of the minutes behind it.
+- That rounding the fade costs a score under a hundred-millionth of the minutes behind it, and doesn't
+  break a tie for lowest between two trainees who have practiced equally.
 
 The new queue's turns, moves, scores and sessions, and the spread, are also compared with a plain
 model on generated terms. Terms of six days are tried with windows, a cap, both and neither. Terms of

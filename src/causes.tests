@@ -1,4 +1,5 @@
-import ./fixtures { crowded_term, long_term, with_cap }
+import ./fixtures { ara, bomi, crowded_term, in_one_studio, long_term, request, with_cap }
+import ./term { Term }
 
 fn swaps_on(compared: Comparison, at: Int) -> List<Swap> {
   compared.differences(at).map(pair => {
@@ -47,15 +48,30 @@ test "a cap only takes away, and takes nothing from a score that could never rea
   }
 }
 
-test "each queue's choice has the score that it recorded, and the other had no less" (seed: u32) {
-  term = each(crowded_term(seed), long_term(seed))
-  compared = Comparison.new(each(term, with_cap(term, seed)))
+fn expect_the_choices_to_rank_first(term: Term) {
+  compared = Comparison.new(term)
   at = compared.first_difference() else return
   for swapped in swaps_on(compared, at) {
     (by_old, by_new) = (swapped.old_choice.decision, swapped.new_choice.decision)
     (old_a, new_a) = ranks(compared, at, swapped, by_old.request)
     (old_b, new_b) = ranks(compared, at, swapped, by_new.request)
     expect (old_a - by_old.score).abs() < 1e-6 and old_a < old_b + 1e-6
-    expect (new_b - by_new.score).abs() < 1e-6 and new_b < new_a + 1e-6
+
+    listed = term.requests.filter(each => each == by_old.request or each == by_new.request)
+    tie = if listed[0] == by_new.request { 0.001 } else { 0.0 }
+    expect (new_b - by_new.score).abs() < 1e-6 and new_b < new_a + tie + 1e-6
   }
+}
+
+test "each queue's choice has the score that it recorded, and the other had no less" (seed: u32) {
+  term = each(crowded_term(seed), long_term(seed))
+  expect_the_choices_to_rank_first(each(term, with_cap(term, seed)))
+}
+
+test "the other may have had a little less, if it lost a tie in the new queue" {
+  expect_the_choices_to_rank_first(in_one_studio([
+    request("a", 1, "19:00-20:00", [ara]),
+    request("b", 120, "19:00-20:00", [ara]),
+    request("c", 120, "19:00-20:00", [bomi]),
+  ]))
 }

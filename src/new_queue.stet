@@ -195,16 +195,16 @@ fn NewQueue.rescore(
   }
 }
 
-// The lowest score is served first, and of equal scores, the one that was listed first.
+// Equal scores are rounded differently as they fade, so a gap has to be this wide to break a tie.
+const tie_margin = scores.minute / 1000
+
+// Of those that are tied for the lowest score, the one that was listed first is served first.
 fn next_in_line(line: [Waiting]) -> Int? {
   claim (result is none) == line.is_empty()
-  claim if result is some(at) {
-    0 <= at < line.size
-      and (every other in line { line[at].score <= other.score })
-      and every earlier in 0..at { line[at].score < line[earlier].score }
-  }
+  claim if result is some(at) { is_first_of_lowest(line, at) }
 
-  line.find_min_by(waiting => waiting.score)
+  lowest = try line.min_by(waiting => waiting.score)?.score
+  line.find_where(waiting => waiting.score - lowest < tie_margin)
 }
 
 fn NewQueue.serve(edit self, request: Request, edit plan: Plan) -> Outcome {

@@ -62,6 +62,12 @@ test "of two who have practiced equally, the first listed wins on any turn and a
   expect awarded.contains("first") and not awarded.contains("second")
 }
 
+test "a gap of a whole thousandth of a minute isn't a tie" {
+  asked = request("a", 1, "19:00-20:00", [ara])
+  line = [1_000_005, 1_000_004, 5].map(score => Waiting { request: asked, score })
+  expect next_in_line(line) == 1
+}
+
 test "a studio that a cancellation frees goes to someone who was turned away" {
   expect sessions([
     cancelled_on(1, request("a", 1, "19:00-20:00", [ara])),

@@ -67,6 +67,14 @@ spec fn is_current(line: [Waiting], sessions: [Request], cap: ScoreCap?, today: 
   }
 }
 
+spec fn is_first_of_lowest(line: [Waiting], at: Int) -> Bool {
+  0 <= at < line.size
+    and (every other in line { line[at].score < other.score + tie_margin })
+    and any lowest in line {
+      every earlier in 0..at { lowest.score + tie_margin <= line[earlier].score }
+    }
+}
+
 proof fn first_in_line(
   line: [Waiting],
   at: Int,
@@ -75,9 +83,7 @@ proof fn first_in_line(
   cap: ScoreCap?,
   today: Date,
 ) {
-  require is_current(line, sessions, cap, today) and 0 <= at < line.size
-  require every other in line { line[at].score <= other.score }
-  require every earlier in 0..at { line[at].score < line[earlier].score }
+  require is_current(line, sessions, cap, today) and is_first_of_lowest(line, at)
   require decision.request == line[at].request
   require identical(decision.score, scores.in_minutes(line[at].score))
   claim is_next(decision, line.map(each => each.request), sessions, cap, today)
