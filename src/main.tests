@@ -748,3 +748,72 @@ test "a tie is measured from the lowest waiting score, and not from the next one
     """
   expect_output("calendar term.json", term_of(requests), CommandResult { stdout: expected })
 }
+
+test "a request that's entered twice doesn't get a second session by moving" with scenarios {
+  requests = `
+    {"id": "p", "date": "2027-03-01", "from": "17:00", "to": "19:00", "members": ["Bomi"]},
+    {"id": "a1", "date": "2027-03-02", "from": "19:00", "to": "20:00",
+      "members": ["Ara"], "latest": "21:00"},
+    {"id": "a2", "date": "2027-03-02", "from": "19:00", "to": "20:00",
+      "members": ["Ara"], "latest": "21:00"},
+    {"id": "b", "date": "2027-03-02", "from": "19:00", "to": "20:00",
+      "members": ["Bomi"], "latest": "21:00"}
+    `
+  expected = """
+    Mon 2027-03-01
+    Request  Hours        Members  Score  Old queue  Score  New queue
+    p        17:00-19:00  Bomi       0.0  Moon         0.0  Moon
+
+    Tue 2027-03-02
+    Request  Hours        Members  Score  Old queue        Score  New queue
+    a1       19:00-20:00  Ara        0.0  Moon               0.0  Moon
+    a2       19:00-20:00  Ara       60.0  no: Ara is busy   60.0  no: Ara is busy
+    b        19:00-20:00  Bomi     108.0  no: full         108.0  Moon at 20:00-21:00
+
+    """
+  expect_output("calendar term.json", term_of(requests), CommandResult { stdout: expected })
+}
+
+test "a copy may list its members in any order, but needs the same window and a first that stands"
+    with scenarios {
+  trainees = four_trainees + `, {"name": "Eunbi", "daily_limit": 180, "curfew": "01:00"}`
+  requests = `
+    {"id": "x", "date": "2027-03-01", "from": "19:00", "to": "20:00", "members": ["Chae"]},
+    {"id": "g1", "date": "2027-03-01", "from": "19:00", "to": "20:00",
+      "members": ["Ara", "Bomi"], "latest": "23:00", "cancelled": "2027-03-02"},
+    {"id": "g2", "date": "2027-03-01", "from": "19:00", "to": "20:00",
+      "members": ["Bomi", "Ara"], "earliest": "19:00", "latest": "23:00"},
+    {"id": "y", "date": "2027-03-02", "from": "19:00", "to": "20:00", "members": ["Dain"]},
+    {"id": "c1", "date": "2027-03-02", "from": "19:00", "to": "20:00",
+      "members": ["Chae"], "latest": "21:00", "cancelled": "2027-03-02"},
+    {"id": "c2", "date": "2027-03-02", "from": "19:00", "to": "20:00",
+      "members": ["Chae"], "latest": "21:00"},
+    {"id": "z", "date": "2027-03-03", "from": "19:00", "to": "20:00", "members": ["Eunbi"]},
+    {"id": "d1", "date": "2027-03-03", "from": "19:00", "to": "20:00", "members": ["Dain"]},
+    {"id": "d2", "date": "2027-03-03", "from": "19:00", "to": "20:00",
+      "members": ["Dain"], "latest": "21:00"}
+    `
+  expected = """
+    Mon 2027-03-01
+    Request  Hours        Members    Score  Old queue  Score  New queue
+    x        19:00-20:00  Chae         0.0  Moon         0.0  Moon
+    g1       19:00-20:00  Ara, Bomi    0.0  no: full     0.0  Moon at 20:00-21:00  cancelled 2027-03-02
+    g2       19:00-20:00  Bomi, Ara    0.0  no: full     0.0  no: full
+
+    Tue 2027-03-02
+    Request  Hours        Members  Score  Old queue  Score  New queue
+    y        19:00-20:00  Dain       0.0  Moon         0.0  Moon
+    c1       19:00-20:00  Chae      54.0  no: full    54.0  no: full             cancelled 2027-03-02
+    c2       19:00-20:00  Chae      54.0  no: full    54.0  Moon at 20:00-21:00
+
+    Wed 2027-03-03
+    Request  Hours        Members  Score  Old queue  Score  New queue
+    z        19:00-20:00  Eunbi      0.0  Moon         0.0  Moon
+    d1       19:00-20:00  Dain      54.0  no: full    54.0  no: full
+    d2       19:00-20:00  Dain      54.0  no: full    54.0  Moon at 20:00-21:00
+
+    """
+  expect_output("calendar term.json", term_of(requests, `"Moon"`, trainees), CommandResult {
+    stdout: expected,
+  })
+}
