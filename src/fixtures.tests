@@ -58,6 +58,31 @@ pub fn with_windows(take term: Term, seed: u32) -> Term {
   term
 }
 
+// Enters some of a term's requests again, anywhere in the list and with their members shuffled.
+// Some of those have a cancellation of their own, or differ from the first in one detail.
+pub fn with_copies(take term: Term, seed: u32) -> Term {
+  var rng = random.new(seed)
+  for number in 0..term.requests.size / 2 {
+    var again = Request { ..term.requests[rng.below(term.requests.size)], id: "again{number}" }
+    rng.shuffle(edit again.members)
+    match rng.below(16) {
+      0..=2 => again.cancelled = again.date.plus_days(rng.below(3) - 1)
+      3 => again.cancelled = none
+      4 => again.earliest -= 1
+      5 => again.latest += 1
+      6 => again.start += 1
+      7 => again.end -= 1
+      8 => again.members.truncate(1)
+      9 => again.date = term.requests[0].date
+      else => {}
+    }
+
+    term.requests.insert(rng.below(term.requests.size + 1), again)
+  }
+
+  term
+}
+
 // Gives a term a cap, from one that every session reaches to one that few trainees do.
 pub fn with_cap(term: Term, seed: u32) -> Term {
   var rng = random.new(seed)

@@ -116,6 +116,20 @@ fn still_waiting(asked: [Request], held: [Held]) -> List<Request> {
   )
 }
 
+// What a request asks for, with its members in any order.
+fn wish(request: Request) -> ([Int; 4], Set<Trainee>) {
+  ([request.start, request.end, request.earliest, request.latest], Set.of(request.members))
+}
+
+// `asked` are the requests of one day that weren't cancelled before it.
+fn is_copy(request: Request, asked: [Request]) -> Bool {
+  first = asked.first_where(each => {
+    each.id == request.id or (each.cancelled != each.date and wish(each) == wish(request))
+  })
+
+  first?.id != request.id
+}
+
 // Plays every day of a term. Up to and including `scripted_until`, it takes no turns, and just
 // holds the sessions in `script`.
 pub fn play(term: Term, script: [Request] = [], scripted_until: Date? = none) -> Played {
@@ -149,7 +163,8 @@ pub fn play(term: Term, script: [Request] = [], scripted_until: Date? = none) ->
     if has_made_room { played.turns.extend(second_turns) }
 
     // Nor need it give a turn to move to a request that has no window, unless that would place it.
-    moves = serve(term, edit held, still_waiting(asked, held), may_move: true)
+    originals = still_waiting(asked, held).filter(each => not is_copy(each, asked))
+    moves = serve(term, edit held, originals, may_move: true)
     played.turns.extend(moves.filter(turn => {
       turn.given is not none or turn.request.latest - turn.request.earliest > length(turn.request)
     }))

@@ -1,6 +1,6 @@
 // Whole terms, made from seeds, through both queues.
 import time
-import ./fixtures { crowded_term, long_term, spaced_term, with_cap, with_windows }
+import ./fixtures { crowded_term, long_term, spaced_term, with_cap, with_copies, with_windows }
 import ./model
 import ./new_queue { NewQueue }
 import ./old_queue { OldQueue }
@@ -62,6 +62,21 @@ test "it does all of that under a cap" (seed: u32) {
 
 test "it does so under a cap over a long term" (seed: u32) {
   expect_the_same_as_the_model(with_cap(long_term(seed), seed))
+}
+
+test "it does so when requests are entered twice, or nearly" (seed: u32) {
+  term = with_copies(with_windows(crowded_term(seed), seed), seed)
+  expect_the_same_as_the_model(each(term, with_cap(term, seed), term.without_windows()))
+}
+
+test "entering requests again gains nobody a session, and costs nobody one" (seed: u32) {
+  term = with_windows(crowded_term(seed), seed)
+  again = term.requests
+    .filter(each => each.cancelled != each.date)
+    .map(each => Request { ..each, id: "{each.id} again", members: each.members.reversed() })
+
+  expect through_new(Term { ..term, requests: term.requests + again }).map(day => day.plan.sessions)
+    == through_new(term).map(day => day.plan.sessions)
 }
 
 test "a cap that nobody reaches changes nothing, and no cap changes the old queue" (seed: u32) {

@@ -1,5 +1,6 @@
 import ./fixtures {
-  ara, between, bomi, chae, crowded_term, dain, long_term, request, with_cap, with_windows,
+  ara, between, bomi, chae, crowded_term, dain, long_term, request, with_cap, with_copies,
+  with_windows,
 }
 import ./model
 import ./term { Request, Term }
@@ -105,6 +106,10 @@ test "they are over a long term too" (seed: u32) { expect_the_same_as_the_model(
 
 test "they are when requests have windows" (seed: u32) {
   expect_the_same_as_the_model(with_windows(crowded_term(seed), seed))
+}
+
+test "they are when requests are entered twice" (seed: u32) {
+  expect_the_same_as_the_model(with_copies(with_windows(crowded_term(seed), seed), seed))
 }
 
 test "they are under a cap" (seed: u32) {

@@ -19,6 +19,23 @@ trainees = {trainee["name"]: trainee for trainee in term["trainees"]}
 requests = {request["id"]: request for request in term["requests"]}
 
 
+def find_copies():
+    """Returns the ids of the requests that repeat an earlier one that stands on its day."""
+    standing, found = set(), set()
+    for id, request in requests.items():
+        times = tuple(request[field] for field in ("date", "from", "to", "earliest", "latest"))
+        wanted = times, frozenset(request["members"])
+        if wanted in standing:
+            found.add(id)
+        if request.get("cancelled", "9") > request["date"]:
+            standing.add(wanted)
+    return found
+
+
+copies = find_copies()
+assert copies
+
+
 def run(*args):
     """Returns the report's lines, each split into its columns."""
     output = subprocess.check_output([os.environ["PROGRAM"], *args], encoding="utf-8")
@@ -69,7 +86,7 @@ def check_awards(rows, column, makes_moves):
         request = requests[row[0]]
         if row[column].startswith("no: ") and request.get("cancelled") != request["date"]:
             assert has_true_reason(request, row[column].removeprefix("no: "), taken, daily), row
-            assert not (makes_moves and could_fit(request, taken, daily)), row
+            assert row[0] in copies or not (makes_moves and could_fit(request, taken, daily)), row
     return practiced
 
 
@@ -106,6 +123,7 @@ def check_reports(file, makes_moves):
     asked = [id for id, request in requests.items() if request.get("cancelled", "9") >= request["date"]]
     assert sorted(row[0] for row in calendar) == sorted(asked)
     old, new = check_awards(calendar, 4, makes_moves=False), check_awards(calendar, 6, makes_moves)
+    assert all(row[6].startswith("no: ") for row in calendar if row[0] in copies)
 
     report = run("compare", file)
     differing = [row for row in calendar if award(row, 4)[1] != award(row, 6)[1]]
