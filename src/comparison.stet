@@ -1,5 +1,6 @@
 // Lines up two replays of one term, request by request.
 import ./agenda { Agenda }
+import ./copies
 import ./new_queue { NewQueue }
 import ./old_queue { OldQueue }
 import ./replay { Day, Decision }
@@ -28,6 +29,17 @@ pub fn Comparison.new(term: Term) -> Comparison {
   old_days = replay.run(edit old_queue, term, agendas)
   new_days = replay.run(edit new_queue, term, agendas)
   Comparison { term, agendas, old_days, new_days }
+}
+
+// The new queue never gives a studio to a copy.
+pub proof fn Comparison.awards_no_copy(self) {
+  claim every at, day in @new_days {
+    every request in @agendas[at].requests {
+      if copies.is_copy(request, @term.requests) { day.gives(request) is none }
+    }
+  }
+
+  new_queue.copies_get_no_studio(@new_days, @agendas, 0, @term)
 }
 
 // What became of one request in two replays.

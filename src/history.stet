@@ -49,11 +49,15 @@ spec fn Day.second_line(self, agenda: Agenda) -> [Request] {
   }
 }
 
-// The requests that have a window, still stand, and were turned away from the hours they asked for.
+// The requests that have a window, still stand, and were turned away from the hours they asked for,
+// apart from copies.
 spec fn Day.moving_line(self, agenda: Agenda) -> [Request] {
-  agenda.requests.filter(
-    each => not @awards(each) and each.cancelled != agenda.date and each.has_window()
-  )
+  agenda.requests.filter(each => {
+    not @awards(each)
+      and each.cancelled != agenda.date
+      and each.has_window()
+      and not is_copy(each, agenda.requests)
+  })
 }
 
 // Each round decides its requests once each, and the plan has just the awards that outlast the day.
@@ -95,11 +99,12 @@ spec fn Day.has_no_hours_asked_left(self, agenda: Agenda) -> Bool {
   }
 }
 
-// No request that's still turned away, and isn't cancelled that day, fits anywhere in its window.
+// No request that's still turned away, and isn't cancelled that day, fits anywhere in its window,
+// unless it's a copy.
 spec fn Day.leaves_no_room(self, agenda: Agenda) -> Bool {
   every request in agenda.requests {
     if @gives(request) is none and request.cancelled != agenda.date {
-      every hours: Hours { not @plan.fits(request, hours) }
+      is_copy(request, agenda.requests) or every hours: Hours { not @plan.fits(request, hours) }
     }
   }
 }
@@ -359,4 +364,62 @@ proof fn no_room_is_left(before: Day, day: Day, agenda: Agenda) {
   decided_were_asked(day.moves, day.moving_line(agenda))
   sessions_are_moves(day.moves)
   plan.only_fills_up(before.plan, day.plan, sessions_in(day.moves))
+}
+
+pub spec fn no_copy_is_awarded(decisions: [Decision], requests: [Request]) -> Bool {
+  every decision in decisions {
+    if is_copy(decision.request, requests) { decision.outcome is not :awarded(_) }
+  }
+}
+
+// If the request that a copy repeats isn't waiting for a second turn, it has the hours already.
+pub proof fn copies_get_nothing(day: Day, agenda: Agenda) {
+  require day.follows(agenda) and no_copy_is_awarded(day.first_round, agenda.requests)
+  require no_copy_is_awarded(day.second_round, day.second_line(agenda))
+  require every request in agenda.requests { request.date == agenda.date }
+  claim every request in agenda.requests {
+    if is_copy(request, agenda.requests) { day.gives(request) is none }
+  }
+
+  decided_were_asked(day.second_round, day.second_line(agenda))
+  sessions_are_moves(day.moves)
+  if not day.moves.is_empty() { decided_were_asked(day.moves, day.moving_line(agenda)) }
+  prove every request in day.second_line(agenda) {
+    if is_copy(request, agenda.requests) { not is_awarded_in(day.second_round, request) }
+  } by {
+    copies.outlasts_a_filter(
+      request,
+      agenda.requests,
+      each => not is_awarded_in(day.first_round, each) and each.cancelled != agenda.date,
+    )
+    prove every first in agenda.requests {
+      if copies.repeats(request, first) and is_awarded_in(day.first_round, first) {
+        not is_awarded_in(day.second_round, request)
+      }
+    } by {
+      permutation_has_same_items(request.members, first.members)
+      not_awarded_twice(day, agenda, first, request, request.members[0])
+    }
+  }
+}
+
+proof fn not_awarded_twice(
+  day: Day,
+  agenda: Agenda,
+  first: Request,
+  second: Request,
+  member: Trainee,
+) {
+  require day.follows(agenda)
+    and is_awarded_in(day.first_round, first)
+    and first.cancelled != agenda.date
+  require first.hours() == second.hours()
+    and first.members.has(member)
+    and second.members.has(member)
+  claim not is_awarded_in(day.second_round, second)
+
+  prove any session in day.kept() { session.request == first and session.hours == first.hours() }
+  prove every session in sessions_in(day.second_round) {
+    session.request != second or session.hours != second.hours()
+  }
 }

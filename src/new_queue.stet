@@ -1,13 +1,14 @@
 // The new queue. It scores and awards in Stet, and books its studios in the old Python calendar.
 import time { Date }
 import ./agenda { Agenda }
+import ./copies { is_copy }
 import ./legacy { Calendar }
-import ./plan { Offer, Outcome, Plan }
+import ./plan { Offer, Outcome, Plan, Session }
 import ./replay { Day, Decision, Queue, WrongAnswer }
 import ./scores { Ledger }
 import ./term { Request, ScoreCap, Term, Trainee, ids_differ }
 
-part turns
+part copy_turns, turns
 
 pub type NewQueue {
   calendar: Calendar,
@@ -74,6 +75,7 @@ pub NewQueue is Queue {
     today: Date,
   ) -> Bool {
     lowest_goes_first(decisions, requests, standing, cap, today)
+      and replay.no_copy_is_awarded(decisions, requests)
   }
 
   spec fn makes_moves() -> Bool { true }
@@ -115,6 +117,7 @@ fn NewQueue.take_turns(
   claim if succeeds {
     replay.decides_each_once(result, requests)
       and lowest_goes_first(result, requests, old @sessions, @ledger.cap, plan.date)
+      and replay.no_copy_is_awarded(result, requests)
       and replay.all_keep_to(result, offer)
       and replay.has_true_reasons(result, plan)
       and plan.sessions == old plan.sessions + replay.sessions_in(result)
@@ -137,9 +140,11 @@ fn NewQueue.take_turns(
     invariant line.map(each => each.request) == still_waiting(requests, decisions)
     invariant is_current(line, @sessions, @ledger.cap, today)
     invariant lowest_goes_first(decisions, requests, old @sessions, @ledger.cap, today)
+    invariant replay.no_copy_is_awarded(decisions, requests)
 
     spec counted = @sessions
     spec line_before = line
+    spec plan_before = plan
     Waiting { request, score } = line.remove(at)
     outcome = match offer {
       :hours_asked => @serve(request, edit plan)
@@ -151,6 +156,13 @@ fn NewQueue.take_turns(
     decision = Decision { request, score: scores.in_minutes(score), outcome }
     proof first_in_line(line_before, at, decision, counted, @ledger.cap, today)
     proof one_more_turn(decisions, decision, requests, old @sessions, @ledger.cap, today)
+    prove if offer is :hours_asked and is_copy(decision.request, requests) {
+      decision.outcome is not :awarded(_)
+    } by {
+      original_went_first(decisions, decision, requests, counted, @ledger.cap, today)
+      copy_does_not_fit(decisions, decision.request, plan_before, old plan.sessions)
+    }
+
     proof one_fewer_waits(requests, decisions, decision, at)
     decisions.push(decision)
   }

@@ -2,6 +2,7 @@
 import time { Date }
 import ./agenda { Agenda }
 import ./clock { Hours }
+import ./copies { is_copy }
 import ./plan { Offer, Outcome, Plan, Refusal, Session, sessions_for }
 import ./term { Request, ScoreCap, Term, Trainee, ids_differ }
 
@@ -54,7 +55,7 @@ pub trait Queue {
   // The cap that it holds scores to, which stays the same all term.
   spec score_cap(self) -> ScoreCap?
 
-  // Its own rule for the order of a round, given the sessions that were standing when it began.
+  // Its own rules for the turns of a round, given the sessions that were standing when it began.
   spec is_in_turn(
     decisions: [Decision],
     requests: [Request],
