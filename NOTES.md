@@ -22,9 +22,10 @@
 8. A day's moves never change who gets the hours that she asked for that day.
 9. A moved session lies inside its window.
 10. After a day's moves, no request that's still turned away, and isn't cancelled that day, could
-    fit anywhere in its window.
+    fit anywhere in its window. Copies are the one exception.
 11. No score in the new queue is ever over the term's cap.
 12. A term without a cap has nothing forgiven, and its reports don't mention a cap.
+13. A copy never gets a studio in the new queue.
 
 ## Other rules that a user would notice
 ### Turns and scores
@@ -64,11 +65,14 @@
 
 ### Moves
 - Only the new queue moves sessions, after the day's cancellations and second turns. Each request
-  that's still turned away, for any reason, and isn't cancelled that day, gets one turn to move. The
-  lowest current score goes first, with the usual ties, and a move is charged at once.
+  that's still turned away, for any reason, and isn't cancelled that day or a copy, gets one turn to
+  move. The lowest current score goes first, with the usual ties, and a move is charged at once.
 - A move keeps its length and members. It takes the start nearest to `from`, to the minute, at which
   it fits, and the earlier of two equally near. It gets the first listed studio that's free then.
 - A moved request shows its score on that turn. One that can't move keeps its answer and its score.
+- A copy has its turns for the hours asked, and keeps its answer and score. The reports don't mark it.
+  It stays a copy if the request that it repeats is cancelled on a later day. The old queue knows
+  nothing of copies, so it can award a group's copy that another member booked.
 - A moved session counts like any other for shares, later cancellations and total minutes.
 - `--exact` makes no moves in any replay, but still refuses a bad window.
 

@@ -73,6 +73,10 @@ runs from 06:00 to 06:00, so 01:00 is the night after `date`, and a curfew of 06
 accepts. Each is optional, and they default to `from` and `to`. Only the new queue uses them.
 NOTES.md has the rules for moves.
 
+A request is a *copy* if one that's listed before it, and isn't cancelled on or before its day, has
+the same date, hours, window and members, in any order. A copy gets no turn to move. Only such exact
+copies are recognized: a request that differs by a minute or a member can be awarded as well.
+
 `score_cap` is optional, and is a whole number of minutes from 1 to 100000. The new queue forgives
 whatever would take a trainee's score over it. With a cap of 100, a 120-minute session leaves her at
 100, and at 90 the next morning. The tables under WHY then have a `Capped` column, which shows how
@@ -89,12 +93,13 @@ the term as it was read, and stop before the report is printed.
   studio that's free. Otherwise it's turned away for a reason that's true.
 - **Turns.** In both queues, each request gets one turn on its own day, unless it was cancelled
   earlier. If an award is cancelled that same day, each request that was turned away gets a second
-  turn. In the new queue, each that's still turned away and has a window then gets one turn to move.
-  A request that's cancelled that day gets neither of those extra turns.
+  turn. In the new queue, each that's still turned away and has a window then gets one turn to move,
+  unless it's a copy. A request that's cancelled that day gets neither of those extra turns.
 - **Moves.** A moved session keeps its length and members, and lies inside its window. It takes the
   nearest start that fits, or the earlier of two, in the first listed studio that's free. A move never
   takes hours from anyone who was awarded them that day. After a day's moves, no request that's still
-  turned away, and isn't cancelled that day, fits anywhere in its window.
+  turned away, and isn't cancelled that day or a copy, fits anywhere in its window.
+- **Copies.** The new queue never gives a copy a studio, at the hours asked for or any others.
 - **Lowest score first.** On every turn, including those to move, the new queue ranks the waiting
   requests by their members' average score. It takes the first listed of those that are less than a
   thousandth of a minute above the lowest. So of two equal scores the first listed goes first, and
@@ -140,9 +145,10 @@ Only tested:
   break a tie for lowest between two trainees who have practiced equally.
 
 The new queue's turns, moves, scores and sessions, and the spread, are also compared with a plain
-model on generated terms. Terms of six days are tried with windows, a cap, both and neither. Terms of
-twelve weeks or more are never tried with both, and their spread is only tried with neither.
+model on generated terms. Terms of six days are tried with windows, a cap, both and neither, and with
+requests entered twice. Terms of twelve weeks or more are never tried with both, and their spread is
+only tried with neither.
 
-A script checks limits, curfews, double bookings, windows, unused room, the cap and the reasons
-for refusals in the printed calendar of a term with 200 trainees and 24,000 requests. That takes about
-four seconds to compare, or six with three hours of window either side, with or without a cap.
+A script checks limits, curfews, double bookings, windows, unused room, copies, the cap and the
+reasons for refusals in the printed calendar of a term with 200 trainees and 24,000 requests. That takes
+about four seconds to compare, or six with three hours of window either side, with or without a cap.

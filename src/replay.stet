@@ -377,7 +377,8 @@ fn turned_away(agenda: Agenda, first_round: [Decision]) -> List<Request> {
   agenda.requests.filter(each => not awarded.has(each.id) and each.cancelled != agenda.date)
 }
 
-// Those who get a turn to move. A request without a window has nowhere to go, so it needs none.
+// Those who get a turn to move. A request without a window has nowhere to go, so it needs none, and
+// a copy would only get its members a second session.
 fn Day.waiting_to_move(self, agenda: Agenda) -> List<Request> {
   proved require ids_differ(agenda.requests) and @follows(agenda)
   claim result == @moving_line(agenda) and ids_differ(result)
@@ -387,8 +388,12 @@ fn Day.waiting_to_move(self, agenda: Agenda) -> List<Request> {
   awarded = awarded_ids(@first_round, proof_only(agenda))
     .union(awarded_ids(@second_round, proof_only(agenda)))
   prove every each in agenda.requests { awarded.has(each.id) == @awards(each) }
+  copied = copies.among(agenda.requests)
   agenda.requests.filter(each => {
-    not awarded.has(each.id) and each.cancelled != agenda.date and each.has_window()
+    not awarded.has(each.id)
+      and each.cancelled != agenda.date
+      and each.has_window()
+      and not copied.has(each.id)
   })
 }
 

@@ -7,6 +7,8 @@ pub type ScoreCap = Int where 1 <= it <= 100_000  // in minutes
 
 pub data Trainee { name: Text, daily_limit: DailyLimit, curfew: Time }
 
+Trainee is Ordered
+
 // A request for any one studio. The first member is the one who booked it.
 pub data Request {
   id: Text,
