@@ -817,3 +817,35 @@ test "a copy may list its members in any order, but needs the same window and a 
     stdout: expected,
   })
 }
+
+test "a cancellation that's more than 180 days before its request is refused" with scenarios {
+  requests = `
+    {"id": "mon-ara", "date": "2027-03-01", "from": "19:00", "to": "20:00",
+      "members": ["Ara"], "cancelled": "2026-09-01"},
+    {"id": "b", "date": "2027-03-01", "from": "19:00", "to": "20:00", "members": ["Bomi"]}
+    `
+  expect_output(
+    each("compare term.json", "calendar term.json --exact"),
+    term_of(requests.replace("2026-09-01", each("2026-09-01", "2026-03-02"))),
+    CommandResult {
+      exit_code: 2,
+      stderr: "fair-turns: request mon-ara: cancelled can't be more than 180 days before date\n",
+    },
+  )
+}
+
+test "one that's exactly 180 days before is allowed, and so is any later one" with scenarios {
+  requests = `
+    {"id": "mon-ara", "date": "2027-03-01", "from": "19:00", "to": "20:00",
+      "members": ["Ara"], "cancelled": "2026-09-02"},
+    {"id": "b", "date": "2027-03-01", "from": "19:00", "to": "20:00",
+      "members": ["Bomi"], "cancelled": "2028-03-02"}
+    `
+  expected = """
+    Mon 2027-03-01
+    Request  Hours        Members  Score  Old queue  Score  New queue
+    b        19:00-20:00  Bomi       0.0  Moon         0.0  Moon       cancelled 2028-03-02
+
+    """
+  expect_output("calendar term.json", term_of(requests), CommandResult { stdout: expected })
+}
