@@ -41,6 +41,15 @@ pub data InvalidTerm { message: Text }
 pub fn parse(source: [u8]) -> Term {
   claim if succeeds { term.ids_differ(result.requests) }
 
+  // A cancellation that's dated a year too early can't take a request out of the reports.
+  claim if succeeds {
+    every request in result.requests {
+      if request.cancelled is some(date) {
+        time.epoch_day(request.date) <= time.epoch_day(date) + 180
+      }
+    }
+  }
+
   entry = json.decode_strict<TermEntry>(source) catch e { fail InvalidTerm { message: "{e}" } }
   refuse_repeats("studio", entry.studios)
   refuse_repeats("trainee", entry.trainees.map(trainee => trainee.name))

@@ -106,6 +106,25 @@ test "a date that Python can't hold is refused" {
   expect problem(each("2027-03-02", "2027-03-05"), each("0001-01-01", "9999-12-31")) == "nothing"
 }
 
+test "a request of any date may be cancelled from 180 days before it, and no sooner" (
+  days: u16,
+  later: i16,
+) {
+  date = Date.of(2000, 1, 1)?.plus_days(days) else panic("the calendar has that day")
+  offset = each(-366, -365, -181, -180, Int(later))
+  cancelled = date.plus_days(offset) else panic("the calendar has that day")
+  source = valid
+    .replace(`"date": "2027-03-03"`, "\"date\": \"{date}\"")
+    .replace(`"cancelled": "2027-03-05"`, "\"cancelled\": \"{cancelled}\"")
+  if offset >= -180 {
+    expect parse(source).requests[1].cancelled == cancelled
+  } else {
+    expect parse(source) fails InvalidTerm {
+      message: "request b: cancelled can't be more than 180 days before date",
+    }
+  }
+}
+
 test "a misspelled field isn't skipped" {
   expect problem("cancelled", "canceled").contains("canceled")
 }
