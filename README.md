@@ -68,6 +68,8 @@ itself crashes, it's 101. A closed pipe, as with `| head`, ends it quietly with 
 A request is for any one studio, and its first member is the one who booked. `daily_limit` is in
 minutes. `cancelled` is optional, and is the date on which the academy cancelled the session. A day
 runs from 06:00 to 06:00, so 01:00 is the night after `date`, and a curfew of 06:00 means none.
+`cancelled` goes by the same day as `date`, so a cancellation at 00:30 takes the date of the evening
+before. It can be at most 180 days before `date`, which catches a mistyped year, or any time after.
 
 `earliest` and `latest` are the request's window: the earliest start and the latest end that it
 accepts. Each is optional, and they default to `from` and `to`. Only the new queue uses them.
@@ -124,6 +126,7 @@ the term as it was read, and stop before the report is printed.
   disagreement between the queues is blamed on the first only if that replay sides with the old queue.
   Otherwise it counts as coming anyway.
 - **Ids.** A term in which two requests have the same id is refused.
+- **Early cancellations.** So is one with a `cancelled` that's more than 180 days before its `date`.
 
 Checked on every run: nothing is proved about the Python. If the old queue or the room calendar gives
 an answer that breaks the rules under Limits, Answers or Moves, or the old queue doesn't answer each
@@ -132,8 +135,8 @@ aren't checked.
 
 Only tested:
 - The Python, and that a replay with the real Python finishes.
-- The rest of reading a term, such as its limits, curfews, times, windows and cap, and that a name
-  always means the same trainee.
+- The rest of reading a term, such as its limits, curfews, times, windows and cap, that any other
+  `cancelled` is accepted, and that a name always means the same trainee.
 - That `--exact` makes no moves and changes nothing else.
 - That the studios on offer each day are the term's.
 - All that's under WHY, including its capped scores, and the scores as they're shown in minutes.

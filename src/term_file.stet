@@ -14,6 +14,9 @@ fn is_name(text: Str) -> Bool {
 // Python has no year 0.
 type Day = Date where it.year > 0, "can't be in the year 0"
 
+// A cancellation that's dated any earlier than this before its request is taken to be a typo.
+const most_days_of_notice = 180
+
 data TermEntry {
   studios: List<Name>,
   trainees: List<TraineeEntry>,
@@ -106,6 +109,10 @@ fn read_request(entry: RequestEntry, roster: Map<Text, Trainee>) -> Request {
   })
 
   if members.is_empty() { fail entry.invalid("it has no members") }
+
+  if entry.cancelled is some(date) and time.days_between(date, entry.date) > most_days_of_notice {
+    fail entry.invalid("cancelled can't be more than {most_days_of_notice} days before date")
+  }
 
   Request {
     id: entry.id,

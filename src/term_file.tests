@@ -103,7 +103,12 @@ test "any other cap is refused by name" {
 
 test "a date that Python can't hold is refused" {
   expect problem(each("2027-03-02", "2027-03-05"), "0000-12-31").contains("can't be in the year 0")
-  expect problem(each("2027-03-02", "2027-03-05"), each("0001-01-01", "9999-12-31")) == "nothing"
+  extreme = each("0001-01-01", "9999-12-31")
+  expect problem("2027-03-02", extreme) == "nothing"
+  expect problem("2027-03-05", "9999-12-31") == "nothing"
+
+  both = valid.replace("2027-03-03", extreme).replace("2027-03-05", extreme)
+  expect parse(both).requests[1].cancelled.map(date => "{date}") == extreme
 }
 
 test "a request of any date may be cancelled from 180 days before it, and no sooner" (
