@@ -200,6 +200,18 @@ test "awards that differ only by a move are listed by the hours asked for, and a
   )
 }
 
+test "a move away from hours that the old queue gave isn't told as a gain" {
+  text = report([
+    request("g", 1, "17:00-19:00", [ara, bomi, chae]),
+    request("s", 1, "19:00-20:00", [bomi]),
+    between("19:00-22:00", request("b", 2, "19:00-20:00", [bomi])),
+    request("a", 2, "19:00-21:00", [ara]),
+  ])
+  expect text.lines().has(
+    "On Tue 2027-03-02 the old queue gives 19:00-20:00 to Bomi, and the new one moves that session to 21:00-22:00."
+  )
+}
+
 test "a move that's cancelled later is counted as a move, but not in the minutes" {
   text = report([
     request("a", 1, "19:00-20:00", [ara]),

@@ -254,7 +254,7 @@ test "WHY lists the awards that differ only by a move, and then explains the oth
     The new queue moved 2 sessions to other hours.
 
     FIRST DIFFERING AWARD
-    On Tue 2027-03-09 the new queue gives 20:00-21:00 to Bomi, and the old one doesn't.
+    On Tue 2027-03-09 the old queue gives 19:00-20:00 to Bomi, and the new one moves that session to 20:00-21:00.
 
     Request  Hours        Members  Score  Old queue  Score  New queue
     a        19:00-20:00  Bomi      81.0  Moon        81.0  Moon at 20:00-21:00
