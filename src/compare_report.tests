@@ -212,6 +212,26 @@ test "a move away from hours that the old queue gave isn't told as a gain" {
   )
 }
 
+// The cells of one of a table's rows.
+fn cells_of(row: Str) -> List<Text> {
+  row.split_text("  ").filter(cell => not cell.is_blank()).map(cell => "{cell.trim()}")
+}
+
+test "the opening sentence tells just what the row below it shows, for both queues" (seed: u32) {
+  term = with_windows(crowded_term(seed), seed)
+  section = report(term.requests, term.studios).cut_text("FIRST DIFFERING AWARD\n").1 else return
+  [sentence, _, _, row, ..] = section.lines() else panic("a table follows the sentence")
+  [_, asked, names, _, in_old, _, in_new, ..] = cells_of(row) else panic("it has seven columns")
+  given = in_new.cut_text(" at ").1 else asked
+  expect sentence.ends_with(match (in_old.starts_with("no: "), in_new.starts_with("no: ")) {
+    (false, true) => "the old queue gives {asked} to {names}, and the new one doesn't."
+    (true, false) => "the new queue gives {given} to {names}, and the old one doesn't."
+    (false, false) =>
+      "the old queue gives {asked} to {names}, and the new one moves that session to {given}."
+    (true, true) => panic("two refusals don't differ")
+  })
+}
+
 test "a move that's cancelled later is counted as a move, but not in the minutes" {
   text = report([
     request("a", 1, "19:00-20:00", [ara]),
