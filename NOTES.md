@@ -83,7 +83,8 @@
   day can be the first difference.
 - `compare`'s second line counts the moved sessions, if there are any, even those cancelled later.
 - All the differing awards of the first such day are shown, and are followed as one cause. The one
-  that asked for the earliest start is named as the first, with its new hours if it moved.
+  that asked for the earliest start is named as the first, with its new hours if it moved. If both
+  queues award it, the sentence gives the old queue's hours, and then those that the new one moves it to.
 - WHY first lists the awards that differ only by a move, where both queues refused the hours asked
   for. For each other one it names one pair of requests, from the turns for the hours asked, even if
   several pairs had a part in it. Both of the pair may have got a studio in both queues. Rounding is

@@ -44,12 +44,17 @@ fn summary(compared: Comparison) -> Text {
 
 fn first_difference(differing: [Pair]) -> Text {
   first = differing[0]
-  request = first.request
-  (giver, refuser) = if first.after.is_award() { ("new", "old") } else { ("old", "new") }
-  hours = first.after.hours() else request.hours()
+  (giver, hours, contrast) = match (first.before.hours(), first.after.hours()) {
+    (some(asked), some(moved)) =>
+      ("old", asked, "the new one moves that session to {tables.hours(moved)}")
+    (some(asked), none) => ("old", asked, "the new one doesn't")
+    (none, some(given)) => ("new", given, "the old one doesn't")
+    (none, none) => panic("two refusals don't differ")
+  }
+
   """
     FIRST DIFFERING AWARD
-    On {tables.date(request.date)} the {giver} queue gives {tables.hours(hours)} to {tables.names(request.members)}, and the {refuser} one doesn't.
+    On {tables.date(first.request.date)} the {giver} queue gives {tables.hours(hours)} to {tables.names(first.request.members)}, and {contrast}.
 
     {tables.side_by_side(differing)}
     """
