@@ -1,3 +1,4 @@
+import ./calendar_report
 import ./fixtures {
   ara, between, bomi, cancelled_on, chae, crowded_term, dain, day, request, spaced_term, with_cap,
   with_windows,
@@ -230,6 +231,27 @@ test "the opening sentence tells just what the row below it shows, for both queu
       "the old queue gives {asked} to {names}, and the new one moves that session to {given}."
     (true, true) => panic("two refusals don't differ")
   })
+}
+
+test "every row that shows a request's answer says if it's cancelled, in either report" (
+  seed: u32,
+) {
+  term = with_windows(crowded_term(seed), seed)
+  compared = Comparison.new(term)
+  text = render(compared) + calendar_report.render(compared, none)
+  rows = text.lines().map(line => cells_of(line))
+  for asked in term.requests {
+    for row in rows.filter(
+      cells => cells.has(asked.id) and cells.has(tables.hours(asked.hours()))
+    ) {
+      notes = row[7..].join("  ")
+      if asked.cancelled is some(date) {
+        expect notes.cut_text(", reaches ").0 == "cancelled {date}"
+      } else {
+        expect notes.is_empty() or notes.starts_with("reaches ")
+      }
+    }
+  }
 }
 
 test "a move that's cancelled later is counted as a move, but not in the minutes" {
