@@ -97,6 +97,8 @@
   new queue place at different hours has the effect `other hours`. A later disagreement is blamed on
   the first only if that replay's award doesn't differ from the old queue's. So if all three differ,
   it counts as coming anyway.
+- In the spread, a cancelled request's row ends with `cancelled` and the date, whether it won or lost,
+  and then any `, reaches`. It counts like any other row.
 
 ### Term files
 - Names and ids are matched without regard to case, and can't repeat. An unknown field is an error,

@@ -184,10 +184,7 @@ fn changes_table(spread: Spread) -> Text {
       tables.score(pair.after.score),
       tables.score(pair.before.score),
     ]
-    if not change.newly_reached.is_empty() {
-      row.push("reaches {tables.names(change.newly_reached)}")
-    }
-
+    if tables.notes(pair.request, change.newly_reached) is some(cell) { row.push(cell) }
     rows.push(row)
   }
 

@@ -4,7 +4,7 @@ import unicode
 import ./clock { Hours }
 import ./comparison { Pair }
 import ./plan { Outcome, Refusal }
-import ./term { Trainee }
+import ./term { Request, Trainee }
 
 const weekdays = ["Mon", "Tue", "Wed", "Thu", "Fri", "Sat", "Sun"]
 
@@ -34,6 +34,14 @@ fn outcome(decided: Outcome) -> Text {
   }
 }
 
+// The last cell of a request's row, if there's anything to put in it.
+pub fn notes(request: Request, newly_reached: [Trainee] = []) -> Text? {
+  var parts = List<Text>()
+  if request.cancelled is some(day) { parts.push("cancelled {day}") }
+  if not newly_reached.is_empty() { parts.push("reaches {names(newly_reached)}") }
+  if parts.is_empty() { none } else { parts.join(", ") }
+}
+
 // Shows what the old queue and the new one did with each request.
 pub fn side_by_side(pairs: [Pair]) -> Text {
   var rows: List<List<Text>> = [
@@ -49,7 +57,7 @@ pub fn side_by_side(pairs: [Pair]) -> Text {
       score(pair.after.score),
       outcome(pair.after.outcome),
     ]
-    if pair.request.cancelled is some(day) { row.push("cancelled {day}") }
+    if notes(pair.request) is some(cell) { row.push(cell) }
     rows.push(row)
   }
 
