@@ -85,10 +85,5 @@ pub proof fn outlasts_a_filter(request: Request, requests: [Request], keep: fn(R
     or any first in requests { repeats(request, first) and not keep(first) }
 
   spec before = requests[..requests.size - 1]
-  if is_copy(request, before) {
-    outlasts_a_filter(request, before, keep)
-  } else {
-    prove requests.filter(keep) == before.filter(keep) + [request]
-    prove any first in before { repeats(request, first) }
-  }
+  if is_copy(request, before) { outlasts_a_filter(request, before, keep) }
 }

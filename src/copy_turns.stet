@@ -33,26 +33,12 @@ proof fn original_went_first(
   claim any decision in decisions { copies.repeats(next.request, decision.request) }
 
   spec waiting = still_waiting(requests, decisions)
-  copies.outlasts_a_filter(
-    next.request,
-    requests,
-    request => not decisions.any(decision => decision.request == request),
-  )
   prove ids_differ(waiting)
   prove every other in waiting {
     if copies.repeats(next.request, other) {
       average(sessions, cap, other, today) == average(sessions, cap, next.request, today)
     }
-  } by {
-    permutation_sum(
-      next.request.members,
-      other.members,
-      member => scores.usage(sessions, cap, member, today),
-    )
-    permutation_size(next.request.members, other.members)
   }
-
-  prove not is_copy(next.request, waiting)
 }
 
 // Either that one has the hours, or whatever kept it from them keeps the copy from them too.
@@ -70,7 +56,6 @@ proof fn copy_does_not_fit(
   prove every decision in decisions {
     if copies.repeats(request, decision.request) { not plan.fits(request, request.hours()) }
   } by {
-    permutation_has_same_items(request.members, decision.request.members)
     prove decision.request.members.has(request.members[0])
     prove if decision.outcome is :awarded(studio) {
       plan.sessions.has(Session {

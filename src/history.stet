@@ -387,11 +387,6 @@ pub proof fn copies_get_nothing(day: Day, agenda: Agenda) {
   prove every request in day.second_line(agenda) {
     if is_copy(request, agenda.requests) { not is_awarded_in(day.second_round, request) }
   } by {
-    copies.outlasts_a_filter(
-      request,
-      agenda.requests,
-      each => not is_awarded_in(day.first_round, each) and each.cancelled != agenda.date,
-    )
     prove every first in agenda.requests {
       if copies.repeats(request, first) and is_awarded_in(day.first_round, first) {
         not is_awarded_in(day.second_round, request)
