@@ -89,7 +89,8 @@
   for. For each other one it names one pair of requests, from the turns for the hours asked, even if
   several pairs had a part in it. Both of the pair may have got a studio in both queues. Rounding is
   only named as a possible cause if the pair's scores are within a thousandth of a minute of each
-  other in both queues.
+  other in both queues. The new queue's choice can show the higher score, by up to that much, if it
+  won a tie.
 - Every score of the new queue is shown capped. If the term has a cap, even one that nobody reaches,
   each table under WHY has a `Capped` column, which is New score less Solo and Shared. Those two are
   without the cap. The notes under the tables then end with a line that gives the cap.

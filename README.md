@@ -12,7 +12,7 @@ night. The new one replaces the scoring and the awards:
 | A rehearsal is charged to | whoever booked it | all its members, in even shares |
 | A group is ranked by | the score of whoever booked | its members' average |
 | A cancellation | refunds the full minutes, even those that had faded | leaves no trace in any score |
-| A tie for lowest is | the very same score | any score less than a thousandth of a minute above the lowest |
+| A tie with the lowest score is | the very same score | less than a thousandth of a minute above it |
 | A score | has no limit | stops at the term's cap, if it has one |
 | A request that's turned away | gets nothing | moves to the nearest hours in its window that fit |
 
@@ -76,8 +76,8 @@ accepts. Each is optional, and they default to `from` and `to`. Only the new que
 NOTES.md has the rules for moves.
 
 A request is a *copy* if one that's listed before it, and isn't cancelled on or before its day, has
-the same date, hours, window and members, in any order. A copy gets no turn to move. Only such exact
-copies are recognized: a request that differs by a minute or a member can be awarded as well.
+the same date, hours, window and members, whatever the members' order. A copy gets no turn to move.
+Only such exact copies are recognized: one that differs by a minute or a member can be awarded too.
 
 `score_cap` is optional, and is a whole number of minutes from 1 to 100000. The new queue forgives
 whatever would take a trainee's score over it. With a cap of 100, a 120-minute session leaves her at
@@ -144,8 +144,9 @@ Only tested:
 - Whether each change in the spread is a win, a loss or other hours, their order, and who each newly
   reaches.
 - Each trainee's total minutes, the count of moves, the exit codes, and all that's printed.
-- That rounding the fade costs a score under a hundred-millionth of the minutes behind it, and doesn't
-  break a tie for lowest between two trainees who have practiced equally.
+- That rounding the fade costs a score under a hundred-millionth of the minutes behind it.
+- That two trainees who have practiced equally still tie after that rounding, if nobody who's waiting
+  has a lower score. NOTES.md has a rare case in which a lower one splits them.
 
 The new queue's turns, moves, scores and sessions, and the spread, are also compared with a plain
 model on generated terms. Terms of six days are tried with windows, a cap, both and neither, and with
