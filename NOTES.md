@@ -1,20 +1,14 @@
 # Notes
 
-## Open questions about the spec
-- Two scores that are equal but for rounding can fall on either side of the line for a tie, if a third
-  waiting score is almost exactly a thousandth of a minute below them. Then the one that's rounded
-  lower goes first, wherever it's listed. Say that Ara practiced 60 minutes 96 nights ago, Bomi 54
-  the next day, and Chae 125 minutes 108 nights ago, and they're listed as Bomi, Ara, Chae. Ara goes
-  first. So "equal scores" in rule 4 means equal as the new queue keeps them. Is that enough?
-
 ## Rules that must always hold
 1. The shares charged for a rehearsal add up exactly to its minutes.
 2. No award takes a trainee over her daily limit, or keeps her past her curfew. Nor does a move.
 3. When the academy cancels a session, its members' scores become what they would have been without
    it, and nobody else's score moves. That holds under a cap too.
 4. Those who have practiced least of late are served first. What a cap has forgiven doesn't count.
-   In the new queue, of two waiting requests with equal scores, the first listed goes first. Nobody
-   goes ahead of a score that's lower by a thousandth of a minute or more.
+   In the new queue, of two waiting requests with equal scores, the first listed goes first. "Equal"
+   means equal as the new queue keeps them, after its rounding. Nobody goes ahead of a score that's
+   lower by a thousandth of a minute or more.
 5. No studio is given out twice at once, and nobody is due in two studios at once.
 6. The award that's shown as the first to differ is the first, and nothing is blamed on it that
    would have happened anyway.

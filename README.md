@@ -146,7 +146,7 @@ Only tested:
 - Each trainee's total minutes, the count of moves, the exit codes, and all that's printed.
 - That rounding the fade costs a score under a hundred-millionth of the minutes behind it.
 - That two trainees who have practiced equally still tie after that rounding, if nobody who's waiting
-  has a lower score. NOTES.md has a rare case in which a lower one splits them.
+  has a lower score. One that's almost exactly a thousandth of a minute lower can split them.
 
 The new queue's turns, moves, scores and sessions, and the spread, are also compared with a plain
 model on generated terms. Terms of six days are tried with windows, a cap, both and neither, and with
