@@ -34,11 +34,11 @@ class Calendar:
     def open(studios):
         return Calendar(studios)
 
-    def book(self, request):
-        return self.calendar.book(request.id, request.date, request.start, request.end)
+    def book(self, request_id, date, hours):
+        return self.calendar.book(request_id, date, hours.start, hours.end)
 
-    def release(self, request):
-        self.calendar.release(request.id, request.date)
+    def release(self, request_id, date):
+        self.calendar.release(request_id, date)
 
 
 class PracticeQueue:

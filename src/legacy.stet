@@ -1,5 +1,6 @@
 // The older Python module, legacy/practice_queue.py. legacy.py answers the port.
 import time { Date }
+import ./clock { Hours }
 import ./plan { Outcome }
 import ./term { Request }
 
@@ -15,8 +16,8 @@ pub port Legacy {
   Calendar.open(studios: [Text]) -> Calendar
 
   // Returns the studio that it booked, or none if they're all taken.
-  Calendar.book(edit self, request: Request) -> Text?
-  Calendar.release(edit self, request: Request)
+  Calendar.book(edit self, id: Str, date: Date, hours: Hours) -> Text?
+  Calendar.release(edit self, id: Str, date: Date)
 
   PracticeQueue.start(studios: [Text]) -> PracticeQueue
   PracticeQueue.advance_to(edit self, date: Date)

@@ -1,5 +1,5 @@
 // These tests call the real Python, and pin down how the old queue behaves, faults included.
-import ./fixtures { ara, bomi, chae, dain, day, request }
+import ./fixtures { ara, bomi, chae, dain, day, request, span }
 
 fn queue_on_day_one(studios: [Text]) -> PracticeQueue {
   var queue = PracticeQueue.start(studios)
@@ -9,15 +9,14 @@ fn queue_on_day_one(studios: [Text]) -> PracticeQueue {
 
 test "the calendar books the first free studio, until it's released" {
   var calendar = Calendar.open(["Moon", "Star"])
-  first = request("a", 1, "19:00-20:00", [ara])
-  expect calendar.book(first) == "Moon"
-  expect calendar.book(request("b", 1, "19:30-20:30", [bomi])) == "Star"
-  expect calendar.book(request("c", 1, "19:59-20:30", [chae])) is none
-  expect calendar.book(request("d", 1, "20:00-20:30", [chae])) == "Moon"
-  expect calendar.book(request("e", 2, "19:00-20:00", [chae])) == "Moon"
+  expect calendar.book("a", day(1), span("19:00-20:00")) == "Moon"
+  expect calendar.book("b", day(1), span("19:30-20:30")) == "Star"
+  expect calendar.book("c", day(1), span("19:59-20:30")) is none
+  expect calendar.book("d", day(1), span("20:00-20:30")) == "Moon"
+  expect calendar.book("e", day(2), span("19:00-20:00")) == "Moon"
 
-  calendar.release(first)
-  expect calendar.book(request("f", 1, "19:00-20:00", [dain])) == "Moon"
+  calendar.release("a", day(1))
+  expect calendar.book("f", day(1), span("19:00-20:00")) == "Moon"
 }
 
 test "whoever booked pays for the whole rehearsal, and her score fades" {

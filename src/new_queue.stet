@@ -97,7 +97,7 @@ pub NewQueue is Queue {
   }
 
   fn cancel(edit self, request: Request) {
-    @calendar.release(request)
+    @calendar.release(request.id, request.date)
     proof scores.cancelling_removes(@sessions, request)
     @ledger.cancel(request)
     @sessions = proof_only(@sessions.filter(session => session != request))
@@ -224,7 +224,7 @@ fn NewQueue.serve(edit self, request: Request, edit plan: Plan) -> Outcome {
 
   if plan.refusal(request) is some(reason) { return :refused(reason) }
 
-  outcome: Outcome = if @calendar.book(request) is some(studio) {
+  outcome: Outcome = if @calendar.book(request.id, request.date, request.hours()) is some(studio) {
     :awarded(studio)
   } else {
     :refused(:no_studio)
@@ -241,8 +241,7 @@ fn NewQueue.try_to_move(edit self, request: Request, edit plan: Plan) -> Outcome
 
   :moved(_, hours) = plan.right_move(request) else return :refused(:no_other_hours)
 
-  booking = Request { ..request, start: hours.start, end: hours.end }
-  outcome: Outcome = if @calendar.book(booking) is some(studio) {
+  outcome: Outcome = if @calendar.book(request.id, request.date, hours) is some(studio) {
     :moved(studio, hours)
   } else {
     :refused(:no_studio)
