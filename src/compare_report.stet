@@ -29,7 +29,7 @@ fn summary(compared: Comparison) -> Text {
     requests += agenda.requests.size
     pairs = compared.pairs(at)
     differing += pairs.count(pair => pair.differs())
-    moved += pairs.count(pair => pair.is_moved())
+    moved += pairs.count(pair => pair.after.is_move())
   }
 
   verdict = if differing == 0 { "make the same awards" } else { "disagree on {differing}" }

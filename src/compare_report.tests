@@ -272,7 +272,7 @@ test "WHY names each differing award once, and blames a move only if neither que
   for pair in compared.differences(at) {
     [line] = lines.filter(each => each[4..].cut(':').0.split_text(", ").has(pair.request.id))
       else panic("just one line names {pair.request.id}")
-    got_its_hours = pair.before.outcome is :awarded(_) or pair.after.outcome is :awarded(_)
+    got_its_hours = [pair.before, pair.after].any(each => each.hours() == pair.request.hours())
     expect line.contains("both queues refused") == not got_its_hours
   }
 }

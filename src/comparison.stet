@@ -87,10 +87,8 @@ pub fn Comparison.pairs(self, at: Int) -> List<Pair> {
 // A request that gets another studio at the same hours hasn't lost or gained anything.
 pub fn Pair.differs(self) -> Bool { @before.hours() != @after.hours() }
 
-pub fn Pair.is_moved(self) -> Bool { @after.outcome is :moved(_, _) }
-
 // Both queues refused the hours asked for, and the new one then found others.
-pub fn Pair.differs_only_by_a_move(self) -> Bool { @is_moved() and not @before.is_award() }
+pub fn Pair.differs_only_by_a_move(self) -> Bool { @after.is_move() and not @before.is_award() }
 
 // The requests of a day that don't get the same hours from both queues, or a refusal from both.
 pub spec fn Comparison.disputed(self, at: Int) -> [Request] {

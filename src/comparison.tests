@@ -2,7 +2,7 @@ import time { Date }
 import ./fixtures { ara, bomi, chae, crowded_term, request }
 
 fn awarded_ids(day: Day) -> Set<Text> {
-  awards = (day.first_round + day.second_round).filter(decision => decision.outcome is :awarded(_))
+  awards = (day.first_round + day.second_round).filter(decision => decision.is_award())
   Set.of(awards.map(decision => decision.request.id))
 }
 

@@ -57,12 +57,8 @@ proof fn copy_does_not_fit(
     if copies.repeats(request, decision.request) { not plan.fits(request, request.hours()) }
   } by {
     prove decision.request.members.has(request.members[0])
-    prove if decision.outcome is :awarded(studio) {
-      plan.sessions.has(Session {
-        request: decision.request,
-        studio,
-        hours: decision.request.hours(),
-      })
+    prove if decision.outcome is :awarded(studio, hours) {
+      plan.sessions.has(Session { request: decision.request, studio, hours })
     }
   }
 }

@@ -3,7 +3,7 @@ part of replay
 
 pub spec fn is_awarded_in(decisions: [Decision], request: Request) -> Bool {
   any decision in decisions {
-    decision.request == request and decision.outcome is :awarded(_)
+    decision.request == request and decision.outcome is :awarded(_, _)
   }
 }
 
@@ -174,12 +174,12 @@ proof fn sessions_are_moves(decisions: [Decision]) {
   claim every session in sessions_in(decisions) {
     any decision in decisions {
       decision.request == session.request
-        and decision.outcome == :moved(session.studio, session.hours)
+        and decision.outcome == :awarded(session.studio, session.hours)
     }
   }
 
   claim every decision in decisions {
-    if decision.outcome is :moved(studio, hours) {
+    if decision.outcome is :awarded(studio, hours) {
       sessions_in(decisions).has(Session { request: decision.request, studio, hours })
     }
   }
@@ -366,16 +366,16 @@ proof fn no_room_is_left(before: Day, day: Day, agenda: Agenda) {
   plan.only_fills_up(before.plan, day.plan, sessions_in(day.moves))
 }
 
-pub spec fn no_copy_is_awarded(decisions: [Decision], requests: [Request]) -> Bool {
+pub spec fn no_copy_gets_hours_asked(decisions: [Decision], requests: [Request]) -> Bool {
   every decision in decisions {
-    if is_copy(decision.request, requests) { decision.outcome is not :awarded(_) }
+    if is_copy(decision.request, requests) { decision.hours() != decision.request.hours() }
   }
 }
 
 // If the request that a copy repeats isn't waiting for a second turn, it has the hours already.
 pub proof fn copies_get_nothing(day: Day, agenda: Agenda) {
-  require day.follows(agenda) and no_copy_is_awarded(day.first_round, agenda.requests)
-  require no_copy_is_awarded(day.second_round, day.second_line(agenda))
+  require day.follows(agenda) and no_copy_gets_hours_asked(day.first_round, agenda.requests)
+  require no_copy_gets_hours_asked(day.second_round, day.second_line(agenda))
   require every request in agenda.requests { request.date == agenda.date }
   claim every request in agenda.requests {
     if is_copy(request, agenda.requests) { day.gives(request) is none }

@@ -1,7 +1,7 @@
 """The Python side of legacy.stet. It only converts values for practice_queue."""
 import practice_queue
 
-from stet import Answer, Outcome, Refusal
+from stet import Answer, Refusal, Verdict
 
 MEMBER_REFUSALS = {
     "curfew": Refusal.past_curfew,
@@ -18,12 +18,12 @@ def old_request(request):
     return practice_queue.Request(request.id, request.date, request.start, request.end, members)
 
 
-def outcome_of(answer):
+def verdict_of(answer):
     if answer.room is not None:
-        return Outcome.awarded(answer.room)
+        return Verdict.given(answer.room)
     if answer.reason == "full":
-        return Outcome.refused(Refusal.no_studio)
-    return Outcome.refused(MEMBER_REFUSALS[answer.reason](answer.who))
+        return Verdict.refused(Refusal.no_studio)
+    return Verdict.refused(MEMBER_REFUSALS[answer.reason](answer.who))
 
 
 class Calendar:
@@ -54,7 +54,7 @@ class PracticeQueue:
 
     def award(self, requests):
         answers = self.queue.award([old_request(request) for request in requests])
-        return [Answer(answer.request_id, answer.score, outcome_of(answer)) for answer in answers]
+        return [Answer(answer.request_id, answer.score, verdict_of(answer)) for answer in answers]
 
     def cancel(self, request_id):
         self.queue.cancel(request_id)

@@ -1,7 +1,7 @@
 // The older Python module, legacy/practice_queue.py. legacy.py answers the port.
 import time { Date }
 import ./clock { Hours }
-import ./plan { Outcome }
+import ./plan { Refusal }
 import ./term { Request }
 
 // The room calendar by itself, which the new queue goes on using.
@@ -10,7 +10,10 @@ pub foreign type Calendar
 // The whole old queue, which has a calendar of its own.
 pub foreign type PracticeQueue
 
-pub data Answer { id: Text, score: F64, outcome: Outcome }
+// The old queue only ever gives the hours asked for, so its verdict doesn't name any.
+pub type Verdict = given(studio: Text) | refused(Refusal)
+
+pub data Answer { id: Text, score: F64, verdict: Verdict }
 
 pub port Legacy {
   Calendar.open(studios: [Text]) -> Calendar

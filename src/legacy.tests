@@ -34,9 +34,9 @@ test "an award sends its booker back down the line" {
     request("c", 1, "19:00-20:00", [bomi, ara]),
   ])
   expect answers == [
-    Answer { id: "a", score: 0.0, outcome: :awarded("Moon") },
-    Answer { id: "c", score: 0.0, outcome: :awarded("Moon") },
-    Answer { id: "b", score: 60.0, outcome: :refused(:elsewhere("Ara")) },
+    Answer { id: "a", score: 0.0, verdict: :given("Moon") },
+    Answer { id: "c", score: 0.0, verdict: :given("Moon") },
+    Answer { id: "b", score: 60.0, verdict: :refused(:elsewhere("Ara")) },
   ]
 }
 
@@ -48,10 +48,10 @@ test "it turns away a request that breaks any member's curfew or limit, or finds
     request("c", 1, "17:00-19:00", [ara, dain]),
     request("d", 1, "18:00-19:00", [bomi]),
   ])
-  expect answers.map(answer => answer.outcome) == [
+  expect answers.map(answer => answer.verdict) == [
     :refused(:past_curfew("Dain")),
     :refused(:over_limit("Dain")),
-    :awarded("Moon"),
+    :given("Moon"),
     :refused(:no_studio),
   ]
 }

@@ -18,9 +18,8 @@ spec fn Plan.is_nearest(self, request: Request, hours: Hours) -> Bool {
 // The one answer that the rules allow on a turn to move.
 pub fn Plan.right_move(self, request: Request) -> Outcome {
   claim match result {
-    :moved(studio, hours) => @is_nearest(request, hours) and @is_first_free(studio, hours)
+    :awarded(studio, hours) => @is_nearest(request, hours) and @is_first_free(studio, hours)
     :refused(reason) => reason is :no_other_hours and @bears_out(reason, request)
-    :awarded(_) => false
   }
 
   if request.members.any(member => @minutes(member) + request.minutes() > member.daily_limit) {
@@ -97,7 +96,7 @@ fn Plan.move_by(self, minutes: Int, request: Request, obstacles: Obstacles) -> O
   }
 
   claim if result is some(outcome) {
-    outcome is :moved(studio, hours)
+    outcome is :awarded(studio, hours)
       and hours.start == request.start + minutes
       and @fits(request, hours)
       and @is_first_free(studio, hours)
@@ -112,7 +111,7 @@ fn Plan.move_by(self, minutes: Int, request: Request, obstacles: Obstacles) -> O
   if not is_clear(obstacles.busy, hours) { return none }
 
   at = try obstacles.taken.find_where(held => is_clear(held, hours))
-  :moved(@studios[at], hours)
+  :awarded(@studios[at], hours)
 }
 
 fn is_clear(held: [Hours], wanted: Hours) -> Bool {

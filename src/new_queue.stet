@@ -75,7 +75,7 @@ pub NewQueue is Queue {
     today: Date,
   ) -> Bool {
     lowest_goes_first(decisions, requests, standing, cap, today)
-      and replay.no_copy_is_awarded(decisions, requests)
+      and replay.no_copy_gets_hours_asked(decisions, requests)
   }
 
   spec fn makes_moves() -> Bool { true }
@@ -117,7 +117,7 @@ fn NewQueue.take_turns(
   claim if succeeds {
     replay.decides_each_once(result, requests)
       and lowest_goes_first(result, requests, old @sessions, @ledger.cap, plan.date)
-      and replay.no_copy_is_awarded(result, requests)
+      and replay.no_copy_gets_hours_asked(result, requests)
       and replay.all_keep_to(result, offer)
       and replay.has_true_reasons(result, plan)
       and plan.sessions == old plan.sessions + replay.sessions_in(result)
@@ -140,24 +140,20 @@ fn NewQueue.take_turns(
     invariant line.map(each => each.request) == still_waiting(requests, decisions)
     invariant is_current(line, @sessions, @ledger.cap, today)
     invariant lowest_goes_first(decisions, requests, old @sessions, @ledger.cap, today)
-    invariant replay.no_copy_is_awarded(decisions, requests)
+    invariant replay.no_copy_gets_hours_asked(decisions, requests)
 
     spec counted = @sessions
     spec line_before = line
     spec plan_before = plan
     Waiting { request, score } = line.remove(at)
-    outcome = match offer {
-      :hours_asked => @serve(request, edit plan)
-      :other_hours => @try_to_move(request, edit plan)
-    }
-
-    if outcome is not :refused(_) { @rescore(edit line, request, today, proof_only(counted)) }
+    outcome = @serve(request, edit plan, offer)
+    if outcome.is_award() { @rescore(edit line, request, today, proof_only(counted)) }
 
     decision = Decision { request, score: scores.in_minutes(score), outcome }
     proof first_in_line(line_before, at, decision, counted, @ledger.cap, today)
     proof one_more_turn(decisions, decision, requests, old @sessions, @ledger.cap, today)
     prove if offer is :hours_asked and is_copy(decision.request, requests) {
-      decision.outcome is not :awarded(_)
+      not decision.is_award()
     } by {
       original_went_first(decisions, decision, requests, counted, @ledger.cap, today)
       copy_does_not_fit(decisions, decision.request, plan_before, old plan.sessions)
@@ -219,35 +215,25 @@ fn next_in_line(line: [Waiting]) -> Int? {
   line.find_where(waiting => waiting.score - lowest < tie_margin)
 }
 
-fn NewQueue.serve(edit self, request: Request, edit plan: Plan) -> Outcome {
+// Gives a request its turn. The plan finds the hours, and the calendar has to agree on the studio.
+fn NewQueue.serve(edit self, request: Request, edit plan: Plan, offer: Offer) -> Outcome {
   proved require replay.none_after(@sessions, plan.date)
 
-  if plan.refusal(request) is some(reason) { return :refused(reason) }
-
-  outcome: Outcome = if @calendar.book(request.id, request.date, request.hours()) is some(studio) {
-    :awarded(studio)
-  } else {
-    :refused(:no_studio)
+  hours = match offer {
+    :hours_asked => {
+      if plan.refusal(request) is some(reason) { return :refused(reason) }
+      request.hours()
+    }
+    :other_hours => plan.right_move(request).hours() else return :refused(:no_other_hours)
   }
-
-  replay.admit(edit plan, request, outcome)
-  if outcome is :awarded(_) { @charge(request) }
-  outcome
-}
-
-// The plan finds the hours, and the calendar has to agree on the studio.
-fn NewQueue.try_to_move(edit self, request: Request, edit plan: Plan) -> Outcome {
-  proved require replay.none_after(@sessions, plan.date)
-
-  :moved(_, hours) = plan.right_move(request) else return :refused(:no_other_hours)
 
   outcome: Outcome = if @calendar.book(request.id, request.date, hours) is some(studio) {
-    :moved(studio, hours)
+    :awarded(studio, hours)
   } else {
     :refused(:no_studio)
   }
 
-  replay.admit(edit plan, request, outcome, :other_hours)
-  @charge(request)
+  replay.admit(edit plan, request, outcome, offer)
+  if outcome.is_award() { @charge(request) }
   outcome
 }

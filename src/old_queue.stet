@@ -1,7 +1,7 @@
 // The old queue. The Python decides everything, and its answers are checked here.
 import time { Date }
 import ./legacy { Legacy, PracticeQueue }
-import ./plan { Plan }
+import ./plan { Outcome, Plan }
 import ./replay { Decision, Queue, WrongAnswer }
 import ./term { Request, ScoreCap, Trainee }
 
@@ -48,8 +48,13 @@ pub OldQueue is Queue {
 
       request = unanswered.swap_remove(answer.id)
         else fail WrongAnswer { message: "request {answer.id} wasn't waiting for an answer" }
-      replay.admit(edit plan, request, answer.outcome)
-      decisions.push(Decision { request, score: answer.score, outcome: answer.outcome })
+      outcome: Outcome = match answer.verdict {
+        :given(studio) => :awarded(studio, request.hours())
+        :refused(reason) => :refused(reason)
+      }
+
+      replay.admit(edit plan, request, outcome)
+      decisions.push(Decision { request, score: answer.score, outcome })
     }
 
     if unanswered.keys().first() is some(id) {

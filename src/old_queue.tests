@@ -8,7 +8,7 @@ fn replayed(requests: [Request]) -> List<replay.Day> {
   replay.run(edit queue, in_one_studio(requests), agenda.days_of(requests))
 }
 
-fn award_of(id: Str) -> Answer { Answer { id, score: 0.0, outcome: :awarded("Moon") } }
+fn award_of(id: Str) -> Answer { Answer { id, score: 0.0, verdict: :given("Moon") } }
 
 test "a group jumps the line by having its freshest member book" {
   days = replayed([
@@ -28,7 +28,7 @@ test "an award that breaks a curfew or a limit is caught" {
 }
 
 fn refusal_of(id: Str, reason: Refusal) -> Answer {
-  Answer { id, score: 0.0, outcome: :refused(reason) }
+  Answer { id, score: 0.0, verdict: :refused(reason) }
 }
 
 test "turning away a request that fits is caught, whatever the reason" {

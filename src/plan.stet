@@ -51,7 +51,19 @@ pub type Refusal =
   | no_studio
   | no_other_hours  // on a turn to move
 
-pub type Outcome = awarded(studio: Text) | moved(studio: Text, Hours) | refused(Refusal)
+// An award is any session that's given. A move is an award of other hours than those asked for.
+pub type Outcome = awarded(studio: Text, Hours) | refused(Refusal)
+
+pub fn Outcome.is_award(self) -> Bool { self is :awarded(_, _) }
+
+pub fn Outcome.hours(self) -> Hours? {
+  if self is :awarded(_, hours) { hours } else { none }
+}
+
+// The session that it gives a request, or none for a refusal.
+pub fn Outcome.session(self, request: Request) -> Session? {
+  if self is :awarded(studio, hours) { Session { request, studio, hours } } else { none }
+}
 
 // What a request can get on its turn.
 pub type Offer = hours_asked | other_hours
@@ -59,8 +71,7 @@ pub type Offer = hours_asked | other_hours
 // The session that an answer gives a request, if any.
 pub spec fn sessions_for(request: Request, outcome: Outcome) -> [Session] {
   match outcome {
-    :awarded(studio) => [Session { request, studio, hours: request.hours() }]
-    :moved(studio, hours) => [Session { request, studio, hours }]
+    :awarded(studio, hours) => [Session { request, studio, hours }]
     :refused(_) => []
   }
 }
@@ -147,10 +158,13 @@ pub fn Plan.refusal(self, request: Request) -> Refusal? {
 
 // The one answer that the rules allow: the first listed studio that's free, or why there's none.
 pub fn Plan.right_outcome(self, request: Request) -> Outcome {
-  claim (result is :awarded(_)) == @fits(request, request.hours())
-  claim if result is :awarded(studio) { @is_first_free(studio, request.hours()) }
+  claim (result is :awarded(_, _)) == @fits(request, request.hours())
+  claim if result is :awarded(studio, hours) {
+    hours == request.hours() and @is_first_free(studio, hours)
+  }
+
   claim if result is :refused(reason) { @bears_out(reason, request) }
-  claim result is not :moved(_, _) and result != :refused(:no_other_hours)
+  claim result != :refused(:no_other_hours)
 
   if @refusal(request) is some(reason) { return :refused(reason) }
 
@@ -166,7 +180,7 @@ pub fn Plan.right_outcome(self, request: Request) -> Outcome {
   }
 
   studio = @studios.first_where(each => not taken.has(each)) else return :refused(:no_studio)
-  :awarded(studio)
+  :awarded(studio, request.hours())
 }
 
 pub fn Plan.right_answer(self, request: Request, offer: Offer) -> Outcome {
@@ -189,12 +203,7 @@ pub fn Plan.accept(
     == if result { old @sessions + sessions_for(request, outcome) } else { old @sessions }
 
   if request.date != @date or outcome != @right_answer(request, offer) { return false }
-  match outcome {
-    :awarded(studio) => @sessions.push(Session { request, studio, hours: request.hours() })
-    :moved(studio, hours) => @sessions.push(Session { request, studio, hours })
-    :refused(_) => {}
-  }
-
+  if outcome.session(request) is some(session) { @sessions.push(session) }
   true
 }
 

@@ -3,7 +3,7 @@ import ./fixtures { ara, between, bomi, chae, dain, day, request, span }
 const studios: List<Text> = ["Moon", "Star"]
 
 fn Plan.give(edit self, studio: Str, hours: Str, members: [Trainee]) -> Bool {
-  @accept(request(hours, 1, hours, members), :awarded(studio))
+  @accept(request(hours, 1, hours, members), :awarded(studio, span(hours)))
 }
 
 test "a session may end at the curfew of its youngest member, but not after it" {
@@ -72,13 +72,13 @@ fn Plan.move_of(self, hours: Str, window: Str, members: [Trainee]) -> Outcome {
 
 test "a move takes the nearest start, and the earlier of two that are as near" {
   plan = full_at_seven()
-  expect plan.move_of("19:00-20:00", "06:00-06:00", [chae]) == :moved("Moon", span("18:00-19:00"))
-  expect plan.move_of("19:01-20:01", "06:00-06:00", [chae]) == :moved("Moon", span("20:00-21:00"))
+  expect plan.move_of("19:00-20:00", "06:00-06:00", [chae]) == :awarded("Moon", span("18:00-19:00"))
+  expect plan.move_of("19:01-20:01", "06:00-06:00", [chae]) == :awarded("Moon", span("20:00-21:00"))
 }
 
 test "a move stays inside its window, to the minute" {
   plan = full_at_seven()
-  expect plan.move_of("19:00-20:00", "18:01-21:00", [chae]) == :moved("Moon", span("20:00-21:00"))
+  expect plan.move_of("19:00-20:00", "18:01-21:00", [chae]) == :awarded("Moon", span("20:00-21:00"))
   expect plan.move_of("19:00-20:00", each("18:01-20:59", "19:00-20:00"), [chae])
     == :refused(:no_other_hours)
 }
@@ -86,16 +86,16 @@ test "a move stays inside its window, to the minute" {
 test "a nearer start in a later studio beats a farther one in the first" {
   var plan = full_at_seven()
   expect plan.give("Moon", "20:00-20:01", [ara])
-  expect plan.move_of("19:00-20:00", "19:00-23:00", [chae]) == :moved("Star", span("20:00-21:00"))
+  expect plan.move_of("19:00-20:00", "19:00-23:00", [chae]) == :awarded("Star", span("20:00-21:00"))
 }
 
 test "a move waits for every member, and keeps to each one's curfew and limit" {
   var plan = full_at_seven()
   expect plan.give("Moon", "20:00-20:47", [dain])
   expect plan.move_of("19:00-20:13", "19:00-23:00", [chae, dain])
-    == :moved("Moon", span("20:47-22:00"))
+    == :awarded("Moon", span("20:47-22:00"))
   expect plan.move_of("22:30-23:00", "17:00-23:00", [chae, dain])
-    == :moved("Moon", span("21:30-22:00"))
+    == :awarded("Moon", span("21:30-22:00"))
   expect plan.move_of("22:30-23:00", "21:31-06:00", [chae, dain]) == :refused(:no_other_hours)
   expect plan.move_of("19:00-20:14", "06:00-06:00", [chae, dain]) == :refused(:no_other_hours)
 }
@@ -103,20 +103,21 @@ test "a move waits for every member, and keeps to each one's curfew and limit" {
 test "a move may reach either end of the day, but not pass it" {
   var plan = Plan.new(day(1), ["Moon"])
   expect plan.give("Moon", "07:00-10:00", [ara]) and plan.give("Moon", "02:00-05:00", [bomi])
-  expect plan.move_of("07:00-08:00", "06:00-06:00", [chae]) == :moved("Moon", span("06:00-07:00"))
-  expect plan.move_of("04:00-05:00", "06:00-06:00", [chae]) == :moved("Moon", span("05:00-06:00"))
-  expect plan.move_of("04:00-05:01", "06:00-06:00", [chae]) == :moved("Moon", span("00:59-02:00"))
+  expect plan.move_of("07:00-08:00", "06:00-06:00", [chae]) == :awarded("Moon", span("06:00-07:00"))
+  expect plan.move_of("04:00-05:00", "06:00-06:00", [chae]) == :awarded("Moon", span("05:00-06:00"))
+  expect plan.move_of("04:00-05:01", "06:00-06:00", [chae]) == :awarded("Moon", span("00:59-02:00"))
 }
 
 test "only the right move is accepted, on a turn to move, and it then holds its new hours" {
   var plan = full_at_seven()
   wanted = between("17:00-22:00", request("a", 1, "19:00-20:00", [chae]))
-  right = Outcome.moved("Moon", span("18:00-19:00"))
+  right = Outcome.awarded("Moon", span("18:00-19:00"))
   expect not plan.accept(wanted, right)
-  expect not plan.accept(wanted, :moved("Star", span("18:00-19:00")), :other_hours)
-  expect not plan.accept(wanted, :moved("Moon", span("20:00-21:00")), :other_hours)
+  expect not plan.accept(wanted, :awarded("Star", span("18:00-19:00")), :other_hours)
+  expect not plan.accept(wanted, :awarded("Moon", span("20:00-21:00")), :other_hours)
   expect not plan.accept(wanted, :refused(:no_other_hours), :other_hours)
   expect plan.accept(wanted, right, :other_hours)
-  expect plan.right_outcome(request("b", 1, "18:00-18:30", [dain])) == :awarded("Star")
+  expect plan.right_outcome(request("b", 1, "18:00-18:30", [dain]))
+    == :awarded("Star", span("18:00-18:30"))
   expect plan.refusal(request("b", 1, "18:00-18:30", [chae])) == :elsewhere("Chae")
 }

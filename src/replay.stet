@@ -32,8 +32,7 @@ pub spec fn has_true_reasons(decisions: [Decision], plan: Plan) -> Bool {
 // A turn for the hours asked gives no others, and a turn to move never gives those.
 pub spec fn Decision.keeps_to(self, offer: Offer) -> Bool {
   match @outcome {
-    :awarded(_) => offer is :hours_asked
-    :moved(_, hours) => offer is :other_hours and hours != @request.hours()
+    :awarded(_, hours) => (offer is :other_hours) == (hours != @request.hours())
     :refused(reason) => (offer is :other_hours) == (reason is :no_other_hours)
   }
 }
@@ -121,16 +120,11 @@ pub data Day {
   plan: Plan,                    // the sessions that stood at the end of the day
 }
 
-pub fn Decision.is_award(self) -> Bool { @outcome is not :refused(_) }
+pub fn Decision.is_award(self) -> Bool { @outcome.is_award() }
 
-// The hours that it gives, or none for a refusal.
-pub fn Decision.hours(self) -> Hours? {
-  match @outcome {
-    :awarded(_) => @request.hours()
-    :moved(_, hours) => hours
-    :refused(_) => none
-  }
-}
+pub fn Decision.hours(self) -> Hours? { @outcome.hours() }
+
+pub fn Decision.is_move(self) -> Bool { @hours() is some(hours) and hours != @request.hours() }
 
 // Each request's decision by its id. One from the second round replaces the one from the first, and
 // a move replaces either. A turn to move that found no hours replaces nothing.
@@ -179,9 +173,8 @@ pub fn admit(edit plan: Plan, request: Request, outcome: Outcome, offer: Offer =
   if plan.accept(request, outcome, offer) { return }
 
   message = match (outcome, plan.right_answer(request, offer)) {
-    (:awarded(studio) | :moved(studio, _), _) =>
-      "giving {studio} to request {request.id} would break a rule"
-    (_, :awarded(studio) | :moved(studio, _)) =>
+    (:awarded(studio, _), _) => "giving {studio} to request {request.id} would break a rule"
+    (_, :awarded(studio, _)) =>
       "request {request.id} was turned away, though it could have {studio}"
     else => "request {request.id} was turned away for the wrong reason"
   }
@@ -402,7 +395,7 @@ fn awarded_ids(round: [Decision], agenda: ProofOnly<Agenda>) -> Set<Text> {
   proved require every decision in round { agenda.requests.has(decision.request) }
   claim every each in agenda.requests { result.has(each.id) == is_awarded_in(round, each) }
 
-  Set.of(round.filter(each => each.outcome is :awarded(_)).map(each => each.request.id))
+  Set.of(round.filter(each => each.is_award()).map(each => each.request.id))
 }
 
 // The minutes that each trainee spent in sessions that were never cancelled.

@@ -29,8 +29,7 @@ fn expect_the_same_as_the_model(term: Term) {
   for at, turn in played.turns {
     decision = decisions[at]
     given: (Text, Int)? = match decision.outcome {
-      :awarded(studio) => (studio, decision.request.start)
-      :moved(studio, hours) => (studio, hours.start)
+      :awarded(studio, hours) => (studio, hours.start)
       :refused(_) => none
     }
 

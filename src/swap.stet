@@ -44,19 +44,15 @@ fn turn_in(day: Day, round: Round, request: Request) -> Turn? {
   kept = if round is :first {
     []
   } else {
-    awards(day.first_round).filter(session => session.request.cancelled != day.plan.date)
+    sessions_of(day.first_round).filter(session => session.request.cancelled != day.plan.date)
   }
 
-  held = kept + awards(decisions[..position])
+  held = kept + sessions_of(decisions[..position])
   Turn { decision: decisions[position], round, position, held }
 }
 
-fn awards(decisions: [Decision]) -> List<Session> {
-  decisions.filter_map(decision => if decision.outcome is :awarded(studio) {
-    Session { request: decision.request, studio, hours: decision.request.hours() }
-  } else {
-    none
-  })
+fn sessions_of(decisions: [Decision]) -> List<Session> {
+  decisions.filter_map(decision => decision.outcome.session(decision.request))
 }
 
 // A request's first turns if they ended differently, and otherwise its last ones.
@@ -70,7 +66,7 @@ fn parting_turns(old_day: Day, new_day: Day, request: Request) -> (Turn, Turn) {
 
 // Lower is better: a request gets the first listed studio that it can, and a refusal comes last.
 fn rank(day: Day, turn: Turn) -> Int {
-  :awarded(studio) = turn.decision.outcome else return day.plan.studios.size
+  :awarded(studio, _) = turn.decision.outcome else return day.plan.studios.size
   day.plan.studios.find(studio) else panic("a plan only gives its own studios")
 }
 
@@ -78,13 +74,14 @@ fn rank(day: Day, turn: Turn) -> Int {
 // one.
 fn is_in_the_way(session: Session, loser: Turn, winner: Turn) -> Bool {
   rival = session.request
-  is_at_same_time = session.hours.overlap(loser.decision.request.hours())
+  asked = loser.decision.request.hours()
+  is_at_same_time = session.hours.overlap(asked)
   match loser.decision.outcome {
     :refused(:over_limit(name)) => {
       has_member(rival, name) and not winner.held.any(other => other.request == rival)
     }
     :refused(:elsewhere(name)) => has_member(rival, name) and is_at_same_time
-    else => is_at_same_time and winner.decision.outcome == :awarded(session.studio)
+    else => is_at_same_time and winner.decision.outcome == :awarded(session.studio, asked)
   }
 }
 

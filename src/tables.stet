@@ -3,7 +3,8 @@ import time { Date }
 import unicode
 import ./clock { Hours }
 import ./comparison { Pair }
-import ./plan { Outcome, Refusal }
+import ./plan { Refusal }
+import ./replay { Decision }
 import ./term { Request, Trainee }
 
 const weekdays = ["Mon", "Tue", "Wed", "Thu", "Fri", "Sat", "Sun"]
@@ -26,10 +27,9 @@ pub fn refusal(reason: Refusal) -> Text {
   }
 }
 
-fn outcome(decided: Outcome) -> Text {
-  match decided {
-    :awarded(studio) => studio
-    :moved(studio, span) => "{studio} at {hours(span)}"
+fn outcome(decision: Decision) -> Text {
+  match decision.outcome {
+    :awarded(studio, span) => if decision.is_move() { "{studio} at {hours(span)}" } else { studio }
     :refused(reason) => "no: {refusal(reason)}"
   }
 }
@@ -53,9 +53,9 @@ pub fn side_by_side(pairs: [Pair]) -> Text {
       hours(pair.request.hours()),
       names(pair.request.members),
       score(pair.before.score),
-      outcome(pair.before.outcome),
+      outcome(pair.before),
       score(pair.after.score),
-      outcome(pair.after.outcome),
+      outcome(pair.after),
     ]
     if notes(pair.request) is some(cell) { row.push(cell) }
     rows.push(row)
