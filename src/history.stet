@@ -7,14 +7,14 @@ pub spec fn is_awarded_in(decisions: [Decision], request: Request) -> Bool {
   }
 }
 
-// Whether a request got its hours in either round, even if its session was then cancelled.
-pub spec fn Day.awards(self, request: Request) -> Bool {
+// Whether a request got the hours that it asked for, even if its session was then cancelled.
+pub spec fn Day.gives_hours_asked(self, request: Request) -> Bool {
   is_awarded_in(@first_round, request) or is_awarded_in(@second_round, request)
 }
 
 // The hours that a request got, whether it asked for them or was moved to them.
 pub spec fn Day.gives(self, request: Request) -> Hours? {
-  if @awards(request) { return request.hours() }
+  if @gives_hours_asked(request) { return request.hours() }
   sessions_in(@moves).first_where(session => session.request == request)?.hours
 }
 
@@ -53,7 +53,7 @@ spec fn Day.second_line(self, agenda: Agenda) -> [Request] {
 // apart from copies.
 spec fn Day.moving_line(self, agenda: Agenda) -> [Request] {
   agenda.requests.filter(each => {
-    not @awards(each)
+    not @gives_hours_asked(each)
       and each.cancelled != agenda.date
       and each.has_window()
       and not is_copy(each, agenda.requests)
@@ -95,7 +95,9 @@ pub spec fn standing_after(days: [Day]) -> [Request] {
 // Before the moves, no request that's still turned away fits at the hours that it asked for.
 spec fn Day.has_no_hours_asked_left(self, agenda: Agenda) -> Bool {
   every request in agenda.requests {
-    @awards(request) or request.cancelled == agenda.date or not @plan.fits(request, request.hours())
+    @gives_hours_asked(request)
+      or request.cancelled == agenda.date
+      or not @plan.fits(request, request.hours())
   }
 }
 

@@ -15,8 +15,8 @@ spec fn Plan.is_nearest(self, request: Request, hours: Hours) -> Bool {
   }
 }
 
-// The one answer that the rules allow on a turn to move.
-pub fn Plan.right_move(self, request: Request) -> Outcome {
+// What a request gets on a turn to move: the nearest other hours in its window that fit, if any do.
+pub fn Plan.at_other_hours(self, request: Request) -> Outcome {
   claim match result {
     :awarded(studio, hours) => @is_nearest(request, hours) and @is_first_free(studio, hours)
     :refused(reason) => reason is :no_other_hours and @bears_out(reason, request)

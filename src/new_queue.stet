@@ -224,7 +224,7 @@ fn NewQueue.serve(edit self, request: Request, edit plan: Plan, offer: Offer) ->
       if plan.refusal(request) is some(reason) { return :refused(reason) }
       request.hours()
     }
-    :other_hours => plan.right_move(request).hours() else return :refused(:no_other_hours)
+    :other_hours => plan.at_other_hours(request).hours() else return :refused(:no_other_hours)
   }
 
   outcome: Outcome = if @calendar.book(request.id, request.date, hours) is some(studio) {

@@ -68,7 +68,7 @@ pub fn Outcome.session(self, request: Request) -> Session? {
 // What a request can get on its turn.
 pub type Offer = hours_asked | other_hours
 
-// The session that an answer gives a request, if any.
+// The session that an outcome gives a request, if any.
 pub spec fn sessions_for(request: Request, outcome: Outcome) -> [Session] {
   match outcome {
     :awarded(studio, hours) => [Session { request, studio, hours }]
@@ -156,8 +156,8 @@ pub fn Plan.refusal(self, request: Request) -> Refusal? {
   none
 }
 
-// The one answer that the rules allow: the first listed studio that's free, or why there's none.
-pub fn Plan.right_outcome(self, request: Request) -> Outcome {
+// What a request gets at the hours asked for: the first listed studio that's free, or why it can't.
+pub fn Plan.at_hours_asked(self, request: Request) -> Outcome {
   claim (result is :awarded(_, _)) == @fits(request, request.hours())
   claim if result is :awarded(studio, hours) {
     hours == request.hours() and @is_first_free(studio, hours)
@@ -183,14 +183,15 @@ pub fn Plan.right_outcome(self, request: Request) -> Outcome {
   :awarded(studio, request.hours())
 }
 
-pub fn Plan.right_answer(self, request: Request, offer: Offer) -> Outcome {
+// The one outcome that the rules allow on a turn.
+pub fn Plan.right_outcome(self, request: Request, offer: Offer) -> Outcome {
   match offer {
-    :hours_asked => @right_outcome(request)
-    :other_hours => @right_move(request)
+    :hours_asked => @at_hours_asked(request)
+    :other_hours => @at_other_hours(request)
   }
 }
 
-// Returns whether an answer is the right one. If it is, this adds any session that it gives.
+// Returns whether an outcome is the right one. If it is, this adds any session that it gives.
 pub fn Plan.accept(
   edit self,
   request: Request,
@@ -198,11 +199,11 @@ pub fn Plan.accept(
   offer: Offer = :hours_asked,
 ) -> Bool {
   claim @date == old @date and @studios == old @studios
-  claim result == (request.date == @date and outcome == (old self).right_answer(request, offer))
+  claim result == (request.date == @date and outcome == (old self).right_outcome(request, offer))
   claim @sessions
     == if result { old @sessions + sessions_for(request, outcome) } else { old @sessions }
 
-  if request.date != @date or outcome != @right_answer(request, offer) { return false }
+  if request.date != @date or outcome != @right_outcome(request, offer) { return false }
   if outcome.session(request) is some(session) { @sessions.push(session) }
   true
 }

@@ -56,7 +56,7 @@ test "it's only full when every studio is taken for some of the time" {
   expect not plan.accept(wanted, :refused(:no_studio))
   expect plan.give("Star", "19:59-21:00", [bomi])
   expect plan.accept(wanted, :refused(:no_studio))
-  expect Plan.new(day(1), []).right_outcome(wanted) == :refused(:no_studio)
+  expect Plan.new(day(1), []).at_hours_asked(wanted) == :refused(:no_studio)
 }
 
 // Both studios are taken from 19:00 to 20:00.
@@ -67,7 +67,7 @@ fn full_at_seven() -> Plan {
 }
 
 fn Plan.move_of(self, hours: Str, window: Str, members: [Trainee]) -> Outcome {
-  @right_move(between(window, request("a", 1, hours, members)))
+  @at_other_hours(between(window, request("a", 1, hours, members)))
 }
 
 test "a move takes the nearest start, and the earlier of two that are as near" {
@@ -117,7 +117,7 @@ test "only the right move is accepted, on a turn to move, and it then holds its 
   expect not plan.accept(wanted, :awarded("Moon", span("20:00-21:00")), :other_hours)
   expect not plan.accept(wanted, :refused(:no_other_hours), :other_hours)
   expect plan.accept(wanted, right, :other_hours)
-  expect plan.right_outcome(request("b", 1, "18:00-18:30", [dain]))
+  expect plan.at_hours_asked(request("b", 1, "18:00-18:30", [dain]))
     == :awarded("Star", span("18:00-18:30"))
   expect plan.refusal(request("b", 1, "18:00-18:30", [chae])) == :elsewhere("Chae")
 }

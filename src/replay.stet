@@ -155,7 +155,7 @@ pub fn Day.last_decisions(self) -> Map<Text, Decision> {
 // it charges for a session, or reports an answer that came from the Python.
 pub fn admit(edit plan: Plan, request: Request, outcome: Outcome, offer: Offer = :hours_asked) {
   claim succeeds
-    == (request.date == plan.date and outcome == (old plan).right_answer(request, offer))
+    == (request.date == plan.date and outcome == (old plan).right_outcome(request, offer))
   claim if succeeds {
     plan.sessions == old plan.sessions + sessions_for(request, outcome)
   } else {
@@ -172,7 +172,7 @@ pub fn admit(edit plan: Plan, request: Request, outcome: Outcome, offer: Offer =
 
   if plan.accept(request, outcome, offer) { return }
 
-  message = match (outcome, plan.right_answer(request, offer)) {
+  message = match (outcome, plan.right_outcome(request, offer)) {
     (:awarded(studio, _), _) => "giving {studio} to request {request.id} would break a rule"
     (_, :awarded(studio, _)) =>
       "request {request.id} was turned away, though it could have {studio}"
@@ -380,7 +380,7 @@ fn Day.waiting_to_move(self, agenda: Agenda) -> List<Request> {
   proof decided_were_asked(@second_round, @second_line(agenda))
   awarded = awarded_ids(@first_round, proof_only(agenda))
     .union(awarded_ids(@second_round, proof_only(agenda)))
-  prove every each in agenda.requests { awarded.has(each.id) == @awards(each) }
+  prove every each in agenda.requests { awarded.has(each.id) == @gives_hours_asked(each) }
   copied = copies.among(agenda.requests)
   agenda.requests.filter(each => {
     not awarded.has(each.id)
