@@ -2,10 +2,10 @@
 import unicode
 import ./causes
 import ./comparison { Comparison, Pair }
-import ./replay
 import ./spread { Spread }
 import ./swap { Swap }
 import ./tables
+import ./totals
 
 // Scores that are closer than this many minutes may only differ in how they were rounded.
 const rounding = 0.001
@@ -19,7 +19,7 @@ pub fn render(compared: Comparison) -> Text {
     sections.push(effects(Spread.new(compared, at), compared.term.trainees.size))
   }
 
-  if not compared.term.trainees.is_empty() { sections.push(totals(compared)) }
+  if not compared.term.trainees.is_empty() { sections.push(totals.render(compared)) }
   sections.join("\n")
 }
 
@@ -194,23 +194,4 @@ fn changes_table(spread: Spread) -> Text {
 fn effect(changed: Pair) -> Text {
   if changed.after.outcome is :refused(reason) { return "lost: {tables.refusal(reason)}" }
   if changed.before.is_award() { "other hours" } else { "won" }
-}
-
-fn totals(compared: Comparison) -> Text {
-  old_minutes = replay.minutes_practiced(compared.old_days)
-  new_minutes = replay.minutes_practiced(compared.new_days)
-  var rows: List<List<Text>> = [["Trainee", "Old queue", "New queue", "Change"]]
-  for trainee in compared.term.trainees {
-    before = old_minutes.get(trainee) else 0
-    after = new_minutes.get(trainee) else 0
-    sign = if after > before { "+" } else { "" }
-    rows.push([trainee.name, "{before}", "{after}", "{sign}{after - before}"])
-  }
-
-  """
-    WHO GETS THE HOURS
-    Minutes in a studio over the whole term, without cancelled sessions.
-
-    {tables.numbers(rows)}
-    """
 }

@@ -3,7 +3,7 @@ import ./fixtures {
   ara, between, bomi, cancelled_on, chae, crowded_term, dain, day, request, spaced_term, with_cap,
   with_windows,
 }
-import ./replay { Decision }
+import ./rounds { Decision }
 import ./term { Request, ScoreCap, Term }
 
 fn report(requests: [Request], studios: [Text] = ["Moon"], score_cap: ScoreCap? = none) -> Text {

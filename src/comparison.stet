@@ -3,7 +3,8 @@ import ./agenda { Agenda }
 import ./copies
 import ./new_queue { NewQueue }
 import ./old_queue { OldQueue }
-import ./replay { Day, Decision }
+import ./replay { Day }
+import ./rounds { Decision }
 import ./term { Request, Term, ids_differ }
 
 // The agendas and both replays have one item for each day.

@@ -48,8 +48,8 @@ proof fn copy_does_not_fit(
   plan: Plan,
   earlier: [Session],
 ) {
-  require replay.has_true_reasons(decisions, plan) and replay.all_keep_to(decisions, :hours_asked)
-  require plan.sessions == earlier + replay.sessions_in(decisions)
+  require rounds.has_true_reasons(decisions, plan) and rounds.all_keep_to(decisions, :hours_asked)
+  require plan.sessions == earlier + rounds.sessions_in(decisions)
   require any decision in decisions { copies.repeats(request, decision.request) }
   claim not plan.fits(request, request.hours())
 

@@ -1,12 +1,6 @@
 // What a replay's days have to be, and which sessions count on each. It's only for proofs.
 part of replay
 
-pub spec fn is_awarded_in(decisions: [Decision], request: Request) -> Bool {
-  any decision in decisions {
-    decision.request == request and decision.outcome is :awarded(_, _)
-  }
-}
-
 // Whether a request got the hours that it asked for, even if its session was then cancelled.
 pub spec fn Day.gives_hours_asked(self, request: Request) -> Bool {
   is_awarded_in(@first_round, request) or is_awarded_in(@second_round, request)
@@ -164,48 +158,19 @@ proof fn overnight(sessions: [Request], cancelled: [Request], last: Date, next: 
     == sessions.filter(each => stands_on(each, next))
 }
 
-proof fn sessions_are_awards(decisions: [Decision]) {
-  require all_keep_to(decisions, :hours_asked)
-  claim every session in sessions_in(decisions) {
-    is_awarded_in(decisions, session.request) and session.hours == session.request.hours()
-  }
-}
-
-proof fn sessions_are_moves(decisions: [Decision]) {
-  require all_keep_to(decisions, :other_hours)
-  claim every session in sessions_in(decisions) {
-    any decision in decisions {
-      decision.request == session.request
-        and decision.outcome == :awarded(session.studio, session.hours)
-    }
-  }
-
-  claim every decision in decisions {
-    if decision.outcome is :awarded(studio, hours) {
-      sessions_in(decisions).has(Session { request: decision.request, studio, hours })
-    }
-  }
-}
-
-proof fn decided_were_asked(decisions: [Decision], requests: [Request]) {
-  require decides_each_once(decisions, requests)
-  claim every decision in decisions { requests.has(decision.request) }
-  claim every request in requests {
-    any decision in decisions { decision.request == request }
-  }
-}
-
 proof fn planned_were_asked(day: Day, agenda: Agenda) {
   require day.follows(agenda)
   claim every session in requests_in(day.plan.sessions) {
     agenda.requests.has(session) and session.cancelled != agenda.date
   }
 
-  sessions_are_awards(day.second_round)
-  decided_were_asked(day.first_round, agenda.requests)
-  decided_were_asked(day.second_round, day.second_line(agenda))
-  sessions_are_moves(day.moves)
-  if not day.moves.is_empty() { decided_were_asked(day.moves, day.moving_line(agenda)) }
+  rounds.sessions_are_as_asked(day.second_round)
+  rounds.decided_were_asked(day.first_round, agenda.requests)
+  rounds.decided_were_asked(day.second_round, day.second_line(agenda))
+  rounds.sessions_are_moves(day.moves)
+  if not day.moves.is_empty() {
+    rounds.decided_were_asked(day.moves, day.moving_line(agenda))
+  }
 }
 
 proof fn held_were_asked(days: [Day], agendas: [Agenda], term: Term) {
@@ -288,13 +253,6 @@ proof fn without_one_more(sessions: [Request], cancelled: [Request], next: Reque
     == without(sessions, cancelled).filter(each => each != next)
 }
 
-proof fn decided_differ(decisions: [Decision], requests: [Request]) {
-  require decides_each_once(decisions, requests) and ids_differ(requests)
-  claim every i, a in decisions {
-    every j, b in decisions { i == j or a.request.id != b.request.id }
-  }
-}
-
 // A request's last decision says which hours it got, if any.
 pub proof fn last_decision_tells(day: Day, agenda: Agenda) {
   require day.follows(agenda) and ids_differ(agenda.requests)
@@ -304,12 +262,12 @@ pub proof fn last_decision_tells(day: Day, agenda: Agenda) {
     }
   }
 
-  decided_were_asked(day.second_round, day.second_line(agenda))
-  decided_differ(day.second_round, day.second_line(agenda))
-  sessions_are_moves(day.moves)
+  rounds.decided_were_asked(day.second_round, day.second_line(agenda))
+  rounds.decided_differ(day.second_round, day.second_line(agenda))
+  rounds.sessions_are_moves(day.moves)
   if not day.moves.is_empty() {
-    decided_were_asked(day.moves, day.moving_line(agenda))
-    decided_differ(day.moves, day.moving_line(agenda))
+    rounds.decided_were_asked(day.moves, day.moving_line(agenda))
+    rounds.decided_differ(day.moves, day.moving_line(agenda))
   }
 }
 
@@ -320,19 +278,10 @@ pub proof fn moves_take_nobodys_hours(day: Day, agenda: Agenda) {
     == day.kept() + sessions_in(day.second_round)
 
   spec before = day.kept() + sessions_in(day.second_round)
-  sessions_are_awards(day.first_round)
-  sessions_are_moves(day.moves)
+  rounds.sessions_are_as_asked(day.first_round)
+  rounds.sessions_are_moves(day.moves)
   filter_all(before, session => session.hours == session.request.hours())
   filter_none(sessions_in(day.moves), session => session.hours == session.request.hours())
-}
-
-// Those whom a round turned away don't fit at the hours that they asked for.
-proof fn turned_away_do_not_fit(round: [Decision], requests: [Request], after: Plan) {
-  require decides_each_once(round, requests) and all_keep_to(round, :hours_asked)
-  require has_true_reasons(round, after)
-  claim every request in requests {
-    is_awarded_in(round, request) or not after.fits(request, request.hours())
-  }
 }
 
 // `first` is the plan after the first round, which only changes if a cancellation makes room.
@@ -345,9 +294,9 @@ proof fn last_refusals_hold(day: Day, agenda: Agenda, first: Plan) {
   claim day.has_no_hours_asked_left(agenda)
 
   if any session in first.sessions { session.request.cancelled == agenda.date } {
-    turned_away_do_not_fit(day.second_round, day.second_line(agenda), day.plan)
+    rounds.turned_away_do_not_fit(day.second_round, day.second_line(agenda), day.plan)
   } else {
-    turned_away_do_not_fit(day.first_round, agenda.requests, first)
+    rounds.turned_away_do_not_fit(day.first_round, agenda.requests, first)
     filter_all(first.sessions, session => session.request.cancelled != day.plan.date)
   }
 }
@@ -363,8 +312,8 @@ proof fn no_room_is_left(before: Day, day: Day, agenda: Agenda) {
   require day.plan.sessions == before.plan.sessions + sessions_in(day.moves)
   claim day.leaves_no_room(agenda)
 
-  decided_were_asked(day.moves, day.moving_line(agenda))
-  sessions_are_moves(day.moves)
+  rounds.decided_were_asked(day.moves, day.moving_line(agenda))
+  rounds.sessions_are_moves(day.moves)
   plan.only_fills_up(before.plan, day.plan, sessions_in(day.moves))
 }
 
@@ -383,9 +332,12 @@ pub proof fn copies_get_nothing(day: Day, agenda: Agenda) {
     if is_copy(request, agenda.requests) { day.gives(request) is none }
   }
 
-  decided_were_asked(day.second_round, day.second_line(agenda))
-  sessions_are_moves(day.moves)
-  if not day.moves.is_empty() { decided_were_asked(day.moves, day.moving_line(agenda)) }
+  rounds.decided_were_asked(day.second_round, day.second_line(agenda))
+  rounds.sessions_are_moves(day.moves)
+  if not day.moves.is_empty() {
+    rounds.decided_were_asked(day.moves, day.moving_line(agenda))
+  }
+
   prove every request in day.second_line(agenda) {
     if is_copy(request, agenda.requests) { not is_awarded_in(day.second_round, request) }
   } by {

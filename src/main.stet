@@ -3,10 +3,10 @@ import cli
 import io
 import system
 import time { Date }
+import ./answers { WrongAnswer }
 import ./calendar_report
 import ./compare_report
 import ./comparison { Comparison }
-import ./replay { WrongAnswer }
 import ./term { Term }
 import ./term_file
 

@@ -1,10 +1,12 @@
 // The new queue. It scores and awards in Stet, and books its studios in the old Python calendar.
 import time { Date }
 import ./agenda { Agenda }
+import ./answers { WrongAnswer }
 import ./copies { is_copy }
 import ./legacy { Calendar }
 import ./plan { Offer, Outcome, Plan, Session }
-import ./replay { Day, Decision, Queue, WrongAnswer }
+import ./replay { Day, Queue }
+import ./rounds { Decision }
 import ./scores { Ledger }
 import ./term { Request, ScoreCap, Term, Trainee, ids_differ }
 
@@ -41,7 +43,7 @@ pub fn NewQueue.after(days: [Day], term: Term, agendas: [Agenda]) -> NewQueue {
     replay.cancel_all(edit queue, proof_only(term), agendas[at].late_cancellations)
     spec morning = queue.sessions
     for done, session in day.plan.sessions {
-      invariant queue.sessions == morning + replay.requests_in(day.plan.sessions[..done])
+      invariant queue.sessions == morning + rounds.requests_in(day.plan.sessions[..done])
 
       queue.charge(session.request)
     }
@@ -115,13 +117,13 @@ fn NewQueue.take_turns(
   claim plan.date == old plan.date and plan.studios == old plan.studios
   claim @ledger.cap == old @ledger.cap
   claim if succeeds {
-    replay.decides_each_once(result, requests)
+    rounds.decides_each_once(result, requests)
       and lowest_goes_first(result, requests, old @sessions, @ledger.cap, plan.date)
       and replay.no_copy_gets_hours_asked(result, requests)
-      and replay.all_keep_to(result, offer)
-      and replay.has_true_reasons(result, plan)
-      and plan.sessions == old plan.sessions + replay.sessions_in(result)
-      and @sessions == old @sessions + replay.requests_in(replay.sessions_in(result))
+      and rounds.all_keep_to(result, offer)
+      and rounds.has_true_reasons(result, plan)
+      and plan.sessions == old plan.sessions + rounds.sessions_in(result)
+      and @sessions == old @sessions + rounds.requests_in(rounds.sessions_in(result))
   }
 
   today = plan.date
@@ -134,9 +136,9 @@ fn NewQueue.take_turns(
     )
     invariant plan.date == old plan.date and plan.studios == old plan.studios
     invariant @ledger.cap == old @ledger.cap and replay.none_after(@sessions, today)
-    invariant plan.sessions == old plan.sessions + replay.sessions_in(decisions)
-    invariant @sessions == old @sessions + replay.requests_in(replay.sessions_in(decisions))
-    invariant replay.has_true_reasons(decisions, plan) and replay.all_keep_to(decisions, offer)
+    invariant plan.sessions == old plan.sessions + rounds.sessions_in(decisions)
+    invariant @sessions == old @sessions + rounds.requests_in(rounds.sessions_in(decisions))
+    invariant rounds.has_true_reasons(decisions, plan) and rounds.all_keep_to(decisions, offer)
     invariant line.map(each => each.request) == still_waiting(requests, decisions)
     invariant is_current(line, @sessions, @ledger.cap, today)
     invariant lowest_goes_first(decisions, requests, old @sessions, @ledger.cap, today)
@@ -233,7 +235,7 @@ fn NewQueue.serve(edit self, request: Request, edit plan: Plan, offer: Offer) ->
     :refused(:no_studio)
   }
 
-  replay.admit(edit plan, request, outcome, offer)
+  answers.admit(edit plan, request, outcome, offer)
   if outcome.is_award() { @charge(request) }
   outcome
 }

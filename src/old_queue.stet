@@ -1,8 +1,10 @@
 // The old queue. The Python decides everything, and its answers are checked here.
 import time { Date }
+import ./answers { WrongAnswer }
 import ./legacy { Legacy, PracticeQueue }
 import ./plan { Outcome, Plan }
-import ./replay { Decision, Queue, WrongAnswer }
+import ./replay { Queue }
+import ./rounds { Decision }
 import ./term { Request, ScoreCap, Trainee }
 
 pub type OldQueue { python: PracticeQueue, sessions: ProofOnly<List<Request>> = proof_only([]) }
@@ -42,9 +44,9 @@ pub OldQueue is Queue {
       invariant every id, request in unanswered { request.id == id }
       invariant is_permutation(decisions.map(each => each.request) + unanswered.values(), requests)
       invariant plan.date == old plan.date
-      invariant plan.sessions == old plan.sessions + replay.sessions_in(decisions)
-      invariant replay.has_true_reasons(decisions, plan)
-      invariant replay.all_keep_to(decisions, :hours_asked)
+      invariant plan.sessions == old plan.sessions + rounds.sessions_in(decisions)
+      invariant rounds.has_true_reasons(decisions, plan)
+      invariant rounds.all_keep_to(decisions, :hours_asked)
 
       request = unanswered.swap_remove(answer.id)
         else fail WrongAnswer { message: "request {answer.id} wasn't waiting for an answer" }
@@ -53,7 +55,7 @@ pub OldQueue is Queue {
         :refused(reason) => :refused(reason)
       }
 
-      replay.admit(edit plan, request, outcome)
+      answers.admit(edit plan, request, outcome)
       decisions.push(Decision { request, score: answer.score, outcome })
     }
 
@@ -61,7 +63,7 @@ pub OldQueue is Queue {
       fail WrongAnswer { message: "request {id} got no answer" }
     }
 
-    @sessions = proof_only(@sessions + replay.requests_in(replay.sessions_in(decisions)))
+    @sessions = proof_only(@sessions + rounds.requests_in(rounds.sessions_in(decisions)))
     decisions
   }
 

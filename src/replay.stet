@@ -1,47 +1,17 @@
 // Takes a queue through a term, a day at a time. Both queues get the same calls from here.
 import time { Date }
 import ./agenda { Agenda }
+import ./answers { WrongAnswer }
 import ./clock { Hours }
 import ./copies { is_copy }
-import ./plan { Offer, Outcome, Plan, Refusal, Session, sessions_for }
+import ./plan { Plan, Session }
+import ./rounds {
+  Decision, all_keep_to, decides_each_once, has_true_reasons, is_awarded_in, requests_in,
+  sessions_in,
+}
 import ./term { Request, ScoreCap, Term, Trainee, ids_differ }
 
 part history
-
-// The Python gave an answer that can't be right, so the replay stops.
-pub data WrongAnswer { message: Text }
-
-// `score` is what the request was ranked by when its turn came, in minutes.
-pub data Decision { request: Request, score: F64, outcome: Outcome }
-
-pub spec fn decides_each_once(decisions: [Decision], requests: [Request]) -> Bool {
-  is_permutation(decisions.map(decision => decision.request), requests)
-}
-
-pub spec fn sessions_in(decisions: [Decision]) -> [Session] {
-  decisions.flat_map(decision => sessions_for(decision.request, decision.outcome))
-}
-
-// Nobody was turned away for a reason that isn't so.
-pub spec fn has_true_reasons(decisions: [Decision], plan: Plan) -> Bool {
-  every decision in decisions {
-    if decision.outcome is :refused(reason) { plan.bears_out(reason, decision.request) }
-  }
-}
-
-// A turn for the hours asked gives no others, and a turn to move never gives those.
-pub spec fn Decision.keeps_to(self, offer: Offer) -> Bool {
-  match @outcome {
-    :awarded(_, hours) => (offer is :other_hours) == (hours != @request.hours())
-    :refused(reason) => (offer is :other_hours) == (reason is :no_other_hours)
-  }
-}
-
-pub spec fn all_keep_to(decisions: [Decision], offer: Offer) -> Bool {
-  every decision in decisions { decision.keeps_to(offer) }
-}
-
-pub spec fn requests_in(sessions: [Session]) -> [Request] { sessions.map(each => each.request) }
 
 pub spec fn none_after(sessions: [Request], date: Date) -> Bool {
   every session in sessions { session.date <= date }
@@ -120,12 +90,6 @@ pub data Day {
   plan: Plan,                    // the sessions that stood at the end of the day
 }
 
-pub fn Decision.is_award(self) -> Bool { @outcome.is_award() }
-
-pub fn Decision.hours(self) -> Hours? { @outcome.hours() }
-
-pub fn Decision.is_move(self) -> Bool { @hours() is some(hours) and hours != @request.hours() }
-
 // Each request's decision by its id. One from the second round replaces the one from the first, and
 // a move replaces either. A turn to move that found no hours replaces nothing.
 pub fn Day.last_decisions(self) -> Map<Text, Decision> {
@@ -149,37 +113,6 @@ pub fn Day.last_decisions(self) -> Map<Text, Decision> {
   }
 
   last
-}
-
-// Checks an answer, and adds it to the plan if it's an award or a move. A queue calls this before
-// it charges for a session, or reports an answer that came from the Python.
-pub fn admit(edit plan: Plan, request: Request, outcome: Outcome, offer: Offer = :hours_asked) {
-  claim succeeds
-    == (request.date == plan.date and outcome == (old plan).right_outcome(request, offer))
-  claim if succeeds {
-    plan.sessions == old plan.sessions + sessions_for(request, outcome)
-  } else {
-    plan.sessions == old plan.sessions
-  }
-
-  claim plan.date == old plan.date and plan.studios == old plan.studios
-  claim if succeeds and outcome is :refused(reason) { plan.bears_out(reason, request) }
-
-  // A later award never makes an earlier refusal wrong.
-  claim every reason: Refusal, other: Request {
-    if (old plan).bears_out(reason, other) { plan.bears_out(reason, other) }
-  }
-
-  if plan.accept(request, outcome, offer) { return }
-
-  message = match (outcome, plan.right_outcome(request, offer)) {
-    (:awarded(studio, _), _) => "giving {studio} to request {request.id} would break a rule"
-    (_, :awarded(studio, _)) =>
-      "request {request.id} was turned away, though it could have {studio}"
-    else => "request {request.id} was turned away for the wrong reason"
-  }
-
-  fail WrongAnswer { message }
 }
 
 pub spec fn without(sessions: [Request], cancelled: [Request]) -> [Request] {
@@ -290,8 +223,8 @@ fn give_hours_asked<Q: Queue>(edit queue: Q, term: Term, agenda: Agenda) -> Day 
 
   var plan = Plan.new(agenda.date, term.studios)
   first_round = queue.award(agenda.requests, edit plan)
-  proof decided_were_asked(first_round, agenda.requests)
-  proof sessions_are_awards(first_round)
+  proof rounds.decided_were_asked(first_round, agenda.requests)
+  proof rounds.sessions_are_as_asked(first_round)
   spec first_plan = plan
   has_made_room = cancel_todays(edit queue, edit plan, proof_only(term), proof_only(morning))
 
@@ -376,8 +309,8 @@ fn Day.waiting_to_move(self, agenda: Agenda) -> List<Request> {
   proved require ids_differ(agenda.requests) and @follows(agenda)
   claim result == @moving_line(agenda) and ids_differ(result)
 
-  proof decided_were_asked(@first_round, agenda.requests)
-  proof decided_were_asked(@second_round, @second_line(agenda))
+  proof rounds.decided_were_asked(@first_round, agenda.requests)
+  proof rounds.decided_were_asked(@second_round, @second_line(agenda))
   awarded = awarded_ids(@first_round, proof_only(agenda))
     .union(awarded_ids(@second_round, proof_only(agenda)))
   prove every each in agenda.requests { awarded.has(each.id) == @gives_hours_asked(each) }
@@ -396,19 +329,4 @@ fn awarded_ids(round: [Decision], agenda: ProofOnly<Agenda>) -> Set<Text> {
   claim every each in agenda.requests { result.has(each.id) == is_awarded_in(round, each) }
 
   Set.of(round.filter(each => each.is_award()).map(each => each.request.id))
-}
-
-// The minutes that each trainee spent in sessions that were never cancelled.
-pub fn minutes_practiced(days: [Day]) -> Map<Trainee, Int> {
-  var minutes = Map<Trainee, Int>()
-  for day in days {
-    for session in day.plan.sessions {
-      if session.request.cancelled is not none { continue }
-      for member in session.request.members {
-        minutes.get_or_insert(member, 0) += session.request.minutes()
-      }
-    }
-  }
-
-  minutes
 }

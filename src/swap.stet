@@ -1,7 +1,8 @@
 // Traces a differing award back to two requests that the queues took in opposite orders. There
 // always are two, since a plan accepts just one answer to a request, given the sessions before it.
 import ./plan { Outcome, Session }
-import ./replay { Day, Decision }
+import ./replay { Day }
+import ./rounds { Decision }
 import ./term { Request }
 
 pub type Round = first | second

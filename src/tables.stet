@@ -4,7 +4,7 @@ import unicode
 import ./clock { Hours }
 import ./comparison { Pair }
 import ./plan { Refusal }
-import ./replay { Decision }
+import ./rounds { Decision }
 import ./term { Request, Trainee }
 
 const weekdays = ["Mon", "Tue", "Wed", "Thu", "Fri", "Sat", "Sun"]

@@ -54,7 +54,7 @@ spec fn lowest_goes_first(
     is_next(
       decision,
       still_waiting(requests, decisions[..turn]),
-      standing + replay.requests_in(replay.sessions_in(decisions[..turn])),
+      standing + rounds.requests_in(rounds.sessions_in(decisions[..turn])),
       cap,
       today,
     )
@@ -101,7 +101,7 @@ proof fn one_more_turn(
   require is_next(
     next,
     still_waiting(requests, decisions),
-    standing + replay.requests_in(replay.sessions_in(decisions)),
+    standing + rounds.requests_in(rounds.sessions_in(decisions)),
     cap,
     today,
   )
