@@ -248,11 +248,6 @@ proof fn one_more_goes(sessions: [Session], gone: [Request], next: Request) {
     == sessions.filter(each => not (gone + [next]).has(each.request))
 }
 
-proof fn without_one_more(sessions: [Request], cancelled: [Request], next: Request) {
-  claim without(sessions, cancelled + [next])
-    == without(sessions, cancelled).filter(each => each != next)
-}
-
 // A request's last decision says which hours it got, if any.
 pub proof fn last_decision_tells(day: Day, agenda: Agenda) {
   require day.follows(agenda) and ids_differ(agenda.requests)

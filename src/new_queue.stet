@@ -5,7 +5,8 @@ import ./answers { WrongAnswer }
 import ./copies { is_copy }
 import ./legacy { Calendar }
 import ./plan { Offer, Outcome, Plan, Session }
-import ./replay { Day, Queue }
+import ./queues { Queue }
+import ./replay { Day }
 import ./rounds { Decision }
 import ./scores { Ledger }
 import ./term { Request, ScoreCap, Term, Trainee, ids_differ }
@@ -40,7 +41,7 @@ pub fn NewQueue.after(days: [Day], term: Term, agendas: [Agenda]) -> NewQueue {
     invariant queue.sessions == replay.standing_after(days[..at])
 
     proof replay.next_morning(days[..at], agendas, term)
-    replay.cancel_all(edit queue, proof_only(term), agendas[at].late_cancellations)
+    queues.cancel_all(edit queue, proof_only(term), agendas[at].late_cancellations)
     spec morning = queue.sessions
     for done, session in day.plan.sessions {
       invariant queue.sessions == morning + rounds.requests_in(day.plan.sessions[..done])
@@ -55,7 +56,7 @@ pub fn NewQueue.after(days: [Day], term: Term, agendas: [Agenda]) -> NewQueue {
 }
 
 fn NewQueue.charge(edit self, session: Request) {
-  proved require replay.none_after(@sessions, session.date)
+  proved require queues.none_after(@sessions, session.date)
   claim @sessions == old @sessions + [session] and @ledger.cap == old @ledger.cap
 
   @ledger.charge(session)
@@ -113,7 +114,7 @@ fn NewQueue.take_turns(
   edit plan: Plan,
   offer: Offer,
 ) -> List<Decision> {
-  proved require ids_differ(requests) and replay.none_after(@sessions, plan.date)
+  proved require ids_differ(requests) and queues.none_after(@sessions, plan.date)
   claim plan.date == old plan.date and plan.studios == old plan.studios
   claim @ledger.cap == old @ledger.cap
   claim if succeeds {
@@ -135,7 +136,7 @@ fn NewQueue.take_turns(
       requests,
     )
     invariant plan.date == old plan.date and plan.studios == old plan.studios
-    invariant @ledger.cap == old @ledger.cap and replay.none_after(@sessions, today)
+    invariant @ledger.cap == old @ledger.cap and queues.none_after(@sessions, today)
     invariant plan.sessions == old plan.sessions + rounds.sessions_in(decisions)
     invariant @sessions == old @sessions + rounds.requests_in(rounds.sessions_in(decisions))
     invariant rounds.has_true_reasons(decisions, plan) and rounds.all_keep_to(decisions, offer)
@@ -219,7 +220,7 @@ fn next_in_line(line: [Waiting]) -> Int? {
 
 // Gives a request its turn. The plan finds the hours, and the calendar has to agree on the studio.
 fn NewQueue.serve(edit self, request: Request, edit plan: Plan, offer: Offer) -> Outcome {
-  proved require replay.none_after(@sessions, plan.date)
+  proved require queues.none_after(@sessions, plan.date)
 
   hours = match offer {
     :hours_asked => {

@@ -3,7 +3,7 @@ import time { Date }
 import ./answers { WrongAnswer }
 import ./legacy { Legacy, PracticeQueue }
 import ./plan { Outcome, Plan }
-import ./replay { Queue }
+import ./queues { Queue }
 import ./rounds { Decision }
 import ./term { Request, ScoreCap, Trainee }
 

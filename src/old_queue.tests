@@ -2,6 +2,7 @@ import ./agenda
 import ./fixtures { ara, bomi, chae, dain, in_one_studio, request }
 import ./legacy { Answer, Legacy }
 import ./plan { Refusal }
+import ./replay
 
 fn replayed(requests: [Request]) -> List<replay.Day> {
   var queue = OldQueue.new(["Moon"])
