@@ -1,9 +1,10 @@
 // Lines up two replays of one term, request by request.
 import ./agenda { Agenda }
 import ./copies
+import ./day_log { Day }
 import ./new_queue { NewQueue }
 import ./old_queue { OldQueue }
-import ./replay { Day }
+import ./replay
 import ./rounds { Decision }
 import ./term { Request, Term, ids_differ }
 
@@ -51,8 +52,8 @@ pub fn pair_up(agenda: Agenda, before: Day, after: Day) -> List<Pair> {
   proved require ids_differ(agenda.requests) and before.follows(agenda) and after.follows(agenda)
   claim are_pairs_of(result, agenda, before, after)
 
-  proof replay.last_decision_tells(before, agenda)
-  proof replay.last_decision_tells(after, agenda)
+  proof day_log.last_decision_tells(before, agenda)
+  proof day_log.last_decision_tells(after, agenda)
   decided_before = before.last_decisions()
   decided_after = after.last_decisions()
   in_order = agenda.requests.sorted_by(request => request.start)

@@ -1,71 +1,6 @@
 // What a replay's days have to be, and which sessions count on each. It's only for proofs.
 part of replay
 
-// Whether a request got the hours that it asked for, even if its session was then cancelled.
-pub spec fn Day.gives_hours_asked(self, request: Request) -> Bool {
-  is_awarded_in(@first_round, request) or is_awarded_in(@second_round, request)
-}
-
-// The hours that a request got, whether it asked for them or was moved to them.
-pub spec fn Day.gives(self, request: Request) -> Hours? {
-  if @gives_hours_asked(request) { return request.hours() }
-  sessions_in(@moves).first_where(session => session.request == request)?.hours
-}
-
-pub spec fn Day.is_last(self, decision: Decision) -> Bool { @is_last_after(decision, @moves) }
-
-spec fn Day.is_last_after(self, decision: Decision, moves: [Decision]) -> Bool {
-  (decision.is_award() and any each in moves { identical(each, decision) })
-    or (is_last_of(decision, @first_round, @second_round) and every each in moves {
-      not each.is_award() or each.request.id != decision.request.id
-    })
-}
-
-spec fn is_last_of(decision: Decision, first: [Decision], second: [Decision]) -> Bool {
-  (any each in second { identical(each, decision) })
-    or ((any each in first { identical(each, decision) })
-      and every each in second { each.request.id != decision.request.id })
-}
-
-// The first round's awards, without those that the academy cancelled that same day.
-spec fn Day.kept(self) -> [Session] {
-  sessions_in(@first_round).filter(session => session.request.cancelled != @plan.date)
-}
-
-// If a cancellation made room, these are the requests that were turned away and still stand.
-spec fn Day.second_line(self, agenda: Agenda) -> [Request] {
-  if any session in sessions_in(@first_round) { session.request.cancelled == agenda.date } {
-    agenda.requests.filter(
-      each => not is_awarded_in(@first_round, each) and each.cancelled != agenda.date
-    )
-  } else {
-    []
-  }
-}
-
-// The requests that have a window, still stand, and were turned away from the hours they asked for,
-// apart from copies.
-spec fn Day.moving_line(self, agenda: Agenda) -> [Request] {
-  agenda.requests.filter(each => {
-    not @gives_hours_asked(each)
-      and each.cancelled != agenda.date
-      and each.has_window()
-      and not is_copy(each, agenda.requests)
-  })
-}
-
-// Each round decides its requests once each, and the plan has just the awards that outlast the day.
-pub spec fn Day.follows(self, agenda: Agenda) -> Bool {
-  @plan.date == agenda.date
-    and decides_each_once(@first_round, agenda.requests)
-    and decides_each_once(@second_round, @second_line(agenda))
-    and (@moves.is_empty() or decides_each_once(@moves, @moving_line(agenda)))
-    and all_keep_to(@first_round, :hours_asked)
-    and all_keep_to(@second_round, :hours_asked)
-    and all_keep_to(@moves, :other_hours)
-    and @plan.sessions == @kept() + sessions_in(@second_round) + sessions_in(@moves)
-}
-
 // These are the days of the first few agendas, or of all of them.
 pub spec fn follow(days: [Day], agendas: [Agenda]) -> Bool {
   days.size <= agendas.size and every at, day in days { day.follows(agendas[at]) }
@@ -84,25 +19,6 @@ spec fn stands_on(session: Request, date: Date) -> Bool {
 
 pub spec fn standing_after(days: [Day]) -> [Request] {
   if days.last() is some(last) { standing_on(days, last.plan.date) } else { [] }
-}
-
-// Before the moves, no request that's still turned away fits at the hours that it asked for.
-spec fn Day.has_no_hours_asked_left(self, agenda: Agenda) -> Bool {
-  every request in agenda.requests {
-    @gives_hours_asked(request)
-      or request.cancelled == agenda.date
-      or not @plan.fits(request, request.hours())
-  }
-}
-
-// No request that's still turned away, and isn't cancelled that day, fits anywhere in its window,
-// unless it's a copy.
-spec fn Day.leaves_no_room(self, agenda: Agenda) -> Bool {
-  every request in agenda.requests {
-    if @gives(request) is none and request.cancelled != agenda.date {
-      is_copy(request, agenda.requests) or every hours: Hours { not @plan.fits(request, hours) }
-    }
-  }
 }
 
 // Both rounds went in turn. In the second, the sessions that were cancelled that day don't count.
@@ -158,21 +74,6 @@ proof fn overnight(sessions: [Request], cancelled: [Request], last: Date, next: 
     == sessions.filter(each => stands_on(each, next))
 }
 
-proof fn planned_were_asked(day: Day, agenda: Agenda) {
-  require day.follows(agenda)
-  claim every session in requests_in(day.plan.sessions) {
-    agenda.requests.has(session) and session.cancelled != agenda.date
-  }
-
-  rounds.sessions_are_as_asked(day.second_round)
-  rounds.decided_were_asked(day.first_round, agenda.requests)
-  rounds.decided_were_asked(day.second_round, day.second_line(agenda))
-  rounds.sessions_are_moves(day.moves)
-  if not day.moves.is_empty() {
-    rounds.decided_were_asked(day.moves, day.moving_line(agenda))
-  }
-}
-
 proof fn held_were_asked(days: [Day], agendas: [Agenda], term: Term) {
   require agenda.are_days_of(agendas, term.requests) and follow(days, agendas)
   claim every session in held_on(days) {
@@ -181,7 +82,7 @@ proof fn held_were_asked(days: [Day], agendas: [Agenda], term: Term) {
 
   if days.last() is some(last) {
     held_were_asked(days[..days.size - 1], agendas, term)
-    planned_were_asked(last, agendas[days.size - 1])
+    day_log.planned_were_asked(last, agendas[days.size - 1])
   }
 }
 
@@ -213,7 +114,7 @@ pub proof fn next_evening(days: [Day], day: Day, agenda: Agenda, term: Term) {
   claim standing_after(days + [day])
     == standing_on(days, agenda.date) + requests_in(day.plan.sessions)
 
-  planned_were_asked(day, agenda)
+  day_log.planned_were_asked(day, agenda)
   filter_all(requests_in(day.plan.sessions), session => stands_on(session, agenda.date))
 }
 
@@ -248,24 +149,6 @@ proof fn one_more_goes(sessions: [Session], gone: [Request], next: Request) {
     == sessions.filter(each => not (gone + [next]).has(each.request))
 }
 
-// A request's last decision says which hours it got, if any.
-pub proof fn last_decision_tells(day: Day, agenda: Agenda) {
-  require day.follows(agenda) and ids_differ(agenda.requests)
-  claim every decision: Decision {
-    if day.is_last(decision) {
-      agenda.requests.has(decision.request) and decision.hours() == day.gives(decision.request)
-    }
-  }
-
-  rounds.decided_were_asked(day.second_round, day.second_line(agenda))
-  rounds.decided_differ(day.second_round, day.second_line(agenda))
-  rounds.sessions_are_moves(day.moves)
-  if not day.moves.is_empty() {
-    rounds.decided_were_asked(day.moves, day.moving_line(agenda))
-    rounds.decided_differ(day.moves, day.moving_line(agenda))
-  }
-}
-
 // A day's sessions at the hours asked for are just those that stood before its moves.
 pub proof fn moves_take_nobodys_hours(day: Day, agenda: Agenda) {
   require day.follows(agenda)
@@ -277,39 +160,6 @@ pub proof fn moves_take_nobodys_hours(day: Day, agenda: Agenda) {
   rounds.sessions_are_moves(day.moves)
   filter_all(before, session => session.hours == session.request.hours())
   filter_none(sessions_in(day.moves), session => session.hours == session.request.hours())
-}
-
-// `first` is the plan after the first round, which only changes if a cancellation makes room.
-proof fn last_refusals_hold(day: Day, agenda: Agenda, first: Plan) {
-  require day.follows(agenda) and day.moves.is_empty()
-  require has_true_reasons(day.first_round, first) and has_true_reasons(day.second_round, day.plan)
-  require first.sessions == sessions_in(day.first_round)
-  require (any session in first.sessions { session.request.cancelled == agenda.date })
-    or day.plan.studios == first.studios
-  claim day.has_no_hours_asked_left(agenda)
-
-  if any session in first.sessions { session.request.cancelled == agenda.date } {
-    rounds.turned_away_do_not_fit(day.second_round, day.second_line(agenda), day.plan)
-  } else {
-    rounds.turned_away_do_not_fit(day.first_round, agenda.requests, first)
-    filter_all(first.sessions, session => session.request.cancelled != day.plan.date)
-  }
-}
-
-// `before` is the day as it was before its moves.
-proof fn no_room_is_left(before: Day, day: Day, agenda: Agenda) {
-  require before.has_no_hours_asked_left(agenda)
-  require identical(day.first_round, before.first_round)
-    and identical(day.second_round, before.second_round)
-  require decides_each_once(day.moves, day.moving_line(agenda))
-  require all_keep_to(day.moves, :other_hours) and has_true_reasons(day.moves, day.plan)
-  require day.plan.studios == before.plan.studios
-  require day.plan.sessions == before.plan.sessions + sessions_in(day.moves)
-  claim day.leaves_no_room(agenda)
-
-  rounds.decided_were_asked(day.moves, day.moving_line(agenda))
-  rounds.sessions_are_moves(day.moves)
-  plan.only_fills_up(before.plan, day.plan, sessions_in(day.moves))
 }
 
 pub spec fn no_copy_gets_hours_asked(decisions: [Decision], requests: [Request]) -> Bool {

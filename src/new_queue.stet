@@ -3,10 +3,11 @@ import time { Date }
 import ./agenda { Agenda }
 import ./answers { WrongAnswer }
 import ./copies { is_copy }
+import ./day_log { Day }
 import ./legacy { Calendar }
 import ./plan { Offer, Outcome, Plan, Session }
 import ./queues { Queue }
-import ./replay { Day }
+import ./replay
 import ./rounds { Decision }
 import ./scores { Ledger }
 import ./term { Request, ScoreCap, Term, Trainee, ids_differ }

@@ -1,10 +1,11 @@
 import ./agenda
+import ./day_log { Day }
 import ./fixtures { ara, bomi, chae, dain, in_one_studio, request }
 import ./legacy { Answer, Legacy }
 import ./plan { Refusal }
 import ./replay
 
-fn replayed(requests: [Request]) -> List<replay.Day> {
+fn replayed(requests: [Request]) -> List<Day> {
   var queue = OldQueue.new(["Moon"])
   replay.run(edit queue, in_one_studio(requests), agenda.days_of(requests))
 }

@@ -4,8 +4,9 @@
 import ./agenda { Agenda }
 import ./clock { Hours }
 import ./comparison { Comparison, Pair }
+import ./day_log { Day }
 import ./new_queue { NewQueue }
-import ./replay { Day }
+import ./replay
 import ./term { Request, Trainee, ids_differ }
 
 part blame
@@ -88,7 +89,7 @@ fn Spread.add_day(
   proved require old_day.follows(agenda) and new_day.follows(agenda) and otherwise.follows(agenda)
   claim @sums_up(disputed, so_far + fates_of(agenda.requests, old_day, new_day, otherwise))
 
-  proof replay.last_decision_tells(old_day, agenda)
+  proof day_log.last_decision_tells(old_day, agenda)
   old_decisions = old_day.last_decisions()
   effects = comparison.pair_up(agenda, otherwise, new_day)
   for at, effect in effects {

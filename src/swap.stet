@@ -1,7 +1,7 @@
 // Traces a differing award back to two requests that the queues took in opposite orders. There
 // always are two, since a plan accepts just one answer to a request, given the sessions before it.
+import ./day_log { Day }
 import ./plan { Outcome, Session }
-import ./replay { Day }
 import ./rounds { Decision }
 import ./term { Request }
 

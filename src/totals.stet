@@ -1,6 +1,6 @@
 // The end of the compare command's report: each trainee's minutes under both queues.
 import ./comparison { Comparison }
-import ./replay { Day }
+import ./day_log { Day }
 import ./tables
 import ./term { Trainee }
 
