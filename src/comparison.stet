@@ -8,6 +8,8 @@ import ./replay
 import ./rounds { Decision }
 import ./term { Request, Term, ids_differ }
 
+part rules
+
 // The agendas and both replays have one item for each day.
 pub type Comparison {
   pub readonly term: Term,
@@ -31,17 +33,6 @@ pub fn Comparison.new(term: Term) -> Comparison {
   old_days = replay.run(edit old_queue, term, agendas)
   new_days = replay.run(edit new_queue, term, agendas)
   Comparison { term, agendas, old_days, new_days }
-}
-
-// The new queue never gives a studio to a copy.
-pub proof fn Comparison.awards_no_copy(self) {
-  claim every at, day in @new_days {
-    every request in @agendas[at].requests {
-      if copies.is_copy(request, @term.requests) { day.gives(request) is none }
-    }
-  }
-
-  new_queue.copies_get_no_studio(@new_days, @agendas, 0, @term)
 }
 
 // What became of one request in two replays.

@@ -12,7 +12,7 @@ import ./rounds { Decision }
 import ./scores { Ledger }
 import ./term { Request, ScoreCap, Term, Trainee, ids_differ }
 
-part copy_turns, turns
+part turns, lemmas/copy_rule
 
 pub type NewQueue {
   calendar: Calendar,
@@ -79,7 +79,7 @@ pub NewQueue is Queue {
     today: Date,
   ) -> Bool {
     lowest_goes_first(decisions, requests, standing, cap, today)
-      and replay.no_copy_gets_hours_asked(decisions, requests)
+      and no_copy_gets_hours_asked(decisions, requests)
   }
 
   spec fn makes_moves() -> Bool { true }
@@ -121,7 +121,7 @@ fn NewQueue.take_turns(
   claim if succeeds {
     rounds.decides_each_once(result, requests)
       and lowest_goes_first(result, requests, old @sessions, @ledger.cap, plan.date)
-      and replay.no_copy_gets_hours_asked(result, requests)
+      and no_copy_gets_hours_asked(result, requests)
       and rounds.all_keep_to(result, offer)
       and rounds.has_true_reasons(result, plan)
       and plan.sessions == old plan.sessions + rounds.sessions_in(result)
@@ -144,7 +144,7 @@ fn NewQueue.take_turns(
     invariant line.map(each => each.request) == still_waiting(requests, decisions)
     invariant is_current(line, @sessions, @ledger.cap, today)
     invariant lowest_goes_first(decisions, requests, old @sessions, @ledger.cap, today)
-    invariant replay.no_copy_gets_hours_asked(decisions, requests)
+    invariant no_copy_gets_hours_asked(decisions, requests)
 
     spec counted = @sessions
     spec line_before = line

@@ -1,14 +1,13 @@
 // Takes a queue through a term, a day at a time. Both queues get the same calls from here.
 import time { Date }
 import ./agenda { Agenda }
-import ./copies { is_copy }
 import ./day_log { Day }
 import ./plan { Plan, Session }
 import ./queues { Queue, cancel_all, without }
-import ./rounds { Decision, decides_each_once, is_awarded_in, requests_in, sessions_in }
+import ./rounds { decides_each_once, requests_in, sessions_in }
 import ./term { Request, ScoreCap, Term, Trainee, ids_differ }
 
-part history
+part history, lemmas/replay
 
 // Plays the days that come after `earlier`, which the queue has already been through.
 pub fn run<Q: Queue>(
