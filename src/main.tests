@@ -1,28 +1,42 @@
 // These tests run the real main, and the real Python, on a simulated machine.
 import server/scenarios { CommandResult, run_command }
+import ./end_to_end/term_json { TermFile, ask, roster, trainee }
 import ./legacy { Legacy }
 
 const first_week: [u8] = embed "../terms/first-week.json"
 const first_week_report: Str = embed "../terms/first-week.txt"
-const empty = `{"studios": [], "trainees": [], "requests": []}`
-const twice = `{"studios": ["Moon", "Moon"], "trainees": [], "requests": []}`
 
-fn with_tool(scene: fn()) {
-  scenarios.run(
-    main,
-    autostart: false,
-    files: [("week.json", first_week), ("empty.json", empty.bytes), ("twice.json", twice.bytes)],
-    scene,
-  )
+fn with_first_week(scene: fn()) {
+  scenarios.run(main, autostart: false, files: [("week.json", first_week)], scene)
 }
 
-test "a missing or invalid term is refused" with scenarios {
-  with_tool(() => {
+fn expect_result(command: Str, file: TermFile, expected: CommandResult) {
+  scenarios.run(main, autostart: false, () => {
+    scenarios.write_file("term.json", file.contents())
+    expect run_command(command) == expected
+  })
+}
+
+// Saves a term as term.json, and expects the command to print just this report.
+pub fn expect_report(command: Str, file: TermFile, report: Str) {
+  expect_result(command, file, CommandResult { stdout: report })
+}
+
+// Saves a term as term.json, and expects the command to print just this problem, and exit with 2.
+pub fn expect_refusal(command: Str, file: TermFile, problem: Str) {
+  expect_result(command, file, CommandResult { exit_code: 2, stderr: "fair-turns: {problem}\n" })
+}
+
+test "a missing term is refused" with scenarios {
+  with_first_week(() => {
     expect run_command("calendar x")
       == CommandResult { exit_code: 2, stderr: "fair-turns: \"x\": no such file or folder\n" }
-    expect run_command("calendar twice.json")
-      == CommandResult { exit_code: 2, stderr: "fair-turns: studio Moon is listed twice\n" }
   })
+}
+
+test "a studio that's listed twice is refused" with scenarios {
+  term = TermFile { studios: ["Moon", "Moon"], trainees: [] }
+  expect_refusal("calendar term.json", term, "studio Moon is listed twice")
 }
 
 test "the calendar shows one day, with a freed studio given out again" with scenarios {
@@ -35,35 +49,35 @@ test "the calendar shows one day, with a freed studio given out again" with scen
     wed-4    20:00-21:00  Minseo     0.0  Moon        32.4  Moon
 
     """
-  with_tool(() => {
+  with_first_week(() => {
     expect run_command("calendar week.json --date 2027-03-10") == CommandResult { stdout: expected }
   })
 }
 
 test "the calendar shows every day, or says that there's nothing to show" with scenarios {
   nothing = CommandResult { stdout: "There are no requests to show.\n" }
-  with_tool(() => {
+  with_first_week(() => {
     expect run_command("calendar week.json").stdout.count("Old queue") == 5
     expect run_command("calendar week.json --date 2027-03-13") == nothing
-    expect run_command("calendar empty.json") == nothing
   })
 }
 
 test "the first week's comparison" with scenarios {
-  with_tool(() => {
+  with_first_week(() => {
     expect run_command("compare week.json") == CommandResult { stdout: first_week_report }
   })
 }
 
-test "an empty term has nothing to compare" with scenarios {
-  expected = "Replayed 0 requests. The old and new queues make the same awards.\n"
-  with_tool(() => {
-    expect run_command("compare empty.json") == CommandResult { stdout: expected }
-  })
+test "an empty term has nothing to compare or to show" with scenarios {
+  (command, expected) = each(
+    ("compare term.json", "Replayed 0 requests. The old and new queues make the same awards.\n"),
+    ("calendar term.json", "There are no requests to show.\n"),
+  )
+  expect_report(command, TermFile { studios: [], trainees: [] }, expected)
 }
 
 test "a wrong answer from the old queue exits with 1, and prints no report" with scenarios {
-  with_tool(() => {
+  with_first_week(() => {
     Legacy.award.answer_next([])
     expect run_command(each("compare week.json", "calendar week.json")) == CommandResult {
       exit_code: 1,
@@ -74,7 +88,7 @@ test "a wrong answer from the old queue exits with 1, and prints no report" with
 
 test "so does a calendar that's wrongly full" with scenarios {
   problem = "request mon-1 was turned away, though it could have Moon"
-  with_tool(() => {
+  with_first_week(() => {
     Legacy.book.answer_next(none)
     expect run_command(each("compare week.json", "calendar week.json")) == CommandResult {
       exit_code: 1,
@@ -83,45 +97,18 @@ test "so does a calendar that's wrongly full" with scenarios {
   })
 }
 
-const four_trainees = `
-  {"name": "Ara", "daily_limit": 180, "curfew": "01:00"},
-  {"name": "Bomi", "daily_limit": 180, "curfew": "01:00"},
-  {"name": "Chae", "daily_limit": 180, "curfew": "01:00"},
-  {"name": "Dain", "daily_limit": 180, "curfew": "01:00"}
-  `
-
-fn term_of(requests: Str, studios: Str = `"Moon"`, trainees: Str = four_trainees) -> Text {
-  "\{\"studios\": [{studios}], \"trainees\": [{trainees}], \"requests\": [{requests}]}"
-}
-
-fn expect_output(command: Str, term: Str, expected: CommandResult) {
-  with_tool(() => {
-    scenarios.write_file("term.json", term)
-    expect run_command(command) == expected
-  })
-}
-
 test "a window that starts after its request is refused" with scenarios {
-  requests = `
-    {"id": "a", "date": "2027-03-08", "from": "23:00", "to": "00:30",
-      "members": ["Ara"], "earliest": "00:15"}
-    `
-  expect_output("calendar term.json", term_of(requests), CommandResult {
-    exit_code: 2,
-    stderr: "fair-turns: request a: earliest can't be after from\n",
-  })
+  term = TermFile { requests: [ask("a", "2027-03-08", "23:00-00:30", ["Ara"], earliest: "00:15")] }
+  expect_refusal("calendar term.json", term, "request a: earliest can't be after from")
 }
 
 test "a move takes the nearest start in its window, and the earlier of two" with scenarios {
-  requests = `
-    {"id": "a", "date": "2027-03-08", "from": "19:00", "to": "20:00", "members": ["Ara"]},
-    {"id": "b", "date": "2027-03-08", "from": "19:00", "to": "20:00",
-      "members": ["Bomi"], "earliest": "17:00", "latest": "22:00"},
-    {"id": "c", "date": "2027-03-08", "from": "19:00", "to": "20:00",
-      "members": ["Chae"], "latest": "21:00"},
-    {"id": "d", "date": "2027-03-08", "from": "19:00", "to": "20:00",
-      "members": ["Dain"], "earliest": "17:01", "latest": "21:59"}
-    `
+  requests = [
+    ask("a", "2027-03-08", "19:00-20:00", ["Ara"]),
+    ask("b", "2027-03-08", "19:00-20:00", ["Bomi"], earliest: "17:00", latest: "22:00"),
+    ask("c", "2027-03-08", "19:00-20:00", ["Chae"], latest: "21:00"),
+    ask("d", "2027-03-08", "19:00-20:00", ["Dain"], earliest: "17:01", latest: "21:59"),
+  ]
   expected = """
     Mon 2027-03-08
     Request  Hours        Members  Score  Old queue  Score  New queue
@@ -131,22 +118,20 @@ test "a move takes the nearest start in its window, and the earlier of two" with
     d        19:00-20:00  Dain       0.0  no: full     0.0  no: full
 
     """
-  expect_output("calendar term.json", term_of(requests), CommandResult { stdout: expected })
+  expect_report("calendar term.json", TermFile { requests }, expected)
 }
 
 test "moves come after every request for its own hours, and the lowest score moves first"
     with scenarios {
-  requests = `
-    {"id": "p", "date": "2027-03-08", "from": "17:00", "to": "18:00", "members": ["Bomi"]},
-    {"id": "q", "date": "2027-03-08", "from": "18:00", "to": "20:00", "members": ["Dain"]},
-    {"id": "r", "date": "2027-03-08", "from": "20:00", "to": "20:30", "members": ["Chae"]},
-    {"id": "a", "date": "2027-03-09", "from": "19:00", "to": "20:00", "members": ["Ara"]},
-    {"id": "b", "date": "2027-03-09", "from": "19:00", "to": "20:00",
-      "members": ["Bomi"], "latest": "23:30"},
-    {"id": "c", "date": "2027-03-09", "from": "19:00", "to": "20:00",
-      "members": ["Chae"], "latest": "23:30"},
-    {"id": "d", "date": "2027-03-09", "from": "20:00", "to": "20:47", "members": ["Dain"]}
-    `
+  requests = [
+    ask("p", "2027-03-08", "17:00-18:00", ["Bomi"]),
+    ask("q", "2027-03-08", "18:00-20:00", ["Dain"]),
+    ask("r", "2027-03-08", "20:00-20:30", ["Chae"]),
+    ask("a", "2027-03-09", "19:00-20:00", ["Ara"]),
+    ask("b", "2027-03-09", "19:00-20:00", ["Bomi"], latest: "23:30"),
+    ask("c", "2027-03-09", "19:00-20:00", ["Chae"], latest: "23:30"),
+    ask("d", "2027-03-09", "20:00-20:47", ["Dain"]),
+  ]
   expected = """
     Mon 2027-03-08
     Request  Hours        Members  Score  Old queue  Score  New queue
@@ -162,29 +147,26 @@ test "moves come after every request for its own hours, and the lowest score mov
     d        20:00-20:47  Dain     108.0  Moon       108.0  Moon
 
     """
-  expect_output("calendar term.json", term_of(requests), CommandResult { stdout: expected })
+  expect_report("calendar term.json", TermFile { requests }, expected)
 }
 
 test "a curfew or a busy member can lead to a move, and a request that can't move keeps its answer"
     with scenarios {
-  trainees = `
-    {"name": "Ara", "daily_limit": 120, "curfew": "22:00"},
-    {"name": "Bomi", "daily_limit": 180, "curfew": "22:00"},
-    {"name": "Chae", "daily_limit": 180, "curfew": "02:00"},
-    {"name": "Dain", "daily_limit": 180, "curfew": "01:30"}
-    `
-  requests = `
-    {"id": "a", "date": "2027-03-08", "from": "21:30", "to": "22:30",
-      "members": ["Ara"], "earliest": "20:00"},
-    {"id": "b", "date": "2027-03-08", "from": "20:30", "to": "21:30", "members": ["Bomi"]},
-    {"id": "c", "date": "2027-03-08", "from": "23:00", "to": "00:00", "members": ["Chae"]},
-    {"id": "d", "date": "2027-03-08", "from": "23:00", "to": "00:30",
-      "members": ["Chae", "Dain"], "latest": "06:00"},
-    {"id": "e", "date": "2027-03-08", "from": "18:00", "to": "20:01",
-      "members": ["Ara"], "earliest": "06:00", "latest": "22:00"},
-    {"id": "f", "date": "2027-03-08", "from": "23:00", "to": "00:00",
-      "members": ["Bomi"], "earliest": "22:00"}
-    `
+  trainees = [
+    trainee("Ara", daily_limit: 120, curfew: "22:00"),
+    trainee("Bomi", curfew: "22:00"),
+    trainee("Chae", curfew: "02:00"),
+    trainee("Dain", curfew: "01:30"),
+  ]
+  requests = [
+    ask("a", "2027-03-08", "21:30-22:30", ["Ara"], earliest: "20:00"),
+    ask("b", "2027-03-08", "20:30-21:30", ["Bomi"]),
+    ask("c", "2027-03-08", "23:00-00:00", ["Chae"]),
+    ask("d", "2027-03-08", "23:00-00:30", ["Chae", "Dain"], latest: "06:00"),
+    ask("e", "2027-03-08", "18:00-20:01", ["Ara"], earliest: "06:00", latest: "22:00"),
+    ask("f", "2027-03-08", "23:00-00:00", ["Bomi"], earliest: "22:00"),
+  ]
+  term = TermFile { studios: ["Moon", "Star"], trainees, requests }
   expected = """
     Mon 2027-03-08
     Request  Hours        Members     Score  Old queue          Score  New queue
@@ -196,26 +178,27 @@ test "a curfew or a busy member can lead to a move, and a request that can't mov
     f        23:00-00:00  Bomi         60.0  no: Bomi's curfew   60.0  no: Bomi's curfew
 
     """
-  expect_output("calendar term.json", term_of(requests, `"Moon", "Star"`, trainees), CommandResult {
-    stdout: expected,
-  })
+  expect_report("calendar term.json", term, expected)
 }
 
 test "moves come after second turns, skip what's cancelled that day, and are charged and refunded"
     with scenarios {
-  requests = `
-    {"id": "a", "date": "2027-03-08", "from": "19:00", "to": "20:00",
-      "members": ["Ara"], "cancelled": "2027-03-08"},
-    {"id": "b", "date": "2027-03-08", "from": "19:00", "to": "20:00",
-      "members": ["Bomi"], "earliest": "17:00"},
-    {"id": "c", "date": "2027-03-08", "from": "19:00", "to": "20:00",
-      "members": ["Chae"], "earliest": "17:00", "cancelled": "2027-03-08"},
-    {"id": "d", "date": "2027-03-08", "from": "19:00", "to": "20:01",
-      "members": ["Dain", "Chae"], "earliest": "17:00", "cancelled": "2027-03-10"},
-    {"id": "e", "date": "2027-03-09", "from": "19:00", "to": "20:00", "members": ["Dain"]},
-    {"id": "f", "date": "2027-03-09", "from": "20:00", "to": "21:00", "members": ["Chae"]},
-    {"id": "g", "date": "2027-03-10", "from": "19:00", "to": "20:00", "members": ["Dain"]}
-    `
+  requests = [
+    ask("a", "2027-03-08", "19:00-20:00", ["Ara"], cancelled: "2027-03-08"),
+    ask("b", "2027-03-08", "19:00-20:00", ["Bomi"], earliest: "17:00"),
+    ask("c", "2027-03-08", "19:00-20:00", ["Chae"], earliest: "17:00", cancelled: "2027-03-08"),
+    ask(
+      "d",
+      "2027-03-08",
+      "19:00-20:01",
+      ["Dain", "Chae"],
+      earliest: "17:00",
+      cancelled: "2027-03-10",
+    ),
+    ask("e", "2027-03-09", "19:00-20:00", ["Dain"]),
+    ask("f", "2027-03-09", "20:00-21:00", ["Chae"]),
+    ask("g", "2027-03-10", "19:00-20:00", ["Dain"]),
+  ]
   expected = """
     Mon 2027-03-08
     Request  Hours        Members     Score  Old queue  Score  New queue
@@ -234,21 +217,19 @@ test "moves come after second turns, skip what's cancelled that day, and are cha
     g        19:00-20:00  Dain      54.0  Moon        54.0  Moon
 
     """
-  expect_output("calendar term.json", term_of(requests), CommandResult { stdout: expected })
+  expect_report("calendar term.json", TermFile { requests }, expected)
 }
 
 test "WHY lists the awards that differ only by a move, and then explains the others"
     with scenarios {
-  requests = `
-    {"id": "g", "date": "2027-03-08", "from": "18:00", "to": "20:00", "members": ["Ara", "Dain"]},
-    {"id": "h", "date": "2027-03-08", "from": "20:00", "to": "21:30", "members": ["Bomi"]},
-    {"id": "i", "date": "2027-03-08", "from": "21:30", "to": "23:30", "members": ["Chae"]},
-    {"id": "a", "date": "2027-03-09", "from": "19:00", "to": "20:00",
-      "members": ["Bomi"], "latest": "21:00"},
-    {"id": "b", "date": "2027-03-09", "from": "19:00", "to": "20:00", "members": ["Ara"]},
-    {"id": "c", "date": "2027-03-09", "from": "19:00", "to": "20:00",
-      "members": ["Chae"], "latest": "22:00"}
-    `
+  requests = [
+    ask("g", "2027-03-08", "18:00-20:00", ["Ara", "Dain"]),
+    ask("h", "2027-03-08", "20:00-21:30", ["Bomi"]),
+    ask("i", "2027-03-08", "21:30-23:30", ["Chae"]),
+    ask("a", "2027-03-09", "19:00-20:00", ["Bomi"], latest: "21:00"),
+    ask("b", "2027-03-09", "19:00-20:00", ["Ara"]),
+    ask("c", "2027-03-09", "19:00-20:00", ["Chae"], latest: "22:00"),
+  ]
   expected = """
     Replayed 6 requests. The old and new queues disagree on 3.
     The new queue moved 2 sessions to other hours.
@@ -293,20 +274,21 @@ test "WHY lists the awards that differ only by a move, and then explains the oth
     Dain           120        120       0
 
     """
-  expect_output("compare term.json", term_of(requests), CommandResult { stdout: expected })
+  expect_report("compare term.json", TermFile { requests }, expected)
 }
 
-const three_evenings = `
-  {"id": "a", "date": "2027-03-08", "from": "19:00", "to": "20:00", "members": ["Ara"]},
-  {"id": "b", "date": "2027-03-08", "from": "19:00", "to": "20:00",
-    "members": ["Bomi"], "latest": "22:00"},
-  {"id": "c", "date": "2027-03-09", "from": "19:00", "to": "20:00",
-    "members": ["Bomi"], "earliest": "18:00"},
-  {"id": "d", "date": "2027-03-09", "from": "19:00", "to": "20:00", "members": ["Chae"]},
-  {"id": "e", "date": "2027-03-10", "from": "19:00", "to": "20:00", "members": ["Dain"]},
-  {"id": "f", "date": "2027-03-10", "from": "19:00", "to": "20:00",
-    "members": ["Ara"], "latest": "21:00"}
-  `
+// On these evenings, the queues only come to differ because the new one makes moves.
+fn three_evenings() -> TermFile {
+  requests = [
+    ask("a", "2027-03-08", "19:00-20:00", ["Ara"]),
+    ask("b", "2027-03-08", "19:00-20:00", ["Bomi"], latest: "22:00"),
+    ask("c", "2027-03-09", "19:00-20:00", ["Bomi"], earliest: "18:00"),
+    ask("d", "2027-03-09", "19:00-20:00", ["Chae"]),
+    ask("e", "2027-03-10", "19:00-20:00", ["Dain"]),
+    ask("f", "2027-03-10", "19:00-20:00", ["Ara"], latest: "21:00"),
+  ]
+  TermFile { requests }
+}
 
 test "a move can be the first difference, and can send a later request to other hours"
     with scenarios {
@@ -344,7 +326,7 @@ test "a move can be the first difference, and can send a later request to other 
     Dain            60         60       0
 
     """
-  expect_output("compare term.json", term_of(three_evenings), CommandResult { stdout: expected })
+  expect_report("compare term.json", three_evenings(), expected)
 }
 
 test "--exact compares the scoring alone" with scenarios {
@@ -361,9 +343,7 @@ test "--exact compares the scoring alone" with scenarios {
     Dain            60         60       0
 
     """
-  expect_output("compare term.json --exact", term_of(three_evenings), CommandResult {
-    stdout: expected,
-  })
+  expect_report("compare term.json --exact", three_evenings(), expected)
 }
 
 test "the calendar takes --exact too" with scenarios {
@@ -374,41 +354,39 @@ test "the calendar takes --exact too" with scenarios {
     b        19:00-20:00  Bomi       0.0  no: full     0.0  no: full
 
     """
-  expect_output(
-    "calendar --exact term.json --date 2027-03-08",
-    term_of(three_evenings),
-    CommandResult { stdout: expected },
-  )
+  expect_report("calendar --exact term.json --date 2027-03-08", three_evenings(), expected)
 }
 
 test "--exact still checks windows" with scenarios {
-  expect_output(
+  requests = [
+    ask("a", "2027-03-08", "19:00-20:00", ["Ara"]),
+    ask("b", "2027-03-08", "19:00-20:00", ["Bomi"], latest: "19:59"),
+  ]
+  expect_refusal(
     each("compare term.json --exact", "calendar term.json --exact"),
-    term_of(three_evenings.replace("22:00", "19:59")),
-    CommandResult { exit_code: 2, stderr: "fair-turns: request b: latest can't be before to\n" },
+    TermFile { requests },
+    "request b: latest can't be before to",
   )
 }
 
-// Gives a term a cap, which is written as it would be in the file.
-fn capped_at(cap: Str, term: Str) -> Text { "\{\"score_cap\": {cap}, {term[1..]}" }
-
 test "a cap that's out of range is refused" with scenarios {
-  request = `{"id": "a", "date": "2027-03-08", "from": "18:00", "to": "20:00", "members": ["Ara"]}`
-  expect_output(
+  requests = [ask("a", "2027-03-08", "18:00-20:00", ["Ara"])]
+  expect_refusal(
     each("compare term.json", "calendar term.json"),
-    capped_at(each("0", "100001"), term_of(request)),
-    CommandResult { exit_code: 2, stderr: "fair-turns: \"score_cap\": must be 1 to 100000\n" },
+    TermFile { requests, score_cap: each(0, 100_001) },
+    `"score_cap": must be 1 to 100000`,
   )
 }
 
 test "a score stops at the cap, and fades from there" with scenarios {
-  requests = `
-    {"id": "a", "date": "2027-03-08", "from": "18:00", "to": "20:00", "members": ["Ara"]},
-    {"id": "b", "date": "2027-03-09", "from": "18:00", "to": "19:00", "members": ["Ara"]},
-    {"id": "c", "date": "2027-03-09", "from": "20:00", "to": "20:30", "members": ["Ara"]},
-    {"id": "d", "date": "2027-03-12", "from": "18:00", "to": "18:20", "members": ["Ara"]},
-    {"id": "e", "date": "2027-03-13", "from": "18:00", "to": "19:00", "members": ["Ara"]}
-    `
+  requests = [
+    ask("a", "2027-03-08", "18:00-20:00", ["Ara"]),
+    ask("b", "2027-03-09", "18:00-19:00", ["Ara"]),
+    ask("c", "2027-03-09", "20:00-20:30", ["Ara"]),
+    ask("d", "2027-03-12", "18:00-18:20", ["Ara"]),
+    ask("e", "2027-03-13", "18:00-19:00", ["Ara"]),
+  ]
+  term = TermFile { requests, score_cap: 100 }
   expected = """
     Mon 2027-03-08
     Request  Hours        Members  Score  Old queue  Score  New queue
@@ -428,24 +406,20 @@ test "a score stops at the cap, and fades from there" with scenarios {
     e        18:00-19:00  Ara      147.9  Moon        83.6  Moon
 
     """
-  term = capped_at("100", term_of(requests))
-  expect_output("calendar term.json", term, CommandResult { stdout: expected })
+  expect_report("calendar term.json", term, expected)
 }
 
 test "a group goes by the average of its members' capped scores" with scenarios {
-  trainees = `
-    {"name": "Ara", "daily_limit": 300, "curfew": "01:00"},
-    {"name": "Bomi", "daily_limit": 180, "curfew": "01:00"},
-    {"name": "Chae", "daily_limit": 180, "curfew": "01:00"}
-    `
-  requests = `
-    {"id": "a", "date": "2027-03-08", "from": "15:00", "to": "18:00", "members": ["Ara"]},
-    {"id": "b", "date": "2027-03-08", "from": "18:00", "to": "19:20", "members": ["Chae"]},
-    {"id": "g", "date": "2027-03-08", "from": "20:00", "to": "21:20", "members": ["Ara", "Bomi"]},
-    {"id": "x", "date": "2027-03-09", "from": "19:00", "to": "20:00", "members": ["Chae"]},
-    {"id": "y", "date": "2027-03-09", "from": "19:00", "to": "20:00", "members": ["Ara", "Bomi"]},
-    {"id": "z", "date": "2027-03-10", "from": "19:00", "to": "20:00", "members": ["Bomi"]}
-    `
+  trainees = [trainee("Ara", daily_limit: 300), trainee("Bomi"), trainee("Chae")]
+  requests = [
+    ask("a", "2027-03-08", "15:00-18:00", ["Ara"]),
+    ask("b", "2027-03-08", "18:00-19:20", ["Chae"]),
+    ask("g", "2027-03-08", "20:00-21:20", ["Ara", "Bomi"]),
+    ask("x", "2027-03-09", "19:00-20:00", ["Chae"]),
+    ask("y", "2027-03-09", "19:00-20:00", ["Ara", "Bomi"]),
+    ask("z", "2027-03-10", "19:00-20:00", ["Bomi"]),
+  ]
+  term = TermFile { trainees, requests, score_cap: 100 }
   expected = """
     Mon 2027-03-08
     Request  Hours        Members    Score  Old queue  Score  New queue
@@ -463,22 +437,19 @@ test "a group goes by the average of its members' capped scores" with scenarios 
     z        19:00-20:00  Bomi       0.0  Moon        59.4  Moon
 
     """
-  term = capped_at("100", term_of(requests, `"Moon"`, trainees))
-  expect_output("calendar term.json", term, CommandResult { stdout: expected })
+  expect_report("calendar term.json", term, expected)
 }
 
 test "trainees at the cap are tied, and their limits still count every minute" with scenarios {
-  trainees = `
-    {"name": "Ara", "daily_limit": 240, "curfew": "01:00"},
-    {"name": "Bomi", "daily_limit": 240, "curfew": "01:00"}
-    `
-  requests = `
-    {"id": "a", "date": "2027-03-08", "from": "14:00", "to": "17:00", "members": ["Ara"]},
-    {"id": "b", "date": "2027-03-08", "from": "17:00", "to": "19:00", "members": ["Bomi"]},
-    {"id": "c", "date": "2027-03-08", "from": "19:00", "to": "20:00", "members": ["Ara"]},
-    {"id": "d", "date": "2027-03-08", "from": "19:00", "to": "20:00", "members": ["Bomi"]},
-    {"id": "e", "date": "2027-03-08", "from": "21:00", "to": "22:30", "members": ["Ara"]}
-    `
+  trainees = [trainee("Ara", daily_limit: 240), trainee("Bomi", daily_limit: 240)]
+  requests = [
+    ask("a", "2027-03-08", "14:00-17:00", ["Ara"]),
+    ask("b", "2027-03-08", "17:00-19:00", ["Bomi"]),
+    ask("c", "2027-03-08", "19:00-20:00", ["Ara"]),
+    ask("d", "2027-03-08", "19:00-20:00", ["Bomi"]),
+    ask("e", "2027-03-08", "21:00-22:30", ["Ara"]),
+  ]
+  term = TermFile { trainees, requests, score_cap: 100 }
   expected = """
     Mon 2027-03-08
     Request  Hours        Members  Score  Old queue        Score  New queue
@@ -489,18 +460,17 @@ test "trainees at the cap are tied, and their limits still count every minute" w
     e        21:00-22:30  Ara      180.0  no: Ara's limit  100.0  no: Ara's limit
 
     """
-  term = capped_at("100", term_of(requests, `"Moon"`, trainees))
-  expect_output("calendar term.json", term, CommandResult { stdout: expected })
+  expect_report("calendar term.json", term, expected)
 }
 
 test "a move is capped too" with scenarios {
-  requests = `
-    {"id": "a", "date": "2027-03-08", "from": "19:00", "to": "20:50", "members": ["Ara"]},
-    {"id": "b", "date": "2027-03-08", "from": "19:00", "to": "22:00",
-      "members": ["Bomi"], "latest": "01:00"},
-    {"id": "x", "date": "2027-03-09", "from": "19:00", "to": "20:00", "members": ["Bomi"]},
-    {"id": "y", "date": "2027-03-09", "from": "19:00", "to": "20:00", "members": ["Ara"]}
-    `
+  requests = [
+    ask("a", "2027-03-08", "19:00-20:50", ["Ara"]),
+    ask("b", "2027-03-08", "19:00-22:00", ["Bomi"], latest: "01:00"),
+    ask("x", "2027-03-09", "19:00-20:00", ["Bomi"]),
+    ask("y", "2027-03-09", "19:00-20:00", ["Ara"]),
+  ]
+  term = TermFile { requests, score_cap: 100 }
   expected = """
     Mon 2027-03-08
     Request  Hours        Members  Score  Old queue  Score  New queue
@@ -513,21 +483,19 @@ test "a move is capped too" with scenarios {
     y        19:00-20:00  Ara       99.0  no: full    90.0  no: full
 
     """
-  term = capped_at("100", term_of(requests))
-  expect_output("calendar term.json", term, CommandResult { stdout: expected })
+  expect_report("calendar term.json", term, expected)
 }
 
 test "a cancellation brings back the minutes that were only forgiven because of it" with scenarios {
   // Without b, Ara would have 54 + 30 on Tuesday. Without d, she'd have nine tenths of that.
-  requests = `
-    {"id": "a", "date": "2027-03-08", "from": "15:00", "to": "16:00", "members": ["Ara"]},
-    {"id": "b", "date": "2027-03-08", "from": "18:00", "to": "20:00",
-      "members": ["Ara"], "cancelled": "2027-03-10"},
-    {"id": "c", "date": "2027-03-09", "from": "18:00", "to": "18:30", "members": ["Ara"]},
-    {"id": "d", "date": "2027-03-10", "from": "18:00", "to": "20:00",
-      "members": ["Ara"], "cancelled": "2027-03-10"},
-    {"id": "e", "date": "2027-03-10", "from": "19:00", "to": "20:00", "members": ["Ara"]}
-    `
+  requests = [
+    ask("a", "2027-03-08", "15:00-16:00", ["Ara"]),
+    ask("b", "2027-03-08", "18:00-20:00", ["Ara"], cancelled: "2027-03-10"),
+    ask("c", "2027-03-09", "18:00-18:30", ["Ara"]),
+    ask("d", "2027-03-10", "18:00-20:00", ["Ara"], cancelled: "2027-03-10"),
+    ask("e", "2027-03-10", "19:00-20:00", ["Ara"]),
+  ]
+  term = TermFile { requests, score_cap: 100 }
   expected = """
     Wed 2027-03-10
     Request  Hours        Members  Score  Old queue  Score  New queue
@@ -535,25 +503,21 @@ test "a cancellation brings back the minutes that were only forgiven because of 
     e        19:00-20:00  Ara       52.8  Moon        75.6  Moon
 
     """
-  term = capped_at("100", term_of(requests))
-  expect_output("calendar term.json --date 2027-03-10", term, CommandResult { stdout: expected })
+  expect_report("calendar term.json --date 2027-03-10", term, expected)
 }
 
 test "WHY shows what the cap forgave, and the spread's replay is capped too" with scenarios {
-  trainees = `
-    {"name": "Ara", "daily_limit": 180, "curfew": "01:00"},
-    {"name": "Bomi", "daily_limit": 180, "curfew": "01:00"},
-    {"name": "Chae", "daily_limit": 180, "curfew": "01:00"}
-    `
-  requests = `
-    {"id": "a", "date": "2027-03-08", "from": "17:00", "to": "20:00", "members": ["Ara"]},
-    {"id": "b", "date": "2027-03-09", "from": "17:00", "to": "18:50", "members": ["Bomi"]},
-    {"id": "c", "date": "2027-03-10", "from": "17:00", "to": "18:30", "members": ["Chae"]},
-    {"id": "x", "date": "2027-03-11", "from": "19:00", "to": "20:00", "members": ["Bomi"]},
-    {"id": "y", "date": "2027-03-11", "from": "19:00", "to": "20:00", "members": ["Ara"]},
-    {"id": "p", "date": "2027-03-12", "from": "19:00", "to": "20:00", "members": ["Ara"]},
-    {"id": "q", "date": "2027-03-12", "from": "19:00", "to": "20:00", "members": ["Chae"]}
-    `
+  trainees = roster(["Ara", "Bomi", "Chae"])
+  requests = [
+    ask("a", "2027-03-08", "17:00-20:00", ["Ara"]),
+    ask("b", "2027-03-09", "17:00-18:50", ["Bomi"]),
+    ask("c", "2027-03-10", "17:00-18:30", ["Chae"]),
+    ask("x", "2027-03-11", "19:00-20:00", ["Bomi"]),
+    ask("y", "2027-03-11", "19:00-20:00", ["Ara"]),
+    ask("p", "2027-03-12", "19:00-20:00", ["Ara"]),
+    ask("q", "2027-03-12", "19:00-20:00", ["Chae"]),
+  ]
+  term = TermFile { trainees, requests, score_cap: 100 }
   expected = """
     Replayed 7 requests. The old and new queues disagree on 2.
 
@@ -599,24 +563,19 @@ test "WHY shows what the cap forgave, and the spread's replay is capped too" wit
     Chae           150        150       0
 
     """
-  term = capped_at("100", term_of(requests, `"Moon"`, trainees))
-  expect_output("compare term.json", term, CommandResult { stdout: expected })
+  expect_report("compare term.json", term, expected)
 }
 
 test "--exact keeps the cap, and WHY caps that day's awards as well" with scenarios {
-  trainees = `
-    {"name": "Ara", "daily_limit": 300, "curfew": "01:00"},
-    {"name": "Bomi", "daily_limit": 180, "curfew": "01:00"},
-    {"name": "Chae", "daily_limit": 180, "curfew": "01:00"}
-    `
-  requests = `
-    {"id": "a", "date": "2027-03-08", "from": "17:00", "to": "20:00", "members": ["Ara"]},
-    {"id": "b", "date": "2027-03-08", "from": "20:00", "to": "21:30", "members": ["Chae"]},
-    {"id": "g", "date": "2027-03-09", "from": "16:00", "to": "17:00", "members": ["Bomi", "Ara"]},
-    {"id": "x", "date": "2027-03-09", "from": "19:00", "to": "20:00",
-      "members": ["Chae"], "latest": "22:00"},
-    {"id": "y", "date": "2027-03-09", "from": "19:00", "to": "20:00", "members": ["Ara", "Bomi"]}
-    `
+  trainees = [trainee("Ara", daily_limit: 300), trainee("Bomi"), trainee("Chae")]
+  requests = [
+    ask("a", "2027-03-08", "17:00-20:00", ["Ara"]),
+    ask("b", "2027-03-08", "20:00-21:30", ["Chae"]),
+    ask("g", "2027-03-09", "16:00-17:00", ["Bomi", "Ara"]),
+    ask("x", "2027-03-09", "19:00-20:00", ["Chae"], latest: "22:00"),
+    ask("y", "2027-03-09", "19:00-20:00", ["Ara", "Bomi"]),
+  ]
+  term = TermFile { trainees, requests, score_cap: 100 }
   expected = """
     Replayed 5 requests. The old and new queues disagree on 2.
 
@@ -658,21 +617,17 @@ test "--exact keeps the cap, and WHY caps that day's awards as well" with scenar
     Chae           150         90     -60
 
     """
-  term = capped_at("100", term_of(requests, `"Moon"`, trainees))
-  expect_output("compare term.json --exact", term, CommandResult { stdout: expected })
+  expect_report("compare term.json --exact", term, expected)
 }
 
 test "equal scores tie, however they were rounded as they faded" with scenarios {
-  trainees = `
-    {"name": "Ara", "daily_limit": 180, "curfew": "01:00"},
-    {"name": "Bomi", "daily_limit": 180, "curfew": "01:00"}
-    `
-  requests = `
-    {"id": "p", "date": "2027-03-01", "from": "17:00", "to": "18:40", "members": ["Ara"]},
-    {"id": "q", "date": "2027-03-02", "from": "17:00", "to": "18:30", "members": ["Bomi"]},
-    {"id": "b", "date": "2027-03-11", "from": "19:00", "to": "20:00", "members": ["Bomi"]},
-    {"id": "a", "date": "2027-03-11", "from": "19:00", "to": "20:00", "members": ["Ara"]}
-    `
+  trainees = roster(["Ara", "Bomi"])
+  requests = [
+    ask("p", "2027-03-01", "17:00-18:40", ["Ara"]),
+    ask("q", "2027-03-02", "17:00-18:30", ["Bomi"]),
+    ask("b", "2027-03-11", "19:00-20:00", ["Bomi"]),
+    ask("a", "2027-03-11", "19:00-20:00", ["Ara"]),
+  ]
   expected = """
     Replayed 4 requests. The old and new queues make the same awards.
 
@@ -684,23 +639,21 @@ test "equal scores tie, however they were rounded as they faded" with scenarios 
     Bomi           150        150       0
 
     """
-  expect_output(
+  expect_report(
     each("compare term.json", "compare term.json --exact"),
-    term_of(requests, `"Moon"`, trainees),
-    CommandResult { stdout: expected },
+    TermFile { trainees, requests },
+    expected,
   )
 }
 
 test "they tie on a turn to move too" with scenarios {
-  requests = `
-    {"id": "p", "date": "2027-03-01", "from": "17:00", "to": "18:40", "members": ["Ara"]},
-    {"id": "q", "date": "2027-03-02", "from": "17:00", "to": "20:00", "members": ["Chae", "Bomi"]},
-    {"id": "d", "date": "2027-03-11", "from": "19:00", "to": "20:00", "members": ["Dain"]},
-    {"id": "b", "date": "2027-03-11", "from": "19:00", "to": "20:00",
-      "members": ["Bomi"], "latest": "21:00"},
-    {"id": "a", "date": "2027-03-11", "from": "19:00", "to": "20:00",
-      "members": ["Ara"], "latest": "21:00"}
-    `
+  requests = [
+    ask("p", "2027-03-01", "17:00-18:40", ["Ara"]),
+    ask("q", "2027-03-02", "17:00-20:00", ["Chae", "Bomi"]),
+    ask("d", "2027-03-11", "19:00-20:00", ["Dain"]),
+    ask("b", "2027-03-11", "19:00-20:00", ["Bomi"], latest: "21:00"),
+    ask("a", "2027-03-11", "19:00-20:00", ["Ara"], latest: "21:00"),
+  ]
   expected = """
     Mon 2027-03-01
     Request  Hours        Members  Score  Old queue  Score  New queue
@@ -717,19 +670,19 @@ test "they tie on a turn to move too" with scenarios {
     a        19:00-20:00  Ara       34.9  no: full    34.9  no: full
 
     """
-  expect_output("calendar term.json", term_of(requests), CommandResult { stdout: expected })
+  expect_report("calendar term.json", TermFile { requests }, expected)
 }
 
 test "a tie is measured from the lowest waiting score, and not from the next one up"
     with scenarios {
   // By June, Chae has 0.00105 of a minute, Ara 0.00094 and Bomi nothing.
-  requests = `
-    {"id": "p", "date": "2027-03-01", "from": "17:00", "to": "18:00", "members": ["Ara"]},
-    {"id": "q", "date": "2027-03-02", "from": "17:00", "to": "18:00", "members": ["Chae"]},
-    {"id": "c", "date": "2027-06-14", "from": "19:00", "to": "20:00", "members": ["Chae"]},
-    {"id": "a", "date": "2027-06-14", "from": "19:00", "to": "20:00", "members": ["Ara"]},
-    {"id": "b", "date": "2027-06-14", "from": "19:00", "to": "20:00", "members": ["Bomi"]}
-    `
+  requests = [
+    ask("p", "2027-03-01", "17:00-18:00", ["Ara"]),
+    ask("q", "2027-03-02", "17:00-18:00", ["Chae"]),
+    ask("c", "2027-06-14", "19:00-20:00", ["Chae"]),
+    ask("a", "2027-06-14", "19:00-20:00", ["Ara"]),
+    ask("b", "2027-06-14", "19:00-20:00", ["Bomi"]),
+  ]
   expected = """
     Mon 2027-03-01
     Request  Hours        Members  Score  Old queue  Score  New queue
@@ -746,19 +699,16 @@ test "a tie is measured from the lowest waiting score, and not from the next one
     b        19:00-20:00  Bomi       0.0  Moon         0.0  no: full
 
     """
-  expect_output("calendar term.json", term_of(requests), CommandResult { stdout: expected })
+  expect_report("calendar term.json", TermFile { requests }, expected)
 }
 
 test "a request that's entered twice doesn't get a second session by moving" with scenarios {
-  requests = `
-    {"id": "p", "date": "2027-03-01", "from": "17:00", "to": "19:00", "members": ["Bomi"]},
-    {"id": "a1", "date": "2027-03-02", "from": "19:00", "to": "20:00",
-      "members": ["Ara"], "latest": "21:00"},
-    {"id": "a2", "date": "2027-03-02", "from": "19:00", "to": "20:00",
-      "members": ["Ara"], "latest": "21:00"},
-    {"id": "b", "date": "2027-03-02", "from": "19:00", "to": "20:00",
-      "members": ["Bomi"], "latest": "21:00"}
-    `
+  requests = [
+    ask("p", "2027-03-01", "17:00-19:00", ["Bomi"]),
+    ask("a1", "2027-03-02", "19:00-20:00", ["Ara"], latest: "21:00"),
+    ask("a2", "2027-03-02", "19:00-20:00", ["Ara"], latest: "21:00"),
+    ask("b", "2027-03-02", "19:00-20:00", ["Bomi"], latest: "21:00"),
+  ]
   expected = """
     Mon 2027-03-01
     Request  Hours        Members  Score  Old queue  Score  New queue
@@ -771,28 +721,30 @@ test "a request that's entered twice doesn't get a second session by moving" wit
     b        19:00-20:00  Bomi     108.0  no: full         108.0  Moon at 20:00-21:00
 
     """
-  expect_output("calendar term.json", term_of(requests), CommandResult { stdout: expected })
+  expect_report("calendar term.json", TermFile { requests }, expected)
 }
 
 test "a copy may list its members in any order, but needs the same window and a first that stands"
     with scenarios {
-  trainees = four_trainees + `, {"name": "Eunbi", "daily_limit": 180, "curfew": "01:00"}`
-  requests = `
-    {"id": "x", "date": "2027-03-01", "from": "19:00", "to": "20:00", "members": ["Chae"]},
-    {"id": "g1", "date": "2027-03-01", "from": "19:00", "to": "20:00",
-      "members": ["Ara", "Bomi"], "latest": "23:00", "cancelled": "2027-03-02"},
-    {"id": "g2", "date": "2027-03-01", "from": "19:00", "to": "20:00",
-      "members": ["Bomi", "Ara"], "earliest": "19:00", "latest": "23:00"},
-    {"id": "y", "date": "2027-03-02", "from": "19:00", "to": "20:00", "members": ["Dain"]},
-    {"id": "c1", "date": "2027-03-02", "from": "19:00", "to": "20:00",
-      "members": ["Chae"], "latest": "21:00", "cancelled": "2027-03-02"},
-    {"id": "c2", "date": "2027-03-02", "from": "19:00", "to": "20:00",
-      "members": ["Chae"], "latest": "21:00"},
-    {"id": "z", "date": "2027-03-03", "from": "19:00", "to": "20:00", "members": ["Eunbi"]},
-    {"id": "d1", "date": "2027-03-03", "from": "19:00", "to": "20:00", "members": ["Dain"]},
-    {"id": "d2", "date": "2027-03-03", "from": "19:00", "to": "20:00",
-      "members": ["Dain"], "latest": "21:00"}
-    `
+  trainees = roster(["Ara", "Bomi", "Chae", "Dain", "Eunbi"])
+  requests = [
+    ask("x", "2027-03-01", "19:00-20:00", ["Chae"]),
+    ask(
+      "g1",
+      "2027-03-01",
+      "19:00-20:00",
+      ["Ara", "Bomi"],
+      latest: "23:00",
+      cancelled: "2027-03-02",
+    ),
+    ask("g2", "2027-03-01", "19:00-20:00", ["Bomi", "Ara"], earliest: "19:00", latest: "23:00"),
+    ask("y", "2027-03-02", "19:00-20:00", ["Dain"]),
+    ask("c1", "2027-03-02", "19:00-20:00", ["Chae"], latest: "21:00", cancelled: "2027-03-02"),
+    ask("c2", "2027-03-02", "19:00-20:00", ["Chae"], latest: "21:00"),
+    ask("z", "2027-03-03", "19:00-20:00", ["Eunbi"]),
+    ask("d1", "2027-03-03", "19:00-20:00", ["Dain"]),
+    ask("d2", "2027-03-03", "19:00-20:00", ["Dain"], latest: "21:00"),
+  ]
   expected = """
     Mon 2027-03-01
     Request  Hours        Members    Score  Old queue  Score  New queue
@@ -813,63 +765,50 @@ test "a copy may list its members in any order, but needs the same window and a 
     d2       19:00-20:00  Dain      54.0  no: full    54.0  Moon at 20:00-21:00
 
     """
-  expect_output("calendar term.json", term_of(requests, `"Moon"`, trainees), CommandResult {
-    stdout: expected,
-  })
+  expect_report("calendar term.json", TermFile { trainees, requests }, expected)
 }
 
 test "a cancellation that's more than 180 days before its request is refused" with scenarios {
-  requests = `
-    {"id": "mon-ara", "date": "2027-03-01", "from": "19:00", "to": "20:00",
-      "members": ["Ara"], "cancelled": "2026-09-01"},
-    {"id": "b", "date": "2027-03-01", "from": "19:00", "to": "20:00", "members": ["Bomi"]}
-    `
-  expect_output(
+  cancelled = each("2026-09-01", "2026-03-02")
+  requests = [
+    ask("mon-ara", "2027-03-01", "19:00-20:00", ["Ara"], cancelled: cancelled),
+    ask("b", "2027-03-01", "19:00-20:00", ["Bomi"]),
+  ]
+  expect_refusal(
     each("compare term.json", "calendar term.json --exact"),
-    term_of(requests.replace("2026-09-01", each("2026-09-01", "2026-03-02"))),
-    CommandResult {
-      exit_code: 2,
-      stderr: "fair-turns: request mon-ara: cancelled can't be more than 180 days before date\n",
-    },
+    TermFile { requests },
+    "request mon-ara: cancelled can't be more than 180 days before date",
   )
 }
 
 test "one that's exactly 180 days before is allowed, and so is any later one" with scenarios {
-  requests = `
-    {"id": "mon-ara", "date": "2027-03-01", "from": "19:00", "to": "20:00",
-      "members": ["Ara"], "cancelled": "2026-09-02"},
-    {"id": "b", "date": "2027-03-01", "from": "19:00", "to": "20:00",
-      "members": ["Bomi"], "cancelled": "2028-03-02"}
-    `
+  requests = [
+    ask("mon-ara", "2027-03-01", "19:00-20:00", ["Ara"], cancelled: "2026-09-02"),
+    ask("b", "2027-03-01", "19:00-20:00", ["Bomi"], cancelled: "2028-03-02"),
+  ]
   expected = """
     Mon 2027-03-01
     Request  Hours        Members  Score  Old queue  Score  New queue
     b        19:00-20:00  Bomi       0.0  Moon         0.0  Moon       cancelled 2028-03-02
 
     """
-  expect_output("calendar term.json", term_of(requests), CommandResult { stdout: expected })
+  expect_report("calendar term.json", TermFile { requests }, expected)
 }
 
 test "the spread marks cancelled sessions, ahead of anyone that they reach" with scenarios {
-  requests = `
-    {"id": "g", "date": "2027-03-01", "from": "17:00", "to": "19:00",
-      "members": ["Ara", "Bomi", "Chae"]},
-    {"id": "s", "date": "2027-03-01", "from": "19:00", "to": "20:00", "members": ["Bomi"]},
-    {"id": "t", "date": "2027-03-01", "from": "20:00", "to": "21:40", "members": ["Dain"]},
-    {"id": "b", "date": "2027-03-02", "from": "19:00", "to": "20:00",
-      "members": ["Bomi"], "latest": "22:00"},
-    {"id": "a", "date": "2027-03-02", "from": "19:00", "to": "21:00", "members": ["Ara"]},
-    {"id": "e", "date": "2027-03-03", "from": "19:00", "to": "20:00", "members": ["Ara"]},
-    {"id": "f", "date": "2027-03-03", "from": "19:00", "to": "20:00",
-      "members": ["Dain"], "cancelled": "2027-03-05"},
-    {"id": "h", "date": "2027-03-04", "from": "19:00", "to": "20:00",
-      "members": ["Chae"], "cancelled": "2027-03-04"},
-    {"id": "i", "date": "2027-03-04", "from": "19:00", "to": "20:00",
-      "members": ["Ara"], "cancelled": "2027-03-04"},
-    {"id": "j", "date": "2027-03-04", "from": "21:00", "to": "22:00",
-      "members": ["Ara"], "cancelled": "2027-03-06"},
-    {"id": "k", "date": "2027-03-04", "from": "21:00", "to": "22:00", "members": ["Bomi"]}
-    `
+  requests = [
+    ask("g", "2027-03-01", "17:00-19:00", ["Ara", "Bomi", "Chae"]),
+    ask("s", "2027-03-01", "19:00-20:00", ["Bomi"]),
+    ask("t", "2027-03-01", "20:00-21:40", ["Dain"]),
+    ask("b", "2027-03-02", "19:00-20:00", ["Bomi"], latest: "22:00"),
+    ask("a", "2027-03-02", "19:00-21:00", ["Ara"]),
+    ask("e", "2027-03-03", "19:00-20:00", ["Ara"]),
+    ask("f", "2027-03-03", "19:00-20:00", ["Dain"], cancelled: "2027-03-05"),
+    ask("h", "2027-03-04", "19:00-20:00", ["Chae"], cancelled: "2027-03-04"),
+    ask("i", "2027-03-04", "19:00-20:00", ["Ara"], cancelled: "2027-03-04"),
+    ask("j", "2027-03-04", "21:00-22:00", ["Ara"], cancelled: "2027-03-06"),
+    ask("k", "2027-03-04", "21:00-22:00", ["Bomi"]),
+  ]
   expected = """
     Replayed 11 requests. The old and new queues disagree on 4.
     The new queue moved 1 session to other hours.
@@ -919,5 +858,5 @@ test "the spread marks cancelled sessions, ahead of anyone that they reach" with
     Dain           100        100       0
 
     """
-  expect_output("compare term.json", term_of(requests), CommandResult { stdout: expected })
+  expect_report("compare term.json", TermFile { requests }, expected)
 }
