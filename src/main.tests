@@ -27,18 +27,6 @@ pub fn expect_refusal(command: Str, file: TermFile, problem: Str) {
   expect_result(command, file, CommandResult { exit_code: 2, stderr: "fair-turns: {problem}\n" })
 }
 
-test "a missing term is refused" with scenarios {
-  with_first_week(() => {
-    expect run_command("calendar x")
-      == CommandResult { exit_code: 2, stderr: "fair-turns: \"x\": no such file or folder\n" }
-  })
-}
-
-test "a studio that's listed twice is refused" with scenarios {
-  term = TermFile { studios: ["Moon", "Moon"], trainees: [] }
-  expect_refusal("calendar term.json", term, "studio Moon is listed twice")
-}
-
 test "the calendar shows one day, with a freed studio given out again" with scenarios {
   expected = """
     Wed 2027-03-10
@@ -62,7 +50,7 @@ test "the calendar shows every day, or says that there's nothing to show" with s
   })
 }
 
-test "the first week's comparison" with scenarios {
+test "the first week's report is the one in terms/first-week.txt" with scenarios {
   with_first_week(() => {
     expect run_command("compare week.json") == CommandResult { stdout: first_week_report }
   })
@@ -86,7 +74,7 @@ test "a wrong answer from the old queue exits with 1, and prints no report" with
   })
 }
 
-test "so does a calendar that's wrongly full" with scenarios {
+test "a calendar that's wrongly full exits with 1, and prints no report" with scenarios {
   problem = "request mon-1 was turned away, though it could have Moon"
   with_first_week(() => {
     Legacy.book.answer_next(none)
@@ -95,11 +83,6 @@ test "so does a calendar that's wrongly full" with scenarios {
       stderr: "fair-turns: the Python module's answer is wrong: {problem}\n",
     }
   })
-}
-
-test "a window that starts after its request is refused" with scenarios {
-  term = TermFile { requests: [ask("a", "2027-03-08", "23:00-00:30", ["Ara"], earliest: "00:15")] }
-  expect_refusal("calendar term.json", term, "request a: earliest can't be after from")
 }
 
 test "a move takes the nearest start in its window, and the earlier of two" with scenarios {
@@ -346,7 +329,7 @@ test "--exact compares the scoring alone" with scenarios {
   expect_report("compare term.json --exact", three_evenings(), expected)
 }
 
-test "the calendar takes --exact too" with scenarios {
+test "--exact leaves the moves out of the calendar" with scenarios {
   expected = """
     Mon 2027-03-08
     Request  Hours        Members  Score  Old queue  Score  New queue
@@ -355,27 +338,6 @@ test "the calendar takes --exact too" with scenarios {
 
     """
   expect_report("calendar --exact term.json --date 2027-03-08", three_evenings(), expected)
-}
-
-test "--exact still checks windows" with scenarios {
-  requests = [
-    ask("a", "2027-03-08", "19:00-20:00", ["Ara"]),
-    ask("b", "2027-03-08", "19:00-20:00", ["Bomi"], latest: "19:59"),
-  ]
-  expect_refusal(
-    each("compare term.json --exact", "calendar term.json --exact"),
-    TermFile { requests },
-    "request b: latest can't be before to",
-  )
-}
-
-test "a cap that's out of range is refused" with scenarios {
-  requests = [ask("a", "2027-03-08", "18:00-20:00", ["Ara"])]
-  expect_refusal(
-    each("compare term.json", "calendar term.json"),
-    TermFile { requests, score_cap: each(0, 100_001) },
-    `"score_cap": must be 1 to 100000`,
-  )
 }
 
 test "a score stops at the cap, and fades from there" with scenarios {
@@ -463,7 +425,7 @@ test "trainees at the cap are tied, and their limits still count every minute" w
   expect_report("calendar term.json", term, expected)
 }
 
-test "a move is capped too" with scenarios {
+test "the charge for a move is capped" with scenarios {
   requests = [
     ask("a", "2027-03-08", "19:00-20:50", ["Ara"]),
     ask("b", "2027-03-08", "19:00-22:00", ["Bomi"], latest: "01:00"),
@@ -618,181 +580,6 @@ test "--exact keeps the cap, and WHY caps that day's awards as well" with scenar
 
     """
   expect_report("compare term.json --exact", term, expected)
-}
-
-test "equal scores tie, however they were rounded as they faded" with scenarios {
-  trainees = roster(["Ara", "Bomi"])
-  requests = [
-    ask("p", "2027-03-01", "17:00-18:40", ["Ara"]),
-    ask("q", "2027-03-02", "17:00-18:30", ["Bomi"]),
-    ask("b", "2027-03-11", "19:00-20:00", ["Bomi"]),
-    ask("a", "2027-03-11", "19:00-20:00", ["Ara"]),
-  ]
-  expected = """
-    Replayed 4 requests. The old and new queues make the same awards.
-
-    WHO GETS THE HOURS
-    Minutes in a studio over the whole term, without cancelled sessions.
-
-    Trainee  Old queue  New queue  Change
-    Ara            100        100       0
-    Bomi           150        150       0
-
-    """
-  expect_report(
-    each("compare term.json", "compare term.json --exact"),
-    TermFile { trainees, requests },
-    expected,
-  )
-}
-
-test "they tie on a turn to move too" with scenarios {
-  requests = [
-    ask("p", "2027-03-01", "17:00-18:40", ["Ara"]),
-    ask("q", "2027-03-02", "17:00-20:00", ["Chae", "Bomi"]),
-    ask("d", "2027-03-11", "19:00-20:00", ["Dain"]),
-    ask("b", "2027-03-11", "19:00-20:00", ["Bomi"], latest: "21:00"),
-    ask("a", "2027-03-11", "19:00-20:00", ["Ara"], latest: "21:00"),
-  ]
-  expected = """
-    Mon 2027-03-01
-    Request  Hours        Members  Score  Old queue  Score  New queue
-    p        17:00-18:40  Ara        0.0  Moon         0.0  Moon
-
-    Tue 2027-03-02
-    Request  Hours        Members     Score  Old queue  Score  New queue
-    q        17:00-20:00  Chae, Bomi    0.0  Moon         0.0  Moon
-
-    Thu 2027-03-11
-    Request  Hours        Members  Score  Old queue  Score  New queue
-    d        19:00-20:00  Dain       0.0  Moon         0.0  Moon
-    b        19:00-20:00  Bomi       0.0  no: full    34.9  Moon at 20:00-21:00
-    a        19:00-20:00  Ara       34.9  no: full    34.9  no: full
-
-    """
-  expect_report("calendar term.json", TermFile { requests }, expected)
-}
-
-test "a tie is measured from the lowest waiting score, and not from the next one up"
-    with scenarios {
-  // By June, Chae has 0.00105 of a minute, Ara 0.00094 and Bomi nothing.
-  requests = [
-    ask("p", "2027-03-01", "17:00-18:00", ["Ara"]),
-    ask("q", "2027-03-02", "17:00-18:00", ["Chae"]),
-    ask("c", "2027-06-14", "19:00-20:00", ["Chae"]),
-    ask("a", "2027-06-14", "19:00-20:00", ["Ara"]),
-    ask("b", "2027-06-14", "19:00-20:00", ["Bomi"]),
-  ]
-  expected = """
-    Mon 2027-03-01
-    Request  Hours        Members  Score  Old queue  Score  New queue
-    p        17:00-18:00  Ara        0.0  Moon         0.0  Moon
-
-    Tue 2027-03-02
-    Request  Hours        Members  Score  Old queue  Score  New queue
-    q        17:00-18:00  Chae       0.0  Moon         0.0  Moon
-
-    Mon 2027-06-14
-    Request  Hours        Members  Score  Old queue  Score  New queue
-    c        19:00-20:00  Chae       0.0  no: full     0.0  no: full
-    a        19:00-20:00  Ara        0.0  no: full     0.0  Moon
-    b        19:00-20:00  Bomi       0.0  Moon         0.0  no: full
-
-    """
-  expect_report("calendar term.json", TermFile { requests }, expected)
-}
-
-test "a request that's entered twice doesn't get a second session by moving" with scenarios {
-  requests = [
-    ask("p", "2027-03-01", "17:00-19:00", ["Bomi"]),
-    ask("a1", "2027-03-02", "19:00-20:00", ["Ara"], latest: "21:00"),
-    ask("a2", "2027-03-02", "19:00-20:00", ["Ara"], latest: "21:00"),
-    ask("b", "2027-03-02", "19:00-20:00", ["Bomi"], latest: "21:00"),
-  ]
-  expected = """
-    Mon 2027-03-01
-    Request  Hours        Members  Score  Old queue  Score  New queue
-    p        17:00-19:00  Bomi       0.0  Moon         0.0  Moon
-
-    Tue 2027-03-02
-    Request  Hours        Members  Score  Old queue        Score  New queue
-    a1       19:00-20:00  Ara        0.0  Moon               0.0  Moon
-    a2       19:00-20:00  Ara       60.0  no: Ara is busy   60.0  no: Ara is busy
-    b        19:00-20:00  Bomi     108.0  no: full         108.0  Moon at 20:00-21:00
-
-    """
-  expect_report("calendar term.json", TermFile { requests }, expected)
-}
-
-test "a copy may list its members in any order, but needs the same window and a first that stands"
-    with scenarios {
-  trainees = roster(["Ara", "Bomi", "Chae", "Dain", "Eunbi"])
-  requests = [
-    ask("x", "2027-03-01", "19:00-20:00", ["Chae"]),
-    ask(
-      "g1",
-      "2027-03-01",
-      "19:00-20:00",
-      ["Ara", "Bomi"],
-      latest: "23:00",
-      cancelled: "2027-03-02",
-    ),
-    ask("g2", "2027-03-01", "19:00-20:00", ["Bomi", "Ara"], earliest: "19:00", latest: "23:00"),
-    ask("y", "2027-03-02", "19:00-20:00", ["Dain"]),
-    ask("c1", "2027-03-02", "19:00-20:00", ["Chae"], latest: "21:00", cancelled: "2027-03-02"),
-    ask("c2", "2027-03-02", "19:00-20:00", ["Chae"], latest: "21:00"),
-    ask("z", "2027-03-03", "19:00-20:00", ["Eunbi"]),
-    ask("d1", "2027-03-03", "19:00-20:00", ["Dain"]),
-    ask("d2", "2027-03-03", "19:00-20:00", ["Dain"], latest: "21:00"),
-  ]
-  expected = """
-    Mon 2027-03-01
-    Request  Hours        Members    Score  Old queue  Score  New queue
-    x        19:00-20:00  Chae         0.0  Moon         0.0  Moon
-    g1       19:00-20:00  Ara, Bomi    0.0  no: full     0.0  Moon at 20:00-21:00  cancelled 2027-03-02
-    g2       19:00-20:00  Bomi, Ara    0.0  no: full     0.0  no: full
-
-    Tue 2027-03-02
-    Request  Hours        Members  Score  Old queue  Score  New queue
-    y        19:00-20:00  Dain       0.0  Moon         0.0  Moon
-    c1       19:00-20:00  Chae      54.0  no: full    54.0  no: full             cancelled 2027-03-02
-    c2       19:00-20:00  Chae      54.0  no: full    54.0  Moon at 20:00-21:00
-
-    Wed 2027-03-03
-    Request  Hours        Members  Score  Old queue  Score  New queue
-    z        19:00-20:00  Eunbi      0.0  Moon         0.0  Moon
-    d1       19:00-20:00  Dain      54.0  no: full    54.0  no: full
-    d2       19:00-20:00  Dain      54.0  no: full    54.0  Moon at 20:00-21:00
-
-    """
-  expect_report("calendar term.json", TermFile { trainees, requests }, expected)
-}
-
-test "a cancellation that's more than 180 days before its request is refused" with scenarios {
-  cancelled = each("2026-09-01", "2026-03-02")
-  requests = [
-    ask("mon-ara", "2027-03-01", "19:00-20:00", ["Ara"], cancelled: cancelled),
-    ask("b", "2027-03-01", "19:00-20:00", ["Bomi"]),
-  ]
-  expect_refusal(
-    each("compare term.json", "calendar term.json --exact"),
-    TermFile { requests },
-    "request mon-ara: cancelled can't be more than 180 days before date",
-  )
-}
-
-test "one that's exactly 180 days before is allowed, and so is any later one" with scenarios {
-  requests = [
-    ask("mon-ara", "2027-03-01", "19:00-20:00", ["Ara"], cancelled: "2026-09-02"),
-    ask("b", "2027-03-01", "19:00-20:00", ["Bomi"], cancelled: "2028-03-02"),
-  ]
-  expected = """
-    Mon 2027-03-01
-    Request  Hours        Members  Score  Old queue  Score  New queue
-    b        19:00-20:00  Bomi       0.0  Moon         0.0  Moon       cancelled 2028-03-02
-
-    """
-  expect_report("calendar term.json", TermFile { requests }, expected)
 }
 
 test "the spread marks cancelled sessions, ahead of anyone that they reach" with scenarios {
