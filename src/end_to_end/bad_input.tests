@@ -1,7 +1,7 @@
 // Terms that the commands refuse. term_file.tests tries many more on the reader alone.
 import server/scenarios
 import ../main { expect_refusal, expect_report }
-import ./term_json { TermFile, ask }
+import ./term_json { TermFile, ask, roster }
 
 test "a missing term is refused" with scenarios {
   expect_refusal("calendar x", TermFile {}, `"x": no such file or folder`)
@@ -10,6 +10,16 @@ test "a missing term is refused" with scenarios {
 test "a studio that's listed twice is refused" with scenarios {
   term = TermFile { studios: ["Moon", "Moon"], trainees: [] }
   expect_refusal("calendar term.json", term, "studio Moon is listed twice")
+}
+
+test "two ids that differ only in case are refused" with scenarios {
+  trainees = roster(["Ara", "Bomi", "Chae"])
+  requests = [
+    ask("mon-1", "2027-03-08", "17:00-18:00", ["Ara"]),
+    ask("MON-1", "2027-03-08", "19:00-20:00", ["Bomi"]),
+  ]
+  term = TermFile { trainees, requests }
+  expect_refusal("compare term.json", term, "request MON-1 is listed twice")
 }
 
 test "a window that starts after its request is refused" with scenarios {

@@ -1,7 +1,7 @@
 // Sessions that the academy cancels.
 import server/scenarios
 import ../main { expect_report }
-import ./term_json { TermFile, ask }
+import ./term_json { TermFile, ask, roster }
 
 test "the spread marks cancelled sessions, ahead of anyone that they reach" with scenarios {
   requests = [
@@ -67,4 +67,122 @@ test "the spread marks cancelled sessions, ahead of anyone that they reach" with
 
     """
   expect_report("compare term.json", TermFile { requests }, expected)
+}
+
+test "a day with nothing but cancellations has no requests to show" with scenarios {
+  trainees = roster(["Ara", "Bomi", "Chae"])
+  requests = [
+    ask("a", "2027-03-08", "19:00-20:00", ["Ara"], cancelled: "2027-03-09"),
+    ask("b", "2027-03-09", "19:00-20:00", ["Bomi"], cancelled: "2027-03-08"),
+  ]
+  term = TermFile { trainees, requests }
+  expected = """
+    There are no requests to show.
+
+    """
+  expect_report("calendar term.json --date 2027-03-09", term, expected)
+}
+
+test "WHY shows what the old queue refunded beyond what was left of a session" with scenarios {
+  trainees = roster(["Ara", "Bomi", "Chae"])
+  requests = [
+    ask("p", "2027-03-08", "15:00-16:00", ["Ara"]),
+    ask("q", "2027-03-08", "16:00-18:00", ["Ara"], cancelled: "2027-03-10"),
+    ask("r", "2027-03-08", "18:00-18:50", ["Bomi"]),
+    ask("a", "2027-03-10", "19:00-20:00", ["Ara"]),
+    ask("b", "2027-03-10", "19:00-20:00", ["Bomi"]),
+  ]
+  term = TermFile { trainees, requests }
+  expected = """
+    Replayed 5 requests. The old and new queues disagree on 2.
+
+    FIRST DIFFERING AWARD
+    On Wed 2027-03-10 the old queue gives 19:00-20:00 to Ara, and the new one doesn't.
+
+    Request  Hours        Members  Score  Old queue  Score  New queue
+    a        19:00-20:00  Ara       25.8  Moon        48.6  no: full
+    b        19:00-20:00  Bomi      40.5  no: full    40.5  Moon
+
+    WHY
+    The lowest score goes first, and a tie goes to the request that's listed first.
+    These were the scores as each queue chose, in faded minutes, with that day's awards so far.
+
+    For a, b:
+    The old queue put a (25.8) before b (40.5).
+    The new one put b (40.5) before a (48.6).
+    Request  Trainee  Solo  Booked  Refunds  Old score  Solo  Shared  New score
+    a        Ara      48.6     0.0    -22.8       25.8  48.6     0.0       48.6
+    b        Bomi     40.5     0.0      0.0       40.5  40.5     0.0       40.5
+
+    Booked: the old queue charges a whole rehearsal to whoever booked it, and ranks it by her score.
+    Refunds: it refunds a cancelled session in full, even the part that had already faded.
+    Shared: the new queue splits a rehearsal among its members, and ranks it by their average.
+
+    HOW IT SPREADS
+    The new queue was run again, with that day awarded the old way.
+    No later award turns on that day.
+    It reaches 2 of 3 trainees.
+
+    WHO GETS THE HOURS
+    Minutes in a studio over the whole term, without cancelled sessions.
+
+    Trainee  Old queue  New queue  Change
+    Ara            120         60     -60
+    Bomi            50        110     +60
+    Chae             0          0       0
+
+    """
+  expect_report("compare term.json", term, expected)
+}
+
+test "WHY explains second turns by scores that count that day's earlier awards" with scenarios {
+  trainees = roster(["Ara", "Bomi", "Chae"])
+  requests = [
+    ask("g", "2027-03-08", "17:00-19:00", ["Ara", "Bomi"]),
+    ask("c", "2027-03-09", "19:00-20:00", ["Chae"], cancelled: "2027-03-09"),
+    ask("b", "2027-03-09", "19:00-20:00", ["Bomi"]),
+    ask("a", "2027-03-09", "19:00-20:00", ["Ara"]),
+    ask("w", "2027-03-09", "17:00-17:20", ["Bomi"]),
+  ]
+  term = TermFile { trainees, requests }
+  expected = """
+    Replayed 5 requests. The old and new queues disagree on 2.
+
+    FIRST DIFFERING AWARD
+    On Tue 2027-03-09 the old queue gives 19:00-20:00 to Bomi, and the new one doesn't.
+
+    Request  Hours        Members  Score  Old queue  Score  New queue
+    b        19:00-20:00  Bomi      20.0  Moon        74.0  no: full
+    a        19:00-20:00  Ara      108.0  no: full    54.0  Moon
+
+    WHY
+    The lowest score goes first, and a tie goes to the request that's listed first.
+    These were the scores as each queue chose, in faded minutes, with that day's awards so far.
+
+    For b, a:
+    The old queue put b (20.0) before a (108.0).
+    The new one put a (54.0) before b (74.0).
+    Request  Trainee  Solo  Booked  Refunds  Old score  Solo  Shared  New score
+    b        Bomi     20.0     0.0      0.0       20.0  20.0    54.0       74.0
+    a        Ara       0.0   108.0      0.0      108.0   0.0    54.0       54.0
+
+    Booked: the old queue charges a whole rehearsal to whoever booked it, and ranks it by her score.
+    Refunds: it refunds a cancelled session in full, even the part that had already faded.
+    Shared: the new queue splits a rehearsal among its members, and ranks it by their average.
+
+    HOW IT SPREADS
+    The new queue was run again, with that day awarded the old way.
+    No later award turns on that day.
+    It reaches 2 of 3 trainees.
+
+    WHO GETS THE HOURS
+    Minutes in a studio over the whole term, without cancelled sessions.
+
+    Trainee  Old queue  New queue  Change
+    Ara            120        180     +60
+    Bomi           200        140     -60
+    Chae             0          0       0
+
+    """
+  expect_report("compare term.json", term, expected)
 }

@@ -68,3 +68,25 @@ test "a copy may list its members in any order, but needs the same window and a 
     """
   expect_report("calendar term.json", TermFile { trainees, requests }, expected)
 }
+
+test "the old queue can award a group's copy that another member booked" with scenarios {
+  trainees = roster(["Ara", "Bomi", "Chae"])
+  requests = [
+    ask("p", "2027-03-08", "17:00-18:00", ["Ara"]),
+    ask("g1", "2027-03-09", "19:00-20:00", ["Ara", "Bomi"], latest: "22:00"),
+    ask("g2", "2027-03-09", "19:00-20:00", ["Bomi", "Ara"], latest: "22:00"),
+  ]
+  term = TermFile { trainees, requests }
+  expected = """
+    Mon 2027-03-08
+    Request  Hours        Members  Score  Old queue  Score  New queue
+    p        17:00-18:00  Ara        0.0  Moon         0.0  Moon
+
+    Tue 2027-03-09
+    Request  Hours        Members    Score  Old queue        Score  New queue
+    g1       19:00-20:00  Ara, Bomi   54.0  no: Ara is busy   27.0  Moon
+    g2       19:00-20:00  Bomi, Ara    0.0  Moon              57.0  no: Bomi is busy
+
+    """
+  expect_report("calendar term.json", term, expected)
+}
