@@ -1,4 +1,4 @@
-import ./fixtures { ara, bomi, crowded_term, in_one_studio, long_term, request, with_cap }
+import ./fixtures { ara, bomi, drawn_term, in_one_studio, request, with_cap }
 import ./term { Term }
 
 fn swaps_on(compared: Comparison, at: Int) -> List<Swap> {
@@ -8,7 +8,7 @@ fn swaps_on(compared: Comparison, at: Int) -> List<Swap> {
 }
 
 test "the parts add up to both scores, and only a cancellation leaves a refund" (seed: u32) {
-  compared = Comparison.new(crowded_term(seed))
+  compared = Comparison.new(drawn_term(seed))
   at = compared.first_difference() else return
   for swapped in swaps_on(compared, at) {
     for trainee, _ in compared.new_days[at].morning_scores {
@@ -27,7 +27,7 @@ test "the parts add up to both scores, and only a cancellation leaves a refund" 
 }
 
 test "a cap only takes away, and takes nothing from a score that could never reach it" (seed: u32) {
-  term = with_cap(each(crowded_term(seed), long_term(seed)), seed)
+  term = with_cap(each(drawn_term(seed), drawn_term(seed, [:long])), seed)
   cap = term.score_cap else panic("it has a cap")
   compared = Comparison.new(term)
   at = compared.first_difference() else return
@@ -63,12 +63,14 @@ fn expect_the_choices_to_rank_first(term: Term) {
   }
 }
 
-test "each queue's choice has the score that it recorded, and the other had no less" (seed: u32) {
-  term = each(crowded_term(seed), long_term(seed))
+test "each queue's choice has the score that it recorded, and beat the other or won a tie" (
+  seed: u32,
+) {
+  term = each(drawn_term(seed), drawn_term(seed, [:long]))
   expect_the_choices_to_rank_first(each(term, with_cap(term, seed)))
 }
 
-test "the other may have had a little less, if it lost a tie in the new queue" {
+test "the new queue's choice may have a slightly higher score than the other, if it won a tie" {
   expect_the_choices_to_rank_first(in_one_studio([
     request("a", 1, "19:00-20:00", [ara]),
     request("b", 120, "19:00-20:00", [ara]),

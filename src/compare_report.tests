@@ -1,7 +1,6 @@
 import ./calendar_report
 import ./fixtures {
-  ara, between, bomi, cancelled_on, chae, crowded_term, dain, day, request, spaced_term, with_cap,
-  with_windows,
+  ara, between, bomi, cancelled_on, chae, dain, day, drawn_term, request, spaced_term,
 }
 import ./rounds { Decision }
 import ./term { Request, ScoreCap, Term }
@@ -160,14 +159,17 @@ fn expect_an_explanation(term: Term) {
 test "WHY shows why the queues took two rivals in opposite orders, or says that they tied" (
   seed: u32,
 ) {
-  expect_an_explanation(crowded_term(seed))
+  expect_an_explanation(drawn_term(seed))
 }
 
-test "it does so under a cap" (seed: u32) {
-  expect_an_explanation(with_cap(crowded_term(seed), seed))
+test "WHY accounts for the order of two rivals under a cap" (seed: u32) {
+  expect_an_explanation(drawn_term(seed, [:cap]))
 }
 
-test "it does so however far the scores have faded" (seed: u32, nights: u8) {
+test "WHY accounts for the order of two rivals however far the scores have faded" (
+  seed: u32,
+  nights: u8,
+) {
   // Without the first evening's rivalries, the first difference comes after a gap.
   var term = spaced_term(seed, nights)
   term.requests = term.requests.filter(each => each.date != day(1))
@@ -219,7 +221,7 @@ fn cells_of(row: Str) -> List<Text> {
 }
 
 test "the opening sentence tells just what the row below it shows, for both queues" (seed: u32) {
-  term = with_windows(crowded_term(seed), seed)
+  term = drawn_term(seed, [:windows])
   section = report(term.requests, term.studios).cut_text("FIRST DIFFERING AWARD\n").1 else return
   [sentence, _, _, row, ..] = section.lines() else panic("a table follows the sentence")
   [_, asked, names, _, in_old, _, in_new, ..] = cells_of(row) else panic("it has seven columns")
@@ -236,7 +238,7 @@ test "the opening sentence tells just what the row below it shows, for both queu
 test "every row that shows a request's answer says if it's cancelled, in either report" (
   seed: u32,
 ) {
-  term = with_windows(crowded_term(seed), seed)
+  term = drawn_term(seed, [:windows])
   compared = Comparison.new(term)
   text = render(compared) + calendar_report.render(compared, none)
   rows = text.lines().map(line => cells_of(line))
@@ -266,7 +268,7 @@ test "a move that's cancelled later is counted as a move, but not in the minutes
 test "WHY names each differing award once, and blames a move only if neither queue gave its hours" (
   seed: u32,
 ) {
-  compared = Comparison.new(with_windows(crowded_term(seed), seed))
+  compared = Comparison.new(drawn_term(seed, [:windows]))
   at = compared.first_difference() else return
   lines = render(compared).lines().filter(line => line.starts_with("For ")).map(line => "{line}")
   for pair in compared.differences(at) {
@@ -292,7 +294,7 @@ test "a tie at the cap isn't blamed on rounding" {
 test "a cap that nobody reaches still gets its column of zeros, and a note without commas" (
   seed: u32,
 ) {
-  text = report(crowded_term(seed).requests, score_cap: 100_000)
+  text = report(drawn_term(seed).requests, score_cap: 100_000)
   if not text.contains("WHY") { return }
 
   expect text.contains(

@@ -1,5 +1,5 @@
 import time { Date }
-import ./fixtures { ara, bomi, chae, crowded_term, request }
+import ./fixtures { ara, bomi, chae, drawn_term, request }
 
 fn awarded_ids(day: Day) -> Set<Text> {
   awards = (day.first_round + day.second_round).filter(decision => decision.is_award())
@@ -7,7 +7,7 @@ fn awarded_ids(day: Day) -> Set<Text> {
 }
 
 test "the queues make the same awards until the first difference, and not on its day" (seed: u32) {
-  compared = Comparison.new(crowded_term(seed))
+  compared = Comparison.new(drawn_term(seed))
   agreements = List.filled_by(compared.agendas.size, at => {
     awarded_ids(compared.old_days[at]) == awarded_ids(compared.new_days[at])
   })

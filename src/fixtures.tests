@@ -40,11 +40,29 @@ pub fn in_one_studio(requests: [Request]) -> Term {
   Term { studios: ["Moon"], trainees: [ara, bomi, chae, dain], requests }
 }
 
+// What a drawn term can have, beyond six crowded evenings.
+pub type Feature =
+  | long  // twelve weeks or more, in place of the six evenings
+  | windows
+  | copies
+  | cap
+
+// Makes a term that has just these features, in whatever order they're listed.
+pub fn drawn_term(seed: u32, features: [Feature] = []) -> Term {
+  var term = if features.has(:long) { long_term(seed) } else { crowded_term(seed) }
+
+  // Windows come before copies, so that a copy has the window of the request that it repeats.
+  if features.has(:windows) { term = with_windows(term, seed) }
+  if features.has(:copies) { term = with_copies(term, seed) }
+  if features.has(:cap) { term = with_cap(term, seed) }
+  term
+}
+
 // Makes a small, crowded term from a seed: four trainees compete over six evenings.
-pub fn crowded_term(seed: u32) -> Term {
+fn crowded_term(seed: u32) -> Term {
   var rng = random.new(seed)
   count = rng.below(40)
-  term_of(edit rng, count, [1, 2, 3, 4, 5, 6], cancelled_within: 3)
+  term_on_evenings(edit rng, count, [1, 2, 3, 4, 5, 6], cancelled_within: 3)
 }
 
 // Gives most of a term's requests a window. Each end may be a minute away, or up to three hours.
@@ -60,7 +78,7 @@ pub fn with_windows(take term: Term, seed: u32) -> Term {
 
 // Enters some of a term's requests again, anywhere in the list and with their members shuffled.
 // Some of those have a cancellation of their own, or differ from the first in one detail.
-pub fn with_copies(take term: Term, seed: u32) -> Term {
+fn with_copies(take term: Term, seed: u32) -> Term {
   var rng = random.new(seed)
   for number in 0..term.requests.size / 2 {
     var again = Request { ..term.requests[rng.below(term.requests.size)], id: "again{number}" }
@@ -104,7 +122,7 @@ fn spaced(date: Date, nights: u8) -> Date { day(1 + time.days_between(day(1), da
 
 // Makes a term of twelve weeks or more. It has gaps of a weekend, a month or over half a year, in
 // which scores fade to their last digits or to nothing, and sessions are cancelled weeks later.
-pub fn long_term(seed: u32) -> Term {
+fn long_term(seed: u32) -> Term {
   var rng = random.new(seed)
   var evenings: List<Int> = [1]
   while evenings.size < 30 or evenings[evenings.size - 1] < 84 {
@@ -117,10 +135,15 @@ pub fn long_term(seed: u32) -> Term {
     evenings.push(evenings[evenings.size - 1] + gap)
   }
 
-  term_of(edit rng, 4 * evenings.size, evenings, cancelled_within: [3, 40][rng.below(2)])
+  term_on_evenings(edit rng, 4 * evenings.size, evenings, cancelled_within: [3, 40][rng.below(2)])
 }
 
-fn term_of(edit rng: random.Rng, count: Size, evenings: [Int], cancelled_within: Size) -> Term {
+fn term_on_evenings(
+  edit rng: random.Rng,
+  count: Size,
+  evenings: [Int],
+  cancelled_within: Size,
+) -> Term {
   var trainees: List<Trainee> = [ara, bomi, chae, dain]
   requests = List.filled_by(count, number => {
     rng.shuffle(edit trainees)

@@ -1,6 +1,6 @@
 // Whole terms, made from seeds, through both queues.
 import time
-import ./fixtures { crowded_term, long_term, spaced_term, with_cap, with_copies, with_windows }
+import ./fixtures { drawn_term, spaced_term, with_cap, with_windows }
 import ./model
 import ./new_queue { NewQueue }
 import ./old_queue { OldQueue }
@@ -16,7 +16,8 @@ fn through_old(term: Term) -> List<Day> {
   run(edit queue, term, agenda.days_of(term.requests))
 }
 
-fn expect_the_same_as_the_model(term: Term) {
+// Expects the new queue to give the model's turns, scores, moves and sessions.
+fn expect_the_models_turns(term: Term) {
   days = through_new(term)
   played = model.play(term)
   expect days
@@ -38,38 +39,41 @@ fn expect_the_same_as_the_model(term: Term) {
   }
 }
 
-test "the new queue gives the same turns, scores and sessions as a plain model" (seed: u32) {
-  expect_the_same_as_the_model(crowded_term(seed))
+test "the new queue plays as the model does on six crowded evenings" (seed: u32) {
+  expect_the_models_turns(drawn_term(seed))
 }
 
-test "it does so over a term of twelve weeks or more" (seed: u32) {
-  expect_the_same_as_the_model(long_term(seed))
+test "the new queue plays as the model does with windows" (seed: u32) {
+  expect_the_models_turns(drawn_term(seed, [:windows]))
 }
 
-test "it makes the same moves as the model" (seed: u32) {
-  expect_the_same_as_the_model(with_windows(crowded_term(seed), seed))
+test "the new queue plays as the model does under a cap, with windows or without" (seed: u32) {
+  expect_the_models_turns(each(drawn_term(seed, [:cap]), drawn_term(seed, [:windows, :cap])))
 }
 
-test "it makes them over a long term too" (seed: u32) {
-  expect_the_same_as_the_model(with_windows(long_term(seed), seed))
+test "the new queue plays as the model does when requests are entered twice, or nearly" (
+  seed: u32,
+) {
+  term = drawn_term(seed, [:windows, :copies])
+  expect_the_models_turns(
+    each(term, drawn_term(seed, [:windows, :copies, :cap]), term.without_windows())
+  )
 }
 
-test "it does all of that under a cap" (seed: u32) {
-  term = with_cap(crowded_term(seed), seed)
-  expect_the_same_as_the_model(each(term, with_windows(term, seed)))
+test "the new queue plays as the model does over a long term" (seed: u32) {
+  expect_the_models_turns(drawn_term(seed, [:long]))
 }
 
-test "it does so under a cap over a long term" (seed: u32) {
-  expect_the_same_as_the_model(with_cap(long_term(seed), seed))
+test "the new queue plays as the model does over a long term with windows" (seed: u32) {
+  expect_the_models_turns(drawn_term(seed, [:long, :windows]))
 }
 
-test "it does so when requests are entered twice, or nearly" (seed: u32) {
-  term = with_copies(with_windows(crowded_term(seed), seed), seed)
-  expect_the_same_as_the_model(each(term, with_cap(term, seed), term.without_windows()))
+test "the new queue plays as the model does over a long term under a cap" (seed: u32) {
+  expect_the_models_turns(drawn_term(seed, [:long, :cap]))
 }
 
 test "entering requests again gains nobody a session, and costs nobody one" (seed: u32) {
-  term = with_windows(crowded_term(seed), seed)
+  term = drawn_term(seed, [:windows])
   again = term.requests
     .filter(each => each.cancelled != each.date)
     .map(each => Request { ..each, id: "{each.id} again", members: each.members.reversed() })
@@ -79,7 +83,7 @@ test "entering requests again gains nobody a session, and costs nobody one" (see
 }
 
 test "a cap that nobody reaches changes nothing, and no cap changes the old queue" (seed: u32) {
-  term = with_windows(crowded_term(seed), seed)
+  term = drawn_term(seed, [:windows])
   expect through_new(Term { ..term, score_cap: 100_000 }) == through_new(term)
   expect through_old(with_cap(term, seed)) == through_old(term)
 }
@@ -97,7 +101,7 @@ test "windows don't change who gets the hours that she asked for that day" (seed
 // The model rounds as the queue does. This doesn't, so it shows how much the rounding can lose.
 test "over a long term, a score stays within a hair of fading by exactly a tenth" (seed: u32) {
   var sessions = List<Request>()
-  for day in through_new(long_term(seed)) {
+  for day in through_new(drawn_term(seed, [:long])) {
     today = day.plan.date
     sessions.retain(each => not (each.cancelled is some(date) and date <= today))
     for trainee, score in day.morning_scores {
@@ -119,7 +123,7 @@ test "over a long term, a score stays within a hair of fading by exactly a tenth
 
 // This keeps one running score, as the rule is worded, and doesn't round it.
 test "a capped score stays within a hair of a running total that stops at the cap" (seed: u32) {
-  term = with_cap(long_term(seed), seed)
+  term = drawn_term(seed, [:long, :cap])
   cap = F64(term.score_cap else panic("it has a cap"))
   var sessions = List<Request>()
   for day in through_new(term) {
@@ -143,12 +147,12 @@ test "a capped score stays within a hair of a running total that stops at the ca
 }
 
 test "the old queue's answers always pass the check, and no date has two plans" (seed: u32) {
-  dates = through_old(each(crowded_term(seed), long_term(seed))).map(day => day.plan.date)
+  dates = through_old(each(drawn_term(seed), drawn_term(seed, [:long]))).map(day => day.plan.date)
   expect dates.is_sorted() and Set.of(dates).size == dates.size
 }
 
 test "with no groups and no cancellations, the queues only differ in how they round" (seed: u32) {
-  var term = crowded_term(seed)
+  var term = drawn_term(seed)
   term.requests.retain(request => request.members.size == 1 and request.cancelled is none)
   before = through_old(term).flat_map(day => day.first_round)
   after = through_new(term).flat_map(day => day.first_round)

@@ -1,7 +1,4 @@
-import ./fixtures {
-  ara, between, bomi, chae, crowded_term, dain, long_term, request, with_cap, with_copies,
-  with_windows,
-}
+import ./fixtures { ara, between, bomi, chae, dain, drawn_term, request }
 import ./model
 import ./term { Request, Term }
 
@@ -60,7 +57,7 @@ fn awarded_in(played: model.Played) -> Map<Request, Int> {
 
 // Works the whole spread out from three sets of awards: the old queue's, the model's, and the
 // model's when the first day with a difference goes the old way.
-fn expect_the_same_as_the_model(term: Term) {
+fn expect_the_models_spread(term: Term) {
   compared = Comparison.new(term)
   old_decisions = compared.old_days.flat_map(day => day.first_round + day.second_round)
   old_awards = Map.of(
@@ -98,21 +95,22 @@ fn expect_the_same_as_the_model(term: Term) {
   expect spread.reached == reached
 }
 
-test "the changes, the counts and who is reached are those that a plain model gives" (seed: u32) {
-  expect_the_same_as_the_model(crowded_term(seed))
+test "the spread is the model's on six crowded evenings" (seed: u32) {
+  expect_the_models_spread(drawn_term(seed))
 }
 
-test "they are over a long term too" (seed: u32) { expect_the_same_as_the_model(long_term(seed)) }
-
-test "they are when requests have windows" (seed: u32) {
-  expect_the_same_as_the_model(with_windows(crowded_term(seed), seed))
+test "the spread is the model's with windows" (seed: u32) {
+  expect_the_models_spread(drawn_term(seed, [:windows]))
 }
 
-test "they are when requests are entered twice" (seed: u32) {
-  expect_the_same_as_the_model(with_copies(with_windows(crowded_term(seed), seed), seed))
+test "the spread is the model's under a cap, with windows or without" (seed: u32) {
+  expect_the_models_spread(each(drawn_term(seed, [:cap]), drawn_term(seed, [:windows, :cap])))
 }
 
-test "they are under a cap" (seed: u32) {
-  term = with_cap(crowded_term(seed), seed)
-  expect_the_same_as_the_model(each(term, with_windows(term, seed)))
+test "the spread is the model's when requests are entered twice, or nearly" (seed: u32) {
+  expect_the_models_spread(drawn_term(seed, [:windows, :copies]))
+}
+
+test "the spread is the model's over a long term" (seed: u32) {
+  expect_the_models_spread(drawn_term(seed, [:long]))
 }

@@ -1,5 +1,5 @@
 import ./comparison { Comparison }
-import ./fixtures { ara, bomi, cancelled_on, chae, crowded_term, dain, in_one_studio, request }
+import ./fixtures { ara, bomi, cancelled_on, chae, dain, drawn_term, in_one_studio, request }
 
 // The round, the old queue's choice and the new one's, for each differing award of the last day.
 fn swaps(requests: [Request]) -> List<Text> {
@@ -50,7 +50,7 @@ fn has_a_later_turn(day: Day, turn: Turn, other: Turn) -> Bool {
 }
 
 test "every differing award has a swap, in which each choice went ahead of the other" (seed: u32) {
-  compared = Comparison.new(crowded_term(seed))
+  compared = Comparison.new(drawn_term(seed))
   for at, old_day in compared.old_days {
     for pair in compared.differences(at) {
       Swap { old_choice, new_choice } = behind(old_day, compared.new_days[at], pair.request)

@@ -45,7 +45,7 @@ test "a request needs known members and a stretch of one day" {
 }
 
 // The valid term, with these fields added to its request from 23:30 to 00:30.
-fn with_window(fields: Str) -> Text { valid.replace(`"id": "a"`, `"id": "a", ` + fields) }
+fn source_with_window(fields: Str) -> Text { valid.replace(`"id": "a"`, `"id": "a", ` + fields) }
 
 fn window_of(source: Str) -> Text {
   request = parse(source).requests[0]
@@ -54,29 +54,29 @@ fn window_of(source: Str) -> Text {
 
 test "a window's ends are each optional, and are read like from and to" {
   expect window_of(valid) == "23:30-00:30"
-  expect window_of(with_window(`"earliest": "23:30", "latest": "00:30"`)) == "23:30-00:30"
-  expect window_of(with_window(`"earliest": "19:07"`)) == "19:07-00:30"
-  expect window_of(with_window(`"latest": "02:00"`)) == "23:30-02:00"
+  expect window_of(source_with_window(`"earliest": "23:30", "latest": "00:30"`)) == "23:30-00:30"
+  expect window_of(source_with_window(`"earliest": "19:07"`)) == "19:07-00:30"
+  expect window_of(source_with_window(`"latest": "02:00"`)) == "23:30-02:00"
 
-  all_day = parse(with_window(`"earliest": "06:00", "latest": "06:00"`)).requests[0]
+  all_day = parse(source_with_window(`"earliest": "06:00", "latest": "06:00"`)).requests[0]
   expect (all_day.earliest, all_day.latest) == (0, clock.day_minutes)
 }
 
 test "a window has to be made of times, and to hold the hours asked for" {
-  expect parse(with_window(each(`"earliest": "7pm"`, `"earliest": ""`))) fails InvalidTerm {
+  expect parse(source_with_window(each(`"earliest": "7pm"`, `"earliest": ""`))) fails InvalidTerm {
     message: "request a: earliest must be a time, as HH:MM",
   }
 
-  expect parse(with_window(`"latest": "24:00"`)) fails InvalidTerm {
+  expect parse(source_with_window(`"latest": "24:00"`)) fails InvalidTerm {
     message: "request a: latest must be a time, as HH:MM",
   }
 
-  expect parse(with_window(each(`"earliest": "23:31"`, `"earliest": "00:15"`))) fails InvalidTerm {
-    message: "request a: earliest can't be after from",
-  }
+  expect parse(
+    source_with_window(each(`"earliest": "23:31"`, `"earliest": "00:15"`))
+  ) fails InvalidTerm { message: "request a: earliest can't be after from" }
 
   expect parse(
-    with_window(each(`"latest": "00:29"`, `"latest": "23:45"`, `"latest": "06:01"`))
+    source_with_window(each(`"latest": "00:29"`, `"latest": "23:45"`, `"latest": "06:01"`))
   ) fails InvalidTerm { message: "request a: latest can't be before to" }
 }
 
@@ -86,19 +86,21 @@ test "a trainee needs a name, a limit and a curfew" {
   expect problem("Hana", each(" ", `\u001b[2J`)).contains("can't be blank or have control")
 }
 
-fn with_cap(value: Str) -> Text {
+// The valid term, with a cap that's written just as it's given.
+fn source_with_cap(value: Str) -> Text {
   valid.replace(`"studios"`, "\"score_cap\": {value}, \"studios\"")
 }
 
 test "a cap is optional, and is from 1 to 100000 minutes" {
-  expect parse(each(valid, with_cap("null"))).score_cap is none
-  expect parse(with_cap("1")).score_cap == 1
-  expect parse(with_cap("100000")).score_cap == 100_000
+  expect parse(each(valid, source_with_cap("null"))).score_cap is none
+  expect parse(source_with_cap("1")).score_cap == 1
+  expect parse(source_with_cap("100000")).score_cap == 100_000
 }
 
 test "any other cap is refused by name" {
   value = each("0", "-1", "100001", "99.5", "1e999", "9".repeat(30), `"100"`, "true", "[]", `{}`)
-  expect parse(with_cap(value)) fails InvalidTerm { message } and message.contains("score_cap")
+  expect parse(source_with_cap(value)) fails InvalidTerm { message }
+    and message.contains("score_cap")
 }
 
 test "a date that Python can't hold is refused" {
