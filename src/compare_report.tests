@@ -9,26 +9,41 @@ fn report(requests: [Request], studios: [Text] = ["Moon"], score_cap: ScoreCap? 
   render(Comparison.new(Term { studios, trainees: [ara, bomi, chae, dain], requests, score_cap }))
 }
 
+// The cells of one of a table's rows.
+fn cells_of(row: Str) -> List<Text> {
+  row.split_text("  ").filter(cell => not cell.is_blank()).map(cell => "{cell.trim()}")
+}
+
+// A row's cells by their headings.
+type Row = Map<Text, Text>
+
+// Each table under WHY has a paragraph to itself, in which a line of one cell is a sentence.
+fn tables_under_why(text: Str) -> List<List<Row>> {
+  section = text.split_text("\nWHY\n")[1].cut_text("\nHOW IT SPREADS\n").0
+  section.split_text("\n\n").filter_map(paragraph => {
+    rows = paragraph.lines().map(line => cells_of(line)).filter(cells => cells.size > 1)
+    headings = try rows.first()
+    rows[1..].map(cells => row_of(headings, cells))
+  })
+}
+
+fn row_of(headings: [Text], cells: [Text]) -> Row {
+  expect cells.size == headings.size
+  var row = Row()
+  for at, heading in headings { row[heading] = cells[at] }
+  row
+}
+
 // Each trainee's old and new score, by her name.
 type Scores = Map<Text, (F64, F64)>
 
-// Reads the tables under WHY. A row ends with a name, four numbers for the old queue and three for
-// the new one, or four if the term has a cap.
 fn scores_under_why(text: Str) -> List<Scores> {
-  section = text.split_text("\nWHY\n")[1].cut_text("\nHOW IT SPREADS\n").0
-  section.split_text("\n\n").filter(paragraph => paragraph.contains("Old score")).map(paragraph => {
-    var shown = Scores()
-    columns = if paragraph.contains("Capped") { 9 } else { 8 }
-    for line in paragraph.lines() {
-      words = line.words().list()
-      [name, _, _, _, before, _, _, ..] = words.last_items(columns) else continue
-      after = words[words.size - 1]
-      if before.to_float() is some(a) and after.to_float() is some(b) { shown[name] = (a, b) }
-    }
-
-    shown
+  tables_under_why(text).map(rows => {
+    Map.of(rows, row => (row["Trainee"], (number(row["Old score"]), number(row["New score"]))))
   })
 }
+
+fn number(cell: Str) -> F64 { cell.to_float() else panic("{cell} isn't a number") }
 
 test "a term on which the queues agree has no first difference" {
   text = report([request("a", 1, "19:00-20:00", [ara])])
@@ -215,11 +230,6 @@ test "a move away from hours that the old queue gave isn't told as a gain" {
   )
 }
 
-// The cells of one of a table's rows.
-fn cells_of(row: Str) -> List<Text> {
-  row.split_text("  ").filter(cell => not cell.is_blank()).map(cell => "{cell.trim()}")
-}
-
 test "the opening sentence tells just what the row below it shows, for both queues" (seed: u32) {
   term = drawn_term(seed, [:windows])
   section = report(term.requests, term.studios).cut_text("FIRST DIFFERING AWARD\n").1 else return
@@ -262,7 +272,7 @@ test "a move that's cancelled later is counted as a move, but not in the minutes
     cancelled_on(2, between("19:00-21:00", request("b", 1, "19:00-20:00", [bomi]))),
   ])
   expect text.lines()[1] == "The new queue moved 1 session to other hours."
-  expect text.lines().any(line => line.words().list() == ["Bomi", "0", "0", "0"])
+  expect text.lines().any(line => cells_of(line) == ["Bomi", "0", "0", "0"])
 }
 
 test "WHY names each differing award once, and blames a move only if neither queue gave its hours" (
@@ -300,13 +310,9 @@ test "a cap that nobody reaches still gets its column of zeros, and a note witho
   expect text.contains(
     "average.\nCapped: the new queue forgives whatever would take a score over 100000.\n\nHOW"
   )
-  for paragraph in text.split_text("\n\n") {
-    rows = paragraph.cut_text("Shared  Capped  New score\n").1
-    expect (rows is not none) == paragraph.contains("Old score")
-    for line in (rows else "").lines().filter(line => line.starts_with("r")) {
-      expect line.words().list().last_items(2)[0] is "0.0" | "0.000"
-    }
-  }
+  shown = tables_under_why(text)
+  expect text.count("Shared  Capped  New score\n") == shown.size
+  for rows in shown { expect rows.all(row => row["Capped"] is "0.0" | "0.000") }
 }
 
 test "if awards differ only by a move, WHY has no table, and so no note about the cap" {
