@@ -40,7 +40,7 @@ test "an award sends its booker back down the line" {
   ]
 }
 
-test "it turns away a request that breaks any member's curfew or limit, or finds no studio" {
+test "a request is turned away for any member's curfew or limit, or if no studio is free" {
   var queue = queue_on_day_one(["Moon"])
   answers = queue.award([
     request("a", 1, "21:30-22:30", [ara, dain]),

@@ -47,7 +47,7 @@ test "only the first listed studio that's free may be given" {
   expect not plan.give(each("Star", "Sun", "moon"), "19:00-20:00", [ara])
 }
 
-test "it's only full when every studio is taken for some of the time" {
+test "a plan is only full when every studio is taken for some of the time" {
   var plan = Plan.new(day(1), studios)
   wanted = request("a", 1, "19:00-20:00", [chae])
   expect plan.give("Moon", "18:30-19:01", [ara])
