@@ -6,9 +6,10 @@ import ./scores
 import ./swap { Swap }
 import ./term { Request, Trainee }
 
-// All of these are faded minutes. The old score is old_solo + booked + refunds, and the new one is
+// The numbers are faded minutes. The old score is old_solo + booked + refunds, and the new one is
 // new_solo + shared + capped.
 pub data Causes {
+  name: Text,
   old_solo: F64,
   booked: F64,   // the whole of each rehearsal that she booked
   refunds: F64,  // what the old queue gave back beyond what was left of a cancelled session
@@ -21,7 +22,7 @@ pub data Causes {
 
 // Explains a trainee's scores at the moments when each queue made its choice in a swap. She has a
 // request on its day, which is at position `at`. The queues must have agreed on all earlier days.
-pub fn of(compared: Comparison, at: Int, swapped: Swap, trainee: Trainee) -> Causes {
+pub fn of_trainee(compared: Comparison, at: Int, swapped: Swap, trainee: Trainee) -> Causes {
   today = compared.agendas[at].date
   var earlier = Practice {}
   for day in compared.new_days[..at] { earlier.add(day.plan.sessions, trainee, today) }
@@ -41,6 +42,7 @@ pub fn of(compared: Comparison, at: Int, swapped: Swap, trainee: Trainee) -> Cau
   new_solo = scores.in_minutes(earlier.solo + in_new.solo)
   shared = scores.in_minutes(earlier.shared + in_new.shared)
   Causes {
+    name: trainee.name,
     old_solo: scores.in_minutes(earlier.solo + in_old.solo),
     booked: scores.in_minutes(earlier.booked + in_old.booked),
     refunds: old_morning - scores.in_minutes(earlier.solo + earlier.booked),
@@ -52,10 +54,18 @@ pub fn of(compared: Comparison, at: Int, swapped: Swap, trainee: Trainee) -> Cau
   }
 }
 
-// What the old queue and the new one ranked a request by, at those moments.
-pub fn ranks(compared: Comparison, at: Int, swapped: Swap, request: Request) -> (F64, F64) {
-  members = request.members.map(member => of(compared, at, swapped, member))
-  (members[0].old_score, members.sum(member => member.new_score) / F64(members.size))
+// A request's score in each queue, and its members' scores, which those come from.
+pub data RequestCauses { id: Text, old_score: F64, new_score: F64, members: List<Causes> }
+
+// At those same moments, the old queue went by whoever booked, and the new one by the average.
+pub fn of_request(compared: Comparison, at: Int, swapped: Swap, request: Request) -> RequestCauses {
+  members = request.members.map(member => of_trainee(compared, at, swapped, member))
+  RequestCauses {
+    id: request.id,
+    old_score: members[0].old_score,
+    new_score: members.sum(member => member.new_score) / F64(members.size),
+    members,
+  }
 }
 
 data Practice { solo: Int = 0, booked: Int = 0, shared: Int = 0 }

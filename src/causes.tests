@@ -12,7 +12,7 @@ test "the parts add up to both scores, and only a cancellation leaves a refund" 
   at = compared.first_difference() else return
   for swapped in swaps_on(compared, at) {
     for trainee, _ in compared.new_days[at].morning_scores {
-      causes = of(compared, at, swapped, trainee)
+      causes = of_trainee(compared, at, swapped, trainee)
       expect (causes.old_solo + causes.booked + causes.refunds - causes.old_score).abs() < 1e-6
       expect (causes.new_solo + causes.shared - causes.new_score).abs() < 1e-6
       expect causes.refunds < 1e-6
@@ -33,7 +33,7 @@ test "a cap only takes away, and takes nothing from a score that could never rea
   at = compared.first_difference() else return
   for swapped in swaps_on(compared, at) {
     for trainee, _ in compared.new_days[at].morning_scores {
-      causes = of(compared, at, swapped, trainee)
+      causes = of_trainee(compared, at, swapped, trainee)
       expect causes.new_score <= F64(cap)
 
       // The cap and the minutes that it replaced are rounded differently as they fade.
@@ -48,18 +48,20 @@ test "a cap only takes away, and takes nothing from a score that could never rea
   }
 }
 
-fn expect_the_choices_to_rank_first(term: Term) {
+fn expect_scores_to_explain_the_choices(term: Term) {
   compared = Comparison.new(term)
   at = compared.first_difference() else return
   for swapped in swaps_on(compared, at) {
     (by_old, by_new) = (swapped.old_choice.decision, swapped.new_choice.decision)
-    (old_a, new_a) = ranks(compared, at, swapped, by_old.request)
-    (old_b, new_b) = ranks(compared, at, swapped, by_new.request)
-    expect (old_a - by_old.score).abs() < 1e-6 and old_a < old_b + 1e-6
+    old_choice = of_request(compared, at, swapped, by_old.request)
+    new_choice = of_request(compared, at, swapped, by_new.request)
+    expect (old_choice.old_score - by_old.score).abs() < 1e-6
+    expect old_choice.old_score < new_choice.old_score + 1e-6
 
     listed = term.requests.filter(each => each == by_old.request or each == by_new.request)
     tie = if listed[0] == by_new.request { 0.001 } else { 0.0 }
-    expect (new_b - by_new.score).abs() < 1e-6 and new_b < new_a + tie + 1e-6
+    expect (new_choice.new_score - by_new.score).abs() < 1e-6
+    expect new_choice.new_score < old_choice.new_score + tie + 1e-6
   }
 }
 
@@ -67,11 +69,11 @@ test "each queue's choice has the score that it recorded, and beat the other or 
   seed: u32,
 ) {
   term = each(drawn_term(seed), drawn_term(seed, [:long]))
-  expect_the_choices_to_rank_first(each(term, with_cap(term, seed)))
+  expect_scores_to_explain_the_choices(each(term, with_cap(term, seed)))
 }
 
 test "the new queue's choice may have a slightly higher score than the other, if it won a tie" {
-  expect_the_choices_to_rank_first(in_one_studio([
+  expect_scores_to_explain_the_choices(in_one_studio([
     request("a", 1, "19:00-20:00", [ara]),
     request("b", 120, "19:00-20:00", [ara]),
     request("c", 120, "19:00-20:00", [bomi]),

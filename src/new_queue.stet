@@ -208,7 +208,8 @@ fn NewQueue.rescore(
 }
 
 // Equal scores are rounded differently as they fade, so a gap has to be this wide to break a tie.
-const tie_margin = scores.minute / 1000
+// WHY goes by the same margin, and why.stet spells it out in its note about ties.
+pub const tie_margin = scores.minute / 1000
 
 // Of those that are tied for the lowest score, the one that was listed first is served first.
 fn next_in_line(line: [Waiting]) -> Int? {
