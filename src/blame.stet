@@ -17,13 +17,13 @@ spec fn Spread.sums_up(self, disputed: [Request], all: [Fate]) -> Bool {
     and @independent
       == all.count(fate => fate.in_old != fate.in_new and fate.otherwise != fate.in_old)
     and (every request: Request {
-      @changes.count(change => change.pair.request == request)
+      @changes.count(change => change.request == request)
         == all.count(fate => fate.request == request and fate.otherwise != fate.in_new)
     })
     and every trainee: Trainee {
       @reached.has(trainee)
         == (is_in(disputed, trainee)
-          or any change in @changes { change.pair.request.members.has(trainee) })
+          or any change in @changes { change.request.members.has(trainee) })
     }
 }
 
@@ -74,7 +74,7 @@ spec fn Spread.takes_in(self, before: Spread, fate: Fate) -> Bool {
     and (if is_changed {
       @changes.size == before.changes.size + 1
         and identical(@changes[..before.changes.size], before.changes)
-        and @changes[before.changes.size].pair.request == fate.request
+        and @changes[before.changes.size].request == fate.request
     } else {
       identical(@changes, before.changes)
     })

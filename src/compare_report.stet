@@ -1,7 +1,7 @@
 // The compare command's report.
 import unicode
 import ./comparison { Comparison, Pair }
-import ./spread { Spread }
+import ./spread { Change, Spread }
 import ./tables
 import ./totals
 import ./why
@@ -25,7 +25,7 @@ fn summary(compared: Comparison) -> Text {
     requests += agenda.requests.size
     pairs = compared.pairs(at)
     differing += pairs.count(pair => pair.differs())
-    moved += pairs.count(pair => pair.after.is_move())
+    moved += pairs.count(pair => pair.in_new.is_move())
   }
 
   verdict = if differing == 0 { "make the same awards" } else { "disagree on {differing}" }
@@ -40,7 +40,7 @@ fn summary(compared: Comparison) -> Text {
 
 fn first_difference(differing: [Pair]) -> Text {
   first = differing[0]
-  (giver, hours, contrast) = match (first.before.hours(), first.after.hours()) {
+  (giver, hours, contrast) = match (first.baseline.hours(), first.in_new.hours()) {
     (some(asked), some(moved)) =>
       ("old", asked, "the new one moves that session to {tables.hours(moved)}")
     (some(asked), none) => ("old", asked, "the new one doesn't")
@@ -83,24 +83,23 @@ fn changes_table(spread: Spread) -> Text {
     ["Day", "Request", "Hours", "Members", "Effect", "Score", "Otherwise"],
   ]
   for change in spread.changes {
-    pair = change.pair
     var row: List<Text> = [
-      tables.date(pair.request.date),
-      pair.request.id,
-      tables.hours(pair.request.hours()),
-      tables.names(pair.request.members),
-      effect(pair),
-      tables.score(pair.after.score),
-      tables.score(pair.before.score),
+      tables.date(change.request.date),
+      change.request.id,
+      tables.hours(change.request.hours()),
+      tables.names(change.request.members),
+      effect(change),
+      tables.score(change.in_new.score),
+      tables.score(change.otherwise.score),
     ]
-    if tables.notes(pair.request, change.newly_reached) is some(cell) { row.push(cell) }
+    if tables.notes(change.request, change.newly_reached) is some(cell) { row.push(cell) }
     rows.push(row)
   }
 
   unicode.format_table(rows, [:left, :left, :left, :left, :left, :right, :right])
 }
 
-fn effect(changed: Pair) -> Text {
-  if changed.after.outcome is :refused(reason) { return "lost: {tables.refusal(reason)}" }
-  if changed.before.is_award() { "other hours" } else { "won" }
+fn effect(change: Change) -> Text {
+  if change.in_new.outcome is :refused(reason) { return "lost: {tables.refusal(reason)}" }
+  if change.otherwise.is_award() { "other hours" } else { "won" }
 }

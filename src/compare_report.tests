@@ -161,9 +161,9 @@ fn average_in(shown: Scores, wanted: Request) -> F64 {
 fn expect_an_explanation(term: Term) {
   compared = Comparison.new(term)
   at = compared.first_difference() else return
-  (before, after) = (compared.old_days[at], compared.new_days[at])
-  rivals = reversed_rivals(before.first_round, after.first_round)
-    + reversed_rivals(before.second_round, after.second_round)
+  (old_day, new_day) = (compared.old_days[at], compared.new_days[at])
+  rivals = reversed_rivals(old_day.first_round, new_day.first_round)
+    + reversed_rivals(old_day.second_round, new_day.second_round)
 
   text = render(compared)
   shown = scores_under_why(text)
@@ -284,7 +284,7 @@ test "WHY names each differing award once, and blames a move only if neither que
   for pair in compared.differences(at) {
     [line] = lines.filter(each => each[4..].cut(':').0.split_text(", ").has(pair.request.id))
       else panic("just one line names {pair.request.id}")
-    got_its_hours = [pair.before, pair.after].any(each => each.hours() == pair.request.hours())
+    got_its_hours = [pair.baseline, pair.in_new].any(each => each.hours() == pair.request.hours())
     expect line.contains("both queues refused") == not got_its_hours
   }
 }

@@ -35,37 +35,40 @@ pub fn Comparison.new(term: Term) -> Comparison {
   Comparison { term, agendas, old_days, new_days }
 }
 
-// What became of one request in two replays.
-pub data Pair { request: Request, before: Decision, after: Decision }
+// What became of one request in the new queue, and in the replay that it's measured against. In a
+// Comparison's pairs, that baseline is the old queue.
+pub data Pair { request: Request, baseline: Decision, in_new: Decision }
 
 // Pairs each of a day's requests with its last decisions, in order of the starts they asked for.
-pub fn pair_up(agenda: Agenda, before: Day, after: Day) -> List<Pair> {
-  proved require ids_differ(agenda.requests) and before.follows(agenda) and after.follows(agenda)
-  claim are_pairs_of(result, agenda, before, after)
+pub fn pair_up(agenda: Agenda, baseline: Day, new_day: Day) -> List<Pair> {
+  proved require ids_differ(agenda.requests)
+    and baseline.follows(agenda)
+    and new_day.follows(agenda)
+  claim are_pairs_of(result, agenda, baseline, new_day)
 
-  proof day_log.last_decision_tells(before, agenda)
-  proof day_log.last_decision_tells(after, agenda)
-  decided_before = before.last_decisions()
-  decided_after = after.last_decisions()
+  proof day_log.last_decision_tells(baseline, agenda)
+  proof day_log.last_decision_tells(new_day, agenda)
+  baseline_decisions = baseline.last_decisions()
+  new_decisions = new_day.last_decisions()
   in_order = agenda.requests.sorted_by(request => request.start)
   pairs = in_order.map(request => Pair {
     request,
-    before: decided_before[request.id],
-    after: decided_after[request.id],
+    baseline: baseline_decisions[request.id],
+    in_new: new_decisions[request.id],
   })
 
   prove pairs.map(pair => pair.request) == in_order
   pairs
 }
 
-pub spec fn are_pairs_of(pairs: [Pair], agenda: Agenda, before: Day, after: Day) -> Bool {
+pub spec fn are_pairs_of(pairs: [Pair], agenda: Agenda, baseline: Day, new_day: Day) -> Bool {
   is_permutation(pairs.map(pair => pair.request), agenda.requests)
     and (every i in 0..pairs.size {
       every j in 0..i { pairs[j].request.start <= pairs[i].request.start }
     })
     and every pair in pairs {
-      pair.before.hours() == before.gives(pair.request)
-        and pair.after.hours() == after.gives(pair.request)
+      pair.baseline.hours() == baseline.gives(pair.request)
+        and pair.in_new.hours() == new_day.gives(pair.request)
     }
 }
 
@@ -78,10 +81,10 @@ pub fn Comparison.pairs(self, at: Int) -> List<Pair> {
 }
 
 // A request that gets another studio at the same hours hasn't lost or gained anything.
-pub fn Pair.differs(self) -> Bool { @before.hours() != @after.hours() }
+pub fn Pair.differs(self) -> Bool { @baseline.hours() != @in_new.hours() }
 
 // Both queues refused the hours asked for, and the new one then found others.
-pub fn Pair.differs_only_by_a_move(self) -> Bool { @after.is_move() and not @before.is_award() }
+pub fn Pair.differs_only_by_a_move(self) -> Bool { @in_new.is_move() and not @baseline.is_award() }
 
 // The requests of a day that don't get the same hours from both queues, or a refusal from both.
 pub spec fn Comparison.disputed(self, at: Int) -> [Request] {
@@ -101,11 +104,11 @@ pub fn Comparison.differences(self, at: Int) -> List<Pair> {
   pairs.filter(pair => pair.differs())
 }
 
-pub proof fn differing_pairs(pairs: [Pair], agenda: Agenda, before: Day, after: Day) {
-  require are_pairs_of(pairs, agenda, before, after)
+pub proof fn differing_pairs(pairs: [Pair], agenda: Agenda, baseline: Day, new_day: Day) {
+  require are_pairs_of(pairs, agenda, baseline, new_day)
   claim is_permutation(
     pairs.filter(pair => pair.differs()).map(pair => pair.request),
-    agenda.requests.filter(each => before.gives(each) != after.gives(each)),
+    agenda.requests.filter(each => baseline.gives(each) != new_day.gives(each)),
   )
 }
 

@@ -23,7 +23,7 @@ test "a term may run from the first date that a file can have to the last" {
     Request { ..request("b", 1, "19:00-20:00", [ara]), date: last },
   ]
   compared = Comparison.new(Term { studios: ["Moon"], trainees: [ara], requests })
-  expect compared.pairs(1).map(pair => (pair.before.score, pair.after.score)) == [(0.0, 0.0)]
+  expect compared.pairs(1).map(pair => (pair.baseline.score, pair.in_new.score)) == [(0.0, 0.0)]
 }
 
 test "the same hours in another studio aren't a difference" {
@@ -34,6 +34,6 @@ test "the same hours in another studio aren't a difference" {
   ]
   compared =
     Comparison.new(Term { studios: ["Moon", "Star"], trainees: [ara, bomi, chae], requests })
-  expect compared.pairs(1).all(pair => pair.before.outcome != pair.after.outcome)
+  expect compared.pairs(1).all(pair => pair.baseline.outcome != pair.in_new.outcome)
   expect compared.first_difference() is none
 }

@@ -154,13 +154,13 @@ test "the old queue's answers always pass the check, and no date has two plans" 
 test "with no groups and no cancellations, the queues only differ in how they round" (seed: u32) {
   var term = drawn_term(seed)
   term.requests.retain(request => request.members.size == 1 and request.cancelled is none)
-  before = through_old(term).flat_map(day => day.first_round)
-  after = through_new(term).flat_map(day => day.first_round)
+  in_old = through_old(term).flat_map(day => day.first_round)
+  in_new = through_new(term).flat_map(day => day.first_round)
 
-  expect before.size == after.size
-  for at, decision in before {
-    expect (decision.score - after[at].score).abs() < 1e-6
-    if decision.request != after[at].request { return }  // Floats broke a tie the other way.
-    expect decision.outcome == after[at].outcome
+  expect in_old.size == in_new.size
+  for at, decision in in_old {
+    expect (decision.score - in_new[at].score).abs() < 1e-6
+    if decision.request != in_new[at].request { return }  // Floats broke a tie the other way.
+    expect decision.outcome == in_new[at].outcome
   }
 }

@@ -7,12 +7,18 @@ import ./comparison { Comparison, Pair }
 import ./day_log { Day }
 import ./new_queue { NewQueue }
 import ./replay
+import ./rounds { Decision }
 import ./term { Request, Trainee, ids_differ }
 
 part blame
 
-// An award that the first difference changed. The pair's `before` is what would have happened.
-pub data Change { pair: Pair, newly_reached: List<Trainee> }
+// An award that the first difference changed. `otherwise` is what would have happened.
+pub data Change {
+  request: Request,
+  in_new: Decision,
+  otherwise: Decision,
+  newly_reached: List<Trainee>,
+}
 
 pub data Spread {
   changes: List<Change> = [],
@@ -121,21 +127,26 @@ fn Spread.add_day(
   )
 }
 
-// `in_old` are the hours that the old queue gave the request.
+// The pair's baseline is the spread's own replay. `in_old` are the hours that the old queue gave.
 fn Spread.note(edit self, effect: Pair, in_old: Hours?) {
   claim @takes_in(old self, Fate {
     request: effect.request,
     in_old,
-    in_new: effect.after.hours(),
-    otherwise: effect.before.hours(),
+    in_new: effect.in_new.hours(),
+    otherwise: effect.baseline.hours(),
   })
 
-  if in_old != effect.after.hours() {
-    if in_old == effect.before.hours() { @knock_on += 1 } else { @independent += 1 }
+  if in_old != effect.in_new.hours() {
+    if in_old == effect.baseline.hours() { @knock_on += 1 } else { @independent += 1 }
   }
 
   if not effect.differs() { return }
   newly_reached = effect.request.members.filter(member => not @reached.has(member))
   @reached.extend(newly_reached)
-  @changes.push(Change { pair: effect, newly_reached })
+  @changes.push(Change {
+    request: effect.request,
+    in_new: effect.in_new,
+    otherwise: effect.baseline,
+    newly_reached,
+  })
 }

@@ -23,7 +23,7 @@ test "a difference passes from one trainee to the next" {
     request("c", 5, "19:00-20:00", [chae]),
     request("d", 5, "19:00-20:00", [dain]),
   ])
-  expect spread.changes.map(change => (change.pair.request.id, change.pair.after.is_award()))
+  expect spread.changes.map(change => (change.request.id, change.in_new.is_award()))
     == [("a", false), ("b", true), ("c", false), ("d", true)]
   expect spread.changes.map(change => change.newly_reached) == [[], [chae], [], [dain]]
 }
@@ -44,7 +44,7 @@ test "a disagreement isn't blamed on the first if it would only have taken anoth
     between("19:00-22:00", request("a", 3, "19:00-20:00", [ara])),
     between("19:00-22:00", request("b", 3, "19:00-20:00", [bomi])),
   ])
-  expect spread.changes.map(change => change.pair.request.id) == ["a", "b"]
+  expect spread.changes.map(change => change.request.id) == ["a", "b"]
   expect (spread.knock_on, spread.independent) == (0, 2)
 }
 
@@ -82,12 +82,12 @@ fn expect_the_models_spread(term: Term) {
 
   changed =
     in_order.filter(each => each.date > date and new_awards.get(each) != otherwise.get(each))
-  expect spread.changes.map(change => change.pair.request) == changed
+  expect spread.changes.map(change => change.request) == changed
 
   var reached = Set.of(disputed.filter(each => each.date == date).flat_map(each => each.members))
   for at, change in spread.changes {
-    expect change.pair.after.hours().map(hours => Int(hours.start)) == new_awards.get(changed[at])
-    expect change.pair.before.hours().map(hours => Int(hours.start)) == otherwise.get(changed[at])
+    expect change.in_new.hours().map(hours => Int(hours.start)) == new_awards.get(changed[at])
+    expect change.otherwise.hours().map(hours => Int(hours.start)) == otherwise.get(changed[at])
     expect change.newly_reached == changed[at].members.filter(member => not reached.has(member))
     reached.extend(changed[at].members)
   }

@@ -18,7 +18,7 @@ pub fn behind(old_day: Day, new_day: Day, differing: Request) -> Swap {
   var request = differing
   loop {
     (in_old, in_new) = parting_turns(old_day, new_day, request)
-    is_old_better = rank(old_day, in_old) < rank(new_day, in_new)
+    is_old_better = studio_position(old_day, in_old) < studio_position(new_day, in_new)
     (winner, loser) = if is_old_better { (in_old, in_new) } else { (in_new, in_old) }
     (winners_day, losers_day) = if is_old_better { (old_day, new_day) } else { (new_day, old_day) }
 
@@ -60,13 +60,15 @@ fn sessions_of(decisions: [Decision]) -> List<Session> {
 fn parting_turns(old_day: Day, new_day: Day, request: Request) -> (Turn, Turn) {
   in_old = turn_in(old_day, :first, request) else panic("every request has a first turn")
   in_new = turn_in(new_day, :first, request) else panic("every request has a first turn")
-  if rank(old_day, in_old) != rank(new_day, in_new) { return (in_old, in_new) }
+  if studio_position(old_day, in_old) != studio_position(new_day, in_new) {
+    return (in_old, in_new)
+  }
 
   (turn_in(old_day, :second, request) else in_old, turn_in(new_day, :second, request) else in_new)
 }
 
 // Lower is better: a request gets the first listed studio that it can, and a refusal comes last.
-fn rank(day: Day, turn: Turn) -> Int {
+fn studio_position(day: Day, turn: Turn) -> Int {
   :awarded(studio, _) = turn.decision.outcome else return day.plan.studios.size
   day.plan.studios.find(studio) else panic("a plan only gives its own studios")
 }

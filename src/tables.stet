@@ -52,10 +52,10 @@ pub fn side_by_side(pairs: [Pair]) -> Text {
       pair.request.id,
       hours(pair.request.hours()),
       names(pair.request.members),
-      score(pair.before.score),
-      outcome(pair.before),
-      score(pair.after.score),
-      outcome(pair.after),
+      score(pair.baseline.score),
+      outcome(pair.baseline),
+      score(pair.in_new.score),
+      outcome(pair.in_new),
     ]
     if notes(pair.request) is some(cell) { row.push(cell) }
     rows.push(row)

@@ -9,10 +9,10 @@ pub fn render(compared: Comparison) -> Text {
   new_minutes = minutes_practiced(compared.new_days)
   var rows: List<List<Text>> = [["Trainee", "Old queue", "New queue", "Change"]]
   for trainee in compared.term.trainees {
-    before = old_minutes.get(trainee) else 0
-    after = new_minutes.get(trainee) else 0
-    sign = if after > before { "+" } else { "" }
-    rows.push([trainee.name, "{before}", "{after}", "{sign}{after - before}"])
+    in_old = old_minutes.get(trainee) else 0
+    in_new = new_minutes.get(trainee) else 0
+    sign = if in_new > in_old { "+" } else { "" }
+    rows.push([trainee.name, "{in_old}", "{in_new}", "{sign}{in_new - in_old}"])
   }
 
   """
