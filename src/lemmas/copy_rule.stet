@@ -22,7 +22,6 @@ proof fn original_went_first(
   claim any decision in decisions { copies.repeats(next.request, decision.request) }
 
   spec waiting = still_waiting(requests, decisions)
-  prove ids_differ(waiting)
   prove every other in waiting {
     if copies.repeats(next.request, other) {
       average(sessions, cap, other, today) == average(sessions, cap, next.request, today)

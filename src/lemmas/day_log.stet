@@ -62,7 +62,6 @@ pub proof fn no_room_is_left(before: Day, day: Day, agenda: Agenda) {
   require day.plan.sessions == before.plan.sessions + sessions_in(day.moves)
   claim day.leaves_no_room(agenda)
 
-  rounds.decided_were_asked(day.moves, day.moving_line(agenda))
   rounds.sessions_are_moves(day.moves)
   plan.only_fills_up(before.plan, day.plan, sessions_in(day.moves))
 }
