@@ -17,10 +17,12 @@
 9. A moved session lies inside its window.
 10. A copy never gets a studio in the new queue. After a day's moves, no other request that's still
     turned away, and isn't cancelled that day, could fit anywhere in its window.
-11. No score in the new queue is ever over the term's cap, and nothing but a cap forgives minutes.
+11. No score in the new queue is ever over the term's cap. Without a cap, nothing is forgiven.
 
 ## Other rules that a user would notice
 ### Turns and scores
+- In SPEC.md, "practiced least recently" means "has the lowest fading score", and not "has gone the
+  longest without a session".
 - A day's requests are all decided that morning, one at a time. An award, moved or not, is charged at
   once, so it counts against its members' other requests that day.
 - Minutes that don't divide evenly go one each to the first members listed.
@@ -58,7 +60,7 @@
 
 ### Term files
 - Names and ids are matched without regard to case, and can't repeat. An unknown field is an error,
-  and so is a date in the year 0. An optional field that's `null` counts as left out.
+  and so is a date in the year 0. A window's end or a `score_cap` that's `null` counts as left out.
 - A bad time in a window, an `earliest` after `from` or a `latest` before `to` is an error that names
   the request and the field, even with `--exact`. A time that isn't a string is reported by the
   request's position, and not its id.
